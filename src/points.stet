@@ -1,0 +1,167 @@
+// How waiting days earn points.
+//
+// No balance is stored. Points are worked out from a household's history, which has a Stretch for
+// each time that one of its residents spent waiting in some household. So to combine households is
+// to join their histories, and a fact that's recorded late lands on the days that it's about.
+import json { Json }
+import sql { Row }
+import time
+
+pub type Day = time.DayNumber
+
+// The days from `start` up to, but not including, `end`. With no end, it goes on.
+pub data Span is Json { start: Day, end: Day? = none }
+
+pub fn Span.covers(self, day: Int) -> Bool {
+  @start <= day and (if @end is some(end) { day < end } else { true })
+}
+
+// Points for one day.
+pub type Rate = Int where 0 <= it <= 5
+
+const ordinary_rate = 1
+
+pub table Level | rate: Rate {
+  raised        | 2
+  high          | 3
+  urgent        | 5
+}
+
+pub Level is Json
+pub Level is Row
+
+pub type Effect = tenancy | priority(Level) | suspension
+pub data Period is Json { days: Span, effect: Effect }
+
+pub fn applies(periods: [Period], effect: Effect, day: Int) -> Bool {
+  periods.any(period => period.effect == effect and period.days.covers(day))
+}
+
+// Days that a resident spent waiting in one household, and that household's circumstances.
+pub data Stretch is Json { household_id: Int, days: Span, periods: List<Period> }
+
+spec fn Stretch.earns_on(self, day: Int) -> Bool {
+  @days.covers(day) and applies(@periods, :tenancy, day) and not applies(@periods, :suspension, day)
+}
+
+fn Stretch.rate_on(self, day: Int) -> Rate {
+  claim (result > 0) == @earns_on(day)
+
+  // The best priority counts, and nothing else raises the rate.
+  claim every period in @periods {
+    if @earns_on(day) and period.days.covers(day) and period.effect is :priority(level) {
+      result >= level.rate
+    }
+  }
+
+  claim result <= 1 or any period in @periods {
+    period.days.covers(day) and period.effect is :priority(level) and result == level.rate
+  }
+
+  if not @days.covers(day) { return 0 }
+  if not applies(@periods, :tenancy, day) or applies(@periods, :suspension, day) { return 0 }
+
+  var best: Rate = ordinary_rate
+  for level in Level.all {
+    if applies(@periods, :priority(level), day) { best = max(best, level.rate) }
+  }
+
+  best
+}
+
+// A day earns once, at the best rate of anyone who waited on it.
+fn rate_on(history: [Stretch], day: Int) -> Rate {
+  claim every stretch in history { stretch.rate_on(day) <= result }
+  claim result == 0 or any stretch in history { stretch.rate_on(day) == result }
+
+  var best: Rate = 0
+  for stretch in history { best = max(best, stretch.rate_on(day)) }
+  best
+}
+
+// 0000-01-01, which no Day is before.
+const first_day: Day = -719_528
+
+// What points mean: the sum of the rates of all the days before this one.
+pub spec fn earned_before(history: [Stretch], day: Int) -> Int {
+  decreases day - first_day
+
+  if day <= first_day { 0 } else { earned_before(history, day - 1) + rate_on(history, day - 1) }
+}
+
+// ## Adding up
+// The rate can only change where a span starts or ends, so years are added in a few steps.
+
+spec fn Span.is_steady(self, start: Int, end: Int) -> Bool {
+  not (start < @start < end) and not (@end is some(own_end) and start < own_end < end)
+}
+
+spec fn Stretch.is_steady(self, start: Int, end: Int) -> Bool {
+  @days.is_steady(start, end) and every period in @periods { period.days.is_steady(start, end) }
+}
+
+// Each `next_change` returns the first start or end after `day`, or `limit` if that's sooner.
+fn Span.next_change(self, day: Day, limit: Day) -> Day {
+  next = if day < @start { min(@start, limit) } else { limit }
+  if @end is some(end) and day < end { min(end, next) } else { next }
+}
+
+fn Stretch.next_change(self, day: Day, limit: Day) -> Day {
+  require day < limit
+  claim day < result <= limit and @is_steady(day, result)
+
+  var next = @days.next_change(day, limit)
+  for period in @periods { next = period.days.next_change(day, next) }
+  next
+}
+
+fn next_change(history: [Stretch], day: Day, limit: Day) -> Day {
+  require day < limit
+  claim day < result <= limit and every stretch in history { stretch.is_steady(day, result) }
+
+  var next = limit
+  for stretch in history { next = stretch.next_change(day, next) }
+  next
+}
+
+proof fn steady_days_earn_alike(history: [Stretch], start: Day, end: Day) {
+  require start <= end, every stretch in history { stretch.is_steady(start, end) }
+  claim earned_before(history, end)
+    == earned_before(history, start) + (end - start) * rate_on(history, start)
+  decreases end - start
+
+  if start < end {
+    steady_days_earn_alike(history, start, end - 1)
+    prove every stretch in history { stretch.rate_on(end - 1) == stretch.rate_on(start) }
+    prove rate_on(history, end - 1) == rate_on(history, start)
+  }
+}
+
+// Days in a row that each earned `rate`.
+pub data Run { start: Day, end: Day, rate: Rate }
+
+pub fn Run.points(self) -> Int { (@end - @start) * @rate }
+
+// The days before `today` that earned something, in order.
+pub fn statement(history: [Stretch], today: Day) -> List<Run> {
+  claim result.sum(run => run.points()) == earned_before(history, today)
+
+  var runs = List<Run>(), start = first_day
+  while start < today {
+    invariant start <= today and runs.sum(run => run.points()) == earned_before(history, start)
+
+    end = next_change(history, start, today)
+    rate = rate_on(history, start)
+    proof steady_days_earn_alike(history, start, end)
+    if rate > 0 { runs.push(Run { start, end, rate }) }
+    start = end
+  }
+
+  runs
+}
+
+pub fn total(history: [Stretch], today: Day) -> Int {
+  claim result == earned_before(history, today)
+
+  statement(history, today).sum(run => run.points())
+}
