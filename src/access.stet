@@ -1,11 +1,14 @@
 // Who is calling, and which rows they may reach. A statement takes each table from one of these
 // functions, so a handler can't forget whose rows they are.
 
+import error
 import keys
-import sql
+import sql { Row, Rows }
 import server/auth
+import server/db { Tx }
 import server/http
 import server/tables
+import server/verbs
 
 // ## Callers
 
@@ -14,13 +17,43 @@ pub type Role = resident | secretary
 
 pub type Secretary = http.Staff<Text>
 
-// The secretary's token is a setting.
+data TokenOwner is Row { id: Int }
+
+// The secretary's token is a setting. A resident's is stored, as its hash.
 pub fn sign_in(request: http.SignInRequest, secretary_token: keys.Key) -> auth.SignIn<Text> {
   proof = auth.verify_key("SECRETARY_TOKEN", request.bearer(), secretary_token) catch e {
     return auth.key_unavailable(e)
   }
 
-  auth.by_proof_lookup(proof, _ => :found("secretary", Int(Role.secretary)))
+  if proof is not none {
+    return auth.by_proof_lookup(proof, _ => :found("secretary", Int(Role.secretary)))
+  }
+
+  auth.by_hash(request.bearer(), hash => {
+    owner = Residents.whole().find_by_token<TokenOwner>("token_hash", hash) else return :unknown
+    :found("{owner.id}", Int(Role.resident))
+  })
+}
+
+pub data Member is Row { resident_id: Int, household_id: Int }
+pub type Person = secretary | resident(Member)
+
+// The secretary, or a resident who is in a household now.
+pub check Caller { pub person: Person }
+
+pub Caller is verbs.Caller<Text> {
+  checks = ["current resident or secretary"]
+
+  fn admit(take by: http.MaybeStaff<Text>, _given: (), edit tx: Tx) -> Caller {
+    if by.staff is not none { return Caller { person: :secretary } }
+    id = by.caller.id.to_int() else panic("sign_in gives each resident a number")
+    member = tx.one<Member>("""
+      select resident_id, household_id from {Stays.rows()}
+      where resident_id = {id} and ends_before is null
+      """)
+      else fail error.forbidden("you've left the block")
+    Caller { person: :resident(member) }
+  }
 }
 
 // ## Tables
@@ -31,4 +64,31 @@ pub type Table<T> = sql.Writable<T, sql.Everyone>
 pub type Households {}
 Households is tables.Shared { name = "household" }
 
+pub type Residents {}
+Residents is tables.Shared { name = "resident" }
+
+pub type Stays {}
+Stays is tables.Shared { name = "stay" }
+
+// ## What the secretary may change
+
 pub fn households(_: Secretary) -> Table<Households> { Households.rows() }
+pub fn residents(_: Secretary) -> Table<Residents> { Residents.rows() }
+pub fn stays(_: Secretary) -> Table<Stays> { Stays.rows() }
+
+// ## What a caller may see
+// The secretary sees every row, and a resident those of their own household.
+
+pub fn visible_households(caller: Caller) -> Rows<Households> {
+  :resident(me) = caller.person else return Households.rows().read_only()
+  Households.rows().where("id = {me.household_id}").read_only()
+}
+
+pub fn visible_residents(caller: Caller) -> Rows<Residents> {
+  Residents.rows().where("id in (select stay.resident_id from {visible_stays(caller)})").read_only()
+}
+
+pub fn visible_stays(caller: Caller) -> Rows<Stays> {
+  :resident(me) = caller.person else return Stays.rows().read_only()
+  Stays.rows().where("household_id = {me.household_id}").read_only()
+}

@@ -17,5 +17,24 @@ pub Migrations is db.Schema {
       "create_household",
       "create table household (id bigserial primary key, name text not null)",
     ),
+    // A stay says which household a resident was in, and when.
+    db.step(
+      "create_resident",
+      """
+        create table resident (
+          id bigserial primary key,
+          name text not null,
+          token_hash bytea unique);
+        create table stay (
+          id bigserial primary key,
+          resident_id bigint not null references resident,
+          household_id bigint not null references household,
+          starts_on date not null,
+          ends_before date check (ends_before >= starts_on));
+        create unique index in_one_household on stay (resident_id) where ends_before is null;
+        create index stay_by_resident on stay (resident_id);
+        create index stay_by_household on stay (household_id, id)
+        """,
+    ),
   ]
 }

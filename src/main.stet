@@ -5,6 +5,7 @@ import cores
 import keys
 import settings
 import system
+import zone
 import server/config
 import server/db { Db }
 import server/http
@@ -17,7 +18,8 @@ fn add_routes(edit router: http.Router<Text>) {
   router.health("/healthz", () => true)
 }
 
-// HOSTS lists the names that the server answers to, and DATABASE_URL names the database.
+// HOSTS lists the names that the server answers to, DATABASE_URL names the database, and TZ is
+// the block's time zone.
 pub fn main() {
   system.private_file_modes()  // so that this machine's other users can't read what it saves
   host = settings.host("HOST") else "127.0.0.1"
@@ -28,6 +30,7 @@ pub fn main() {
     fail config.invalid("SECRETARY_TOKEN", "it's under 16 bytes, so it could be guessed")
   }
 
+  block_zone = zone.local(system.time_zone())
   http_config = http.Config { max_body: 65_536, staff_role: Int(Role.secretary) }
 
   // Check the settings first, since a migration can't be undone.
@@ -42,7 +45,7 @@ pub fn main() {
   // connections. Each has its own copy of anything that's created inside this call
   // (`stet doc SERVICE.cores`).
   cores.each(config.core_count(port), _ => {
-    with Db = opened {
+    with Db = opened, settings.Given = settings.give(block_zone) {
       http.serve(
         host,
         port,

@@ -1,5 +1,6 @@
 // Steps for the tests that run the real server beside an empty database, on a simulated network
 // and clock. Every scene starts on 2027-03-01.
+import json
 import keys { FakeKeys }
 import server/db { Schema }
 import server/scenarios { TestClient, as_user }
@@ -21,3 +22,18 @@ pub fn with_token(name: Str, token: Str) -> TestClient {
 }
 
 pub fn secretary() -> TestClient { with_token("secretary", secretary_token) }
+
+pub data Resident { id: Int, household_id: Int, client: TestClient }
+
+pub fn new_resident(household_id: Int, name: Str, joined_on: Str = "2020-01-01") -> Resident {
+  body = json.object().put("name", name).put("joined_on", joined_on).finish()
+  id = secretary().post("/households/{household_id}/residents", body).int_at("id")
+  token = secretary().post("/residents/{id}/token", "").text_at("token")
+  Resident { id, household_id, client: with_token(name, token) }
+}
+
+// Adds a household of one.
+pub fn new_household(name: Str) -> Resident {
+  body = json.object().put("name", "{name}'s household").finish()
+  new_resident(secretary().post("/households", body).int_at("id"), name)
+}

@@ -1,0 +1,16 @@
+// Dates, as they are at the block.
+import error
+import settings
+import time { Date }
+import zone { Zone }
+
+pub fn today() -> Date { settings.Given<Zone>.get().to_local(Clock.now()).date }
+
+// A date in a request. An earlier year can only be a slip, such as 0027 for 2027.
+pub type GivenDate = Date where it.year >= 1900
+
+pub fn check_not_future(field: Str, date: Date) {
+  if date > today() {
+    fail error.with_field(error.bad_request("that date is in the future"), field)
+  }
+}
