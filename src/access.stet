@@ -70,11 +70,19 @@ Residents is tables.Shared { name = "resident" }
 pub type Stays {}
 Stays is tables.Shared { name = "stay" }
 
+pub type Circumstances {}
+
+Circumstances is tables.Shared {
+  name = "circumstance"
+  fixed = ["resident_id", "kind", "level", "detail", "starts_on", "ends_before", "recorded_at"]
+}
+
 // ## What the secretary may change
 
 pub fn households(_: Secretary) -> Table<Households> { Households.rows() }
 pub fn residents(_: Secretary) -> Table<Residents> { Residents.rows() }
 pub fn stays(_: Secretary) -> Table<Stays> { Stays.rows() }
+pub fn circumstances(_: Secretary) -> Table<Circumstances> { Circumstances.rows() }
 
 // ## What a caller may see
 // The secretary sees every row, and a resident those of their own household.
@@ -91,4 +99,10 @@ pub fn visible_residents(caller: Caller) -> Rows<Residents> {
 pub fn visible_stays(caller: Caller) -> Rows<Stays> {
   :resident(me) = caller.person else return Stays.rows().read_only()
   Stays.rows().where("household_id = {me.household_id}").read_only()
+}
+
+// These have medical evidence in them, so even the rest of the household doesn't see them.
+pub fn visible_circumstances(caller: Caller) -> Rows<Circumstances> {
+  :resident(me) = caller.person else return Circumstances.rows().read_only()
+  Circumstances.rows().where("resident_id = {me.resident_id}").read_only()
 }

@@ -36,5 +36,22 @@ pub Migrations is db.Schema {
         create index stay_by_household on stay (household_id, id)
         """,
     ),
+    db.step(
+      "create_circumstance",
+      """
+        create table circumstance (
+          id bigserial primary key,
+          resident_id bigint not null references resident,
+          kind text not null,
+          level text check ((level is not null) = (kind = 'priority')),
+          detail text not null,
+          starts_on date not null,
+          ends_before date check (ends_before > starts_on),
+          replaces bigint references circumstance,
+          recorded_at timestamptz not null default now(),
+          voided_at timestamptz);
+        create index circumstance_by_resident on circumstance (resident_id, id)
+        """,
+    ),
   ]
 }

@@ -10,11 +10,13 @@ import server/config
 import server/db { Db }
 import server/http
 import ./access { Role }
+import ./circumstances
 import ./database
 import ./households
 
 fn add_routes(edit router: http.Router<Text>) {
   households.add_routes(edit router)
+  circumstances.add_routes(edit router)
   router.health("/healthz", () => true)
 }
 

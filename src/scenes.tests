@@ -37,3 +37,43 @@ pub fn new_household(name: Str) -> Resident {
   body = json.object().put("name", "{name}'s household").finish()
   new_resident(secretary().post("/households", body).int_at("id"), name)
 }
+
+pub fn give_tenancy(resident: Resident, starts_on: Str, ends_before: Str? = none) -> Int {
+  body = json.object()
+    .put("flat", "4A")
+    .put("starts_on", starts_on)
+    .put("ends_before", ends_before)
+    .finish()
+  secretary().post("/residents/{resident.id}/tenancies", body).int_at("id")
+}
+
+// Adds a household of one, who has been a tenant since 2020.
+pub fn new_tenant(name: Str) -> Resident {
+  resident = new_household(name)
+  _ = give_tenancy(resident, "2020-01-01")
+  resident
+}
+
+pub fn give_priority(
+  resident: Resident,
+  level: Str,
+  starts_on: Str,
+  ends_before: Str? = none,
+) -> Int {
+  body = json.object()
+    .put("level", level)
+    .put("evidence", "a doctor's letter")
+    .put("starts_on", starts_on)
+    .put("ends_before", ends_before)
+    .finish()
+  secretary().post("/residents/{resident.id}/priorities", body).int_at("id")
+}
+
+pub fn suspend(resident: Resident, starts_on: Str, ends_before: Str? = none) -> Int {
+  body = json.object()
+    .put("reason", "rent arrears")
+    .put("starts_on", starts_on)
+    .put("ends_before", ends_before)
+    .finish()
+  secretary().post("/residents/{resident.id}/suspensions", body).int_at("id")
+}

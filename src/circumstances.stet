@@ -1,0 +1,140 @@
+// The secretary records tenancies, verified priorities and suspensions. Each names a resident, and
+// counts for whichever household they're in on the day. A record is never edited: a correction
+// voids it and adds another.
+import error
+import json { Json }
+import sql { Row }
+import time { Date }
+import server/db { Page, Tx }
+import server/http { Created }
+import server/row
+import server/verbs { Verbs }
+import ./access { Caller, Secretary }
+import ./calendar { GivenDate }
+import ./households { Added, Name, Paging }
+import ./points { Level }
+
+pub fn add_routes(edit router: http.Router<Text>) {
+  router.change("POST /residents/:id/tenancies", add_tenancy)
+  router.change("POST /residents/:id/priorities", add_priority)
+  router.change("POST /residents/:id/suspensions", add_suspension)
+  router.query("GET /circumstances", list_circumstances)
+  router.change("POST /circumstances/:id/correct", correct_dates)
+  router.change("DELETE /circumstances/:id", strike_out)
+}
+
+pub type Kind = tenancy | priority | suspension
+pub Kind is Json
+pub Kind is Row
+
+// `detail` is a tenancy's flat, a priority's evidence or a suspension's reason.
+data Fact is Row {
+  resident_id: Int,
+  kind: Kind,
+  level: Level? = none,
+  detail: Text,
+  starts_on: Date,
+  ends_before: Date?,
+  replaces: Int? = none,
+}
+
+fn record(edit tx: Tx, secretary: Secretary, fact: Fact) -> Added {
+  if fact.ends_before is some(end) and end <= fact.starts_on {
+    fail error.with_field(error.bad_request("a period has to end after it starts"), "ends_before")
+  }
+
+  _ = error.found(tx.find<Added>(access.residents(secretary), fact.resident_id))
+  row.required(tx.execute_one<Added>("""
+    insert into {access.circumstances(secretary)}
+      (resident_id, kind, level, detail, starts_on, ends_before, replaces)
+    values ({fact.resident_id}, {fact.kind}, {fact.level}, {fact.detail}, {fact.starts_on},
+      {fact.ends_before}, {fact.replaces})
+    returning id
+    """))
+}
+
+// Returns what the record said, as the start of one that replaces it.
+fn void(edit tx: Tx, secretary: Secretary, id: Int) -> Fact {
+  fact = error.found(tx.execute_one<Fact>("""
+    update {access.circumstances(secretary)} set voided_at = now()
+    where id = {id} and voided_at is null returning *
+    """))
+  Fact { ..fact, replaces: id }
+}
+
+data NewTenancy is Json { flat: Name, starts_on: GivenDate, ends_before: GivenDate? }
+
+fn add_tenancy(secretary: Secretary, edit tx: Tx, id: Int, new: NewTenancy) -> Created<Added> {
+  NewTenancy { flat, starts_on, ends_before } = new
+  fact = Fact { resident_id: id, kind: :tenancy, detail: flat, starts_on, ends_before }
+  Created(record(edit tx, secretary, fact))
+}
+
+type Note = Text where 1 <= it.char_count() <= 2000
+
+data NewPriority is Json {
+  level: Level,
+  evidence: Note,
+  starts_on: GivenDate,
+  ends_before: GivenDate?,
+}
+
+fn add_priority(secretary: Secretary, edit tx: Tx, id: Int, new: NewPriority) -> Created<Added> {
+  NewPriority { level, evidence, starts_on, ends_before } = new
+  fact = Fact { resident_id: id, kind: :priority, level, detail: evidence, starts_on, ends_before }
+  Created(record(edit tx, secretary, fact))
+}
+
+data NewSuspension is Json { reason: Note, starts_on: GivenDate, ends_before: GivenDate? }
+
+fn add_suspension(
+  secretary: Secretary,
+  edit tx: Tx,
+  id: Int,
+  new: NewSuspension,
+) -> Created<Added> {
+  NewSuspension { reason, starts_on, ends_before } = new
+  fact = Fact { resident_id: id, kind: :suspension, detail: reason, starts_on, ends_before }
+  Created(record(edit tx, secretary, fact))
+}
+
+data NewDates is Json { starts_on: GivenDate, ends_before: GivenDate? }
+
+// This is also how to end a period that was left open.
+fn correct_dates(secretary: Secretary, edit tx: Tx, id: Int, new: NewDates) -> Created<Added> {
+  fact = Fact {
+    ..void(edit tx, secretary, id),
+    starts_on: new.starts_on,
+    ends_before: new.ends_before,
+  }
+
+  Created(record(edit tx, secretary, fact))
+}
+
+fn strike_out(secretary: Secretary, edit tx: Tx, id: Int) { _ = void(edit tx, secretary, id) }
+
+data Circumstance is Json, Row {
+  id: Int,
+  resident_id: Int,
+  kind: Kind,
+  level: Level?,
+  detail: Text,
+  starts_on: Date,
+  ends_before: Date?,
+  replaces: Int?,
+  recorded_at: Moment,
+  voided_at: Moment?,
+}
+
+data Filter is http.Query { resident_id: Int? = none }
+
+fn list_circumstances(
+  caller: Caller,
+  edit tx: Tx,
+  filter: Filter,
+  paging: Paging,
+) -> Page<Circumstance> {
+  var rows = access.visible_circumstances(caller)
+  if filter.resident_id is some(id) { rows = rows.where("resident_id = {id}") }
+  tx.page<Circumstance>(rows, "id", paging.page())
+}

@@ -1,0 +1,55 @@
+import keys
+import server/scenarios
+import ./scenes {
+  give_priority, new_household, new_resident, new_tenant, secretary, suspend, with_server,
+}
+
+with scenarios
+with Keys, keys.KeyChecks = scenes.test_keys()
+
+test "a circumstance is shown only to the secretary and the resident that it names" {
+  with_server(() => {
+    ann = new_tenant("ann")
+    al = new_resident(ann.household_id, "al")
+    _ = give_priority(ann, "high", "2027-01-01")
+    _ = suspend(ann, "2027-02-01", "2027-02-10")
+    expect ann.client.get("/circumstances").text_at("items.1.level") == "high"
+    expect secretary().get("/circumstances?resident_id={ann.id}").int_at("items.size") == 3
+    expect secretary().get("/circumstances?resident_id={al.id}").int_at("items.size") == 0
+    expect al.client.get("/circumstances?resident_id={ann.id}").int_at("items.size") == 0
+  })
+}
+
+test "a priority needs the secretary, a resident, evidence and dates in order" {
+  with_server(() => {
+    ann = new_household("ann")
+    path = "/residents/{ann.id}/priorities"
+    body =
+      `{"level":"high","evidence":"letter","starts_on":"2027-01-01","ends_before":"2027-01-02"}`
+    expect ann.client.post(path, body).status() == 403
+    expect secretary().post("/residents/99/priorities", body).status() == 404
+    expect secretary().post(path, body.replace("letter", "")).status() == 400
+    expect secretary().post(path, body.replace("01-02", "01-01")).status() == 400
+    expect secretary().post(path, body).status() == 201
+  })
+}
+
+test "a correction keeps what it replaced, and one that's refused changes nothing" {
+  with_server(() => {
+    ann = new_household("ann")
+    id = suspend(ann, "2027-02-01")
+    path = "/circumstances/{id}/correct"
+    body = `{"starts_on":"2027-02-01","ends_before":"2027-02-05"}`
+    expect secretary().post(path, body.replace("02-05", "01-05")).status() == 400
+    corrected = secretary().post(path, body).int_at("id")
+    expect secretary().post(path, body).status() == 404
+
+    listed = ann.client.get("/circumstances")
+    expect listed.text_at("items.0.voided_at").starts_with("2027-03-01")
+    expect listed.int_at("items.1.replaces") == id
+    expect listed.text_at("items.1.ends_before") == "2027-02-05"
+
+    expect secretary().delete("/circumstances/{corrected}").status() == 204
+    expect secretary().delete("/circumstances/{corrected}").status() == 404
+  })
+}
