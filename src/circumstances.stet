@@ -12,7 +12,7 @@ import server/verbs { Verbs }
 import ./access { Caller, Secretary }
 import ./calendar { GivenDate }
 import ./households { Added, Name, Paging }
-import ./points { Level }
+import ./points { Level, Span }
 
 pub fn add_routes(edit router: http.Router<Text>) {
   router.change("POST /residents/:id/tenancies", add_tenancy)
@@ -20,6 +20,7 @@ pub fn add_routes(edit router: http.Router<Text>) {
   router.change("POST /residents/:id/suspensions", add_suspension)
   router.query("GET /circumstances", list_circumstances)
   router.change("POST /circumstances/:id/correct", correct_dates)
+  router.change("POST /circumstances/:id/move", move_flat)
   router.change("DELETE /circumstances/:id", strike_out)
 }
 
@@ -36,6 +37,14 @@ data Fact is Row {
   starts_on: Date,
   ends_before: Date?,
   replaces: Int? = none,
+}
+
+fn Fact.during(self, days: Span) -> Fact {
+  Fact {
+    ..self,
+    starts_on: Date.from_day_number(days.start),
+    ends_before: days.end.map(day => Date.from_day_number(day)),
+  }
 }
 
 fn record(edit tx: Tx, secretary: Secretary, fact: Fact) -> Added {
@@ -109,6 +118,25 @@ fn correct_dates(secretary: Secretary, edit tx: Tx, id: Int, new: NewDates) -> C
   }
 
   Created(record(edit tx, secretary, fact))
+}
+
+data Move is Json { flat: Name, moved_on: GivenDate }
+
+// The new tenancy takes over on the day that the old one stops, so no day falls between them.
+fn move_flat(secretary: Secretary, edit tx: Tx, id: Int, move: Move) -> Created<Added> {
+  tenancy = void(edit tx, secretary, id)
+  if tenancy.kind != :tenancy {
+    fail error.conflict("that isn't a tenancy", code: "not_a_tenancy")
+  }
+
+  days = calendar.span(tenancy.starts_on, tenancy.ends_before)
+  (before, after) = days.split_at(move.moved_on.day_number()) else fail error.conflict(
+    "a move has to be during the tenancy, after its first day",
+    code: "outside_tenancy",
+  )
+
+  _ = record(edit tx, secretary, tenancy.during(before))
+  Created(record(edit tx, secretary, Fact { ..tenancy.during(after), detail: move.flat }))
 }
 
 fn strike_out(secretary: Secretary, edit tx: Tx, id: Int) { _ = void(edit tx, secretary, id) }

@@ -1,7 +1,8 @@
 import keys
 import server/scenarios
 import ./scenes {
-  give_priority, new_household, new_resident, new_tenant, secretary, suspend, with_server,
+  give_priority, give_tenancy, new_household, new_resident, new_tenant, secretary, suspend,
+  with_server,
 }
 
 with scenarios
@@ -51,5 +52,23 @@ test "a correction keeps what it replaced, and one that's refused changes nothin
 
     expect secretary().delete("/circumstances/{corrected}").status() == 204
     expect secretary().delete("/circumstances/{corrected}").status() == 404
+  })
+}
+
+test "a move leaves no gap between the two tenancies" {
+  with_server(() => {
+    ann = new_household("ann")
+    path = "/circumstances/{give_tenancy(ann, "2027-01-01", "2027-06-01")}/move"
+    body = `{"flat":"9C","moved_on":"2027-02-01"}`
+    expect secretary().post(path, body.replace("02-01", "01-01")).status() == 409
+    expect secretary().post(path, body.replace("02-01", "06-01")).status() == 409
+    expect secretary().post(path, body).status() == 201
+
+    listed = ann.client.get("/circumstances")
+    expect listed.contains(`"detail":"4A","starts_on":"2027-01-01","ends_before":"2027-02-01"`)
+    expect listed.contains(`"detail":"9C","starts_on":"2027-02-01","ends_before":"2027-06-01"`)
+
+    suspension = suspend(ann, "2027-01-01")
+    expect secretary().post("/circumstances/{suspension}/move", body).status() == 409
   })
 }

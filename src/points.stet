@@ -165,3 +165,50 @@ pub fn total(history: [Stretch], today: Day) -> Int {
 
   statement(history, today).sum(run => run.points())
 }
+
+// ## Moving
+// A move splits a tenancy in two.
+
+// Returns the days before `day`, and the rest. It's none if either part would be empty.
+pub fn Span.split_at(self, day: Day) -> (Span, Span)? {
+  claim (result is not none) == (@covers(day - 1) and @covers(day))
+
+  if day == @start or not @covers(day) { return none }
+  (Span { start: @start, end: day }, Span { start: day, end: @end })
+}
+
+pub spec fn say_the_same(first: [Period], second: [Period]) -> Bool {
+  every effect: Effect {
+    every day: Day { applies(first, effect, day) == applies(second, effect, day) }
+  }
+}
+
+pub proof fn a_move_changes_no_day(
+  before: [Period],
+  after: [Period],
+  others: [Period],
+  tenancy: Span,
+  day: Day,
+) {
+  require before == others + [Period { days: tenancy, effect: :tenancy }]
+  require tenancy.split_at(day) is some((old_flat, new_flat))
+    and after
+      == others
+        + [Period { days: old_flat, effect: :tenancy }, Period { days: new_flat, effect: :tenancy }]
+  claim say_the_same(before, after)
+}
+
+pub proof fn same_days_same_points(before: [Stretch], after: [Stretch], today: Day) {
+  require before.size == after.size
+  require every i in 0..before.size {
+    before[i].days == after[i].days and say_the_same(before[i].periods, after[i].periods)
+  }
+
+  claim earned_before(before, today) == earned_before(after, today)
+  decreases today - first_day
+
+  if today > first_day {
+    same_days_same_points(before, after, today - 1)
+    prove every i in 0..before.size { before[i].rate_on(today - 1) == after[i].rate_on(today - 1) }
+  }
+}
