@@ -1,0 +1,106 @@
+// Who is eligible, and who comes first.
+import json { Json }
+import sql { Row }
+import ./points { Day, Period, Stretch }
+
+// A household's earliest open application. The id orders those that were made on the same day.
+pub data Applied { day: Day, application_id: Int }
+
+// A household that's waiting. `periods` are its own circumstances.
+pub data Candidate {
+  household_id: Int,
+  applied: Applied,
+  history: List<Stretch>,
+  periods: List<Period>,
+  has_offer: Bool = false,
+  has_declined: Bool = false,
+}
+
+// Why a household can't be offered a vacancy.
+pub type Bar = no_tenancy | suspended | has_offer | declined
+pub Bar is Json
+pub Bar is Row
+
+pub spec fn Candidate.is_eligible(self, today: Day) -> Bool {
+  points.applies(@periods, :tenancy, today)
+    and not points.applies(@periods, :suspension, today)
+    and not @has_offer
+    and not @has_declined
+}
+
+// The bars that also stop a household from accepting an offer that it already has.
+pub fn circumstance_bar(periods: [Period], today: Day) -> Bar? {
+  if not points.applies(periods, :tenancy, today) { return :no_tenancy }
+  if points.applies(periods, :suspension, today) { :suspended } else { none }
+}
+
+fn Candidate.bar(self, today: Day) -> Bar? {
+  if @has_declined { return :declined }
+  if @has_offer { :has_offer } else { circumstance_bar(@periods, today) }
+}
+
+// All that decides the order.
+pub data Score { points: Int, applied: Applied }
+
+pub fn Score.is_ahead_of(self, other: Score) -> Bool {
+  if @points != other.points { return @points > other.points }
+  if @applied.day != other.applied.day { return @applied.day < other.applied.day }
+  @applied.application_id < other.applied.application_id
+}
+
+pub data Standing { household_id: Int, score: Score, bar: Bar?, history: List<Stretch> }
+
+pub fn Candidate.standing(self, today: Day) -> Standing {
+  claim result.household_id == @household_id and result.score.applied == @applied
+  claim result.score.points == points.earned_before(@history, today)
+  claim (result.bar is none) == @is_eligible(today)
+
+  score = Score { points: points.total(@history, today), applied: @applied }
+  Standing { household_id: @household_id, score, bar: @bar(today), history: @history }
+}
+
+// A barred household keeps its place in `standings`. `first` is the best of the others.
+pub data Ranking { standings: List<Standing>, first: Standing? }
+
+pub fn rank(candidates: [Candidate], today: Day) -> Ranking {
+  // Everyone is listed, and nobody is listed below a household that they're ahead of.
+  claim result.standings.size == candidates.size
+  claim every candidate in candidates {
+    any standing in result.standings { standing.household_id == candidate.household_id }
+  }
+
+  claim every i in 0..result.standings.size {
+    every j in 0..i {
+      not result.standings[i].score.is_ahead_of(result.standings[j].score)
+    }
+  }
+
+  // A space never stands empty while someone is eligible, and never goes to anyone who isn't.
+  claim (result.first is not none) == any candidate in candidates { candidate.is_eligible(today) }
+  claim if result.first is some(first) {
+    any candidate in candidates {
+      candidate.is_eligible(today)
+        and candidate.household_id == first.household_id
+        and candidate.applied == first.score.applied
+        and points.earned_before(candidate.history, today) == first.score.points
+    }
+  }
+
+  // Nobody eligible has more points, or as many and an earlier application.
+  claim every rival in candidates {
+    if result.first is some(first) and rival.is_eligible(today) {
+      points.earned_before(rival.history, today) < first.score.points
+        or (points.earned_before(rival.history, today) == first.score.points
+          and is_no_later(first.score.applied, rival.applied))
+    }
+  }
+
+  var standings = candidates.map(candidate => candidate.standing(today))
+  standings.sort_with((one, other) => one.score.is_ahead_of(other.score))
+  first = standings.first_where(standing => standing.bar is none)
+  Ranking { first, standings }
+}
+
+spec fn is_no_later(one: Applied, other: Applied) -> Bool {
+  one.day < other.day or (one.day == other.day and one.application_id <= other.application_id)
+}
