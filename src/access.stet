@@ -77,6 +77,13 @@ Circumstances is tables.Shared {
   fixed = ["resident_id", "kind", "level", "detail", "starts_on", "ends_before", "recorded_at"]
 }
 
+pub type Applications {}
+
+Applications is tables.Shared {
+  name = "application"
+  fixed = ["resident_id", "kind", "applied_on", "recorded_at"]
+}
+
 // ## What the secretary may change
 
 pub fn households(_: Secretary) -> Table<Households> { Households.rows() }
@@ -105,4 +112,12 @@ pub fn visible_stays(caller: Caller) -> Rows<Stays> {
 pub fn visible_circumstances(caller: Caller) -> Rows<Circumstances> {
   :resident(me) = caller.person else return Circumstances.rows().read_only()
   Circumstances.rows().where("resident_id = {me.resident_id}").read_only()
+}
+
+// ## What a resident may change too
+
+pub fn applications(caller: Caller) -> Table<Applications> {
+  Applications.rows().where(
+    "resident_id in (select stay.resident_id from {visible_stays(caller)} where stay.ends_before is null)"
+  )
 }

@@ -53,5 +53,20 @@ pub Migrations is db.Schema {
         create index circumstance_by_resident on circumstance (resident_id, id)
         """,
     ),
+    db.step(
+      "create_application",
+      """
+        create table application (
+          id bigserial primary key,
+          resident_id bigint not null references resident,
+          kind text not null,
+          applied_on date not null,
+          recorded_at timestamptz not null default now(),
+          outcome text,
+          closed_at timestamptz check ((closed_at is null) = (outcome is null)));
+        create unique index waits_once on application (resident_id, kind) where outcome is null;
+        create index application_by_resident on application (resident_id, recorded_at)
+        """,
+    ),
   ]
 }

@@ -39,6 +39,14 @@ pub fn check_exists(edit tx: Tx, secretary: Secretary, id: Int) {
   _ = error.found(tx.find<Household>(access.households(secretary), id))
 }
 
+// Those who are in the household now.
+pub fn resident_ids(edit tx: Tx, caller: Caller, id: Int) -> List<Int> {
+  tx.all<Int>("""
+    select resident_id from {access.visible_stays(caller)}
+    where household_id = {id} and ends_before is null order by resident_id
+    """)
+}
+
 fn list_households(caller: Caller, edit tx: Tx, paging: Paging) -> Page<Household> {
   tx.page<Household>(access.visible_households(caller), "id", paging.page())
 }

@@ -10,6 +10,7 @@ import server/config
 import server/db { Db }
 import server/http
 import ./access { Role }
+import ./applications
 import ./circumstances
 import ./database
 import ./households
@@ -17,6 +18,7 @@ import ./households
 fn add_routes(edit router: http.Router<Text>) {
   households.add_routes(edit router)
   circumstances.add_routes(edit router)
+  applications.add_routes(edit router)
   router.health("/healthz", () => true)
 }
 

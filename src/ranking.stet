@@ -97,7 +97,7 @@ pub fn rank(candidates: [Candidate], today: Day) -> Ranking {
 
   var standings = candidates.map(candidate => candidate.standing(today))
   standings.sort_with((one, other) => one.score.is_ahead_of(other.score))
-  first = standings.first_where(standing => standing.bar is none)
+  first = copy standings.first_where(standing => standing.bar is none)
   Ranking { first, standings }
 }
 

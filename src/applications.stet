@@ -1,0 +1,84 @@
+// Households apply for a kind of space. An application has a row for each resident, so that each
+// takes their own waiting days with them if the household changes.
+import error
+import json { Json }
+import sql { Row }
+import server/db { Tx }
+import server/http
+import server/row
+import server/verbs { Verbs }
+import ./access { Caller }
+import ./calendar { GivenDate }
+import ./households
+
+pub fn add_routes(edit router: http.Router<Text>) {
+  router.change("POST /households/:id/applications", apply)
+  router.change("DELETE /households/:id/applications/:kind", withdraw)
+}
+
+// There's a separate list for each.
+pub type SpaceKind = garage | storage
+pub SpaceKind is Json
+pub SpaceKind is Row
+
+// Closed applications are kept, so this stops a resident from filling the database with them.
+const max_applications_a_day = 20
+
+// The secretary gives `applied_on` to enter an application that was made on paper.
+data NewApplication is Json { kind: SpaceKind, applied_on: GivenDate? }
+
+fn apply(caller: Caller, edit tx: Tx, id: Int, new: NewApplication) {
+  households.check_visible(edit tx, caller, id)
+  if new.applied_on is not none and caller.person is not :secretary {
+    fail error.forbidden("only the secretary may date an application")
+  }
+
+  applied_on = new.applied_on else calendar.today()
+  calendar.check_not_future("applied_on", applied_on)
+
+  residents = households.resident_ids(edit tx, caller, id)
+  if residents.is_empty() {
+    fail error.conflict("nobody is in that household", code: "no_residents")
+  }
+
+  applications = access.applications(caller)
+  recent = row.required(tx.one<Int>("""
+    select count(*) from {applications}
+    where resident_id = any({residents}) and recorded_at > now() - {24h}
+    """))
+  if recent >= max_applications_a_day * residents.size {
+    fail error.new(429, "that household has applied too often today", code: "too_many_applications")
+  }
+
+  added = tx.execute_and_count("""
+    insert into {applications} (resident_id, kind, applied_on)
+    select unnest({residents}::bigint[]), {new.kind}, {applied_on}::date
+    on conflict do nothing
+    """)
+  if added < residents.size {
+    fail error.conflict("that household is already waiting", code: "already_waiting")
+  }
+}
+
+fn withdraw(caller: Caller, edit tx: Tx, id: Int, kind: SpaceKind) {
+  if not close(edit tx, caller, id, kind, :withdrawn) { fail error.not_found() }
+}
+
+pub type Outcome = withdrawn | has_space
+pub Outcome is Row
+
+// Takes a household off a list, which ends its points there. Returns false if it wasn't on it.
+pub fn close(
+  edit tx: Tx,
+  caller: Caller,
+  household_id: Int,
+  kind: SpaceKind,
+  outcome: Outcome,
+) -> Bool {
+  residents = households.resident_ids(edit tx, caller, household_id)
+  closed = tx.execute_and_count("""
+    update {access.applications(caller)} set outcome = {outcome}, closed_at = now()
+    where resident_id = any({residents}) and kind = {kind} and outcome is null
+    """)
+  closed > 0
+}
