@@ -56,6 +56,8 @@ pub Caller is verbs.Caller<Text> {
   }
 }
 
+pub fn as_caller(_: Secretary) -> Caller { Caller { person: :secretary } }
+
 // ## Tables
 // Residents change households, so no row has one fixed owner.
 
@@ -121,3 +123,14 @@ pub fn applications(caller: Caller) -> Table<Applications> {
     "resident_id in (select stay.resident_id from {visible_stays(caller)} where stay.ends_before is null)"
   )
 }
+
+// ## The whole block
+// Ranking takes everyone's rows, whoever asked. package.stet says which modules may have them.
+
+pub check Block {}
+
+pub fn whole_block() -> Block { Block {} }
+
+pub fn Block.stays(self) -> Rows<Stays> { Stays.rows().read_only() }
+pub fn Block.circumstances(self) -> Rows<Circumstances> { Circumstances.rows().read_only() }
+pub fn Block.applications(self) -> Rows<Applications> { Applications.rows().read_only() }

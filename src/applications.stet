@@ -3,11 +3,12 @@
 import error
 import json { Json }
 import sql { Row }
+import time { Date }
 import server/db { Tx }
 import server/http
 import server/row
 import server/verbs { Verbs }
-import ./access { Caller }
+import ./access { Caller, Secretary }
 import ./calendar { GivenDate }
 import ./households
 
@@ -81,4 +82,24 @@ pub fn close(
     where resident_id = any({residents}) and kind = {kind} and outcome is null
     """)
   closed > 0
+}
+
+data Wait is Row { resident_id: Int, kind: SpaceKind, applied_on: Date }
+
+// Has everyone in a household wait for whatever any of them does. A newcomer's wait starts on the
+// first day that they and someone who was waiting were both in it, so it adds no points.
+pub fn share_within(edit tx: Tx, secretary: Secretary, household_id: Int) {
+  (applications, stays) =
+    (access.applications(access.as_caller(secretary)), access.stays(secretary))
+  missing = tx.all<Wait>("""
+    select newcomer.resident_id, kind,
+      min(greatest(newcomer.starts_on, stay.starts_on, applied_on)) as applied_on
+    from {applications} join {stays} using (resident_id) join {stays} newcomer using (household_id)
+    where household_id = {household_id} and outcome is null
+      and stay.ends_before is null and newcomer.ends_before is null
+    group by newcomer.resident_id, kind
+    having bool_and(application.resident_id <> newcomer.resident_id)
+    order by newcomer.resident_id, kind
+    """)
+  for wait in missing { tx.insert(applications, wait) }
 }

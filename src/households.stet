@@ -10,6 +10,7 @@ import server/owned
 import server/row
 import server/verbs { Verbs }
 import ./access { Caller, Secretary }
+import ./applications
 import ./calendar { GivenDate }
 
 pub fn add_routes(edit router: http.Router<Text>) {
@@ -95,6 +96,7 @@ fn add_resident(secretary: Secretary, edit tx: Tx, id: Int, new: NewResident) ->
     insert into {access.stays(secretary)} (resident_id, household_id, starts_on)
     values ({resident.id}, {id}, {new.joined_on})
     """)
+  applications.share_within(edit tx, secretary, id)
   Created(resident)
 }
 

@@ -14,11 +14,13 @@ import ./applications
 import ./circumstances
 import ./database
 import ./households
+import ./lists
 
 fn add_routes(edit router: http.Router<Text>) {
   households.add_routes(edit router)
   circumstances.add_routes(edit router)
   applications.add_routes(edit router)
+  lists.add_routes(edit router)
   router.health("/healthz", () => true)
 }
 

@@ -15,7 +15,11 @@ pub fn test_keys() -> FakeKeys {
   FakeKeys.with_keys([("DATABASE_URL", "".bytes), ("SECRETARY_TOKEN", secretary_token.bytes)])
 }
 
-pub fn with_server(scene: fn()) { test_db.run(main.main, database.Migrations.steps, scene) }
+pub fn with_settings(settings: [Str], scene: fn()) {
+  test_db.run(main.main, database.Migrations.steps, settings: settings, scene)
+}
+
+pub fn with_server(scene: fn()) { with_settings([], scene) }
 
 pub fn with_token(name: Str, token: Str) -> TestClient {
   as_user(name).with_header("authorization", "Bearer {token}")
@@ -76,4 +80,21 @@ pub fn suspend(resident: Resident, starts_on: Str, ends_before: Str? = none) -> 
     .put("ends_before", ends_before)
     .finish()
   secretary().post("/residents/{resident.id}/suspensions", body).int_at("id")
+}
+
+// Enters a paper application for a garage.
+pub fn apply_on(resident: Resident, applied_on: Str) {
+  body = json.object().put("kind", "garage").put("applied_on", applied_on).finish()
+  expect secretary().post("/households/{resident.household_id}/applications", body).status() == 204
+}
+
+pub fn new_applicant(name: Str, applied_on: Str) -> Resident {
+  resident = new_tenant(name)
+  apply_on(resident, applied_on)
+  resident
+}
+
+pub fn garage_points(resident: Resident) -> Int {
+  household_id = resident.client.get("/households").int_at("items.0.id")
+  resident.client.get("/households/{household_id}/applications/garage").int_at("points")
 }

@@ -1,0 +1,75 @@
+// Today's order, and how a household's points add up.
+import error
+import json { Json }
+import time { Date }
+import server/db { Tx }
+import server/http
+import server/verbs { Verbs }
+import ./access { Caller }
+import ./applications { SpaceKind }
+import ./calendar
+import ./households
+import ./points
+import ./ranking { Bar, Standing }
+import ./register
+
+pub fn add_routes(edit router: http.Router<Text>) {
+  router.query("GET /lists/:kind", show_list)
+  router.query("GET /households/:id/applications/:kind", show_statement)
+}
+
+// What any resident may know of a household. It has no names, and no reasons.
+pub data Place {
+  place: Int,
+  household_id: Int,
+  points: Int,
+  applied_on: Date,
+  application_id: Int,
+  is_eligible: Bool,
+}
+
+pub fn places(standings: [Standing]) -> List<Place> {
+  List.filled_by(standings.size, i => {
+    standing = standings[i]
+    Place {
+      place: i + 1,
+      household_id: standing.household_id,
+      points: standing.score.points,
+      applied_on: Date.from_day_number(standing.score.applied.day),
+      application_id: standing.score.applied.application_id,
+      is_eligible: standing.bar is none,
+    }
+  })
+}
+
+data WaitingList is Json { day: Date, ranking: List<Place> }
+
+fn show_list(_: Caller, edit tx: Tx, kind: SpaceKind) -> WaitingList {
+  day = calendar.today()
+  ranked = ranking.rank(register.candidates(edit tx, kind), day.day_number())
+  WaitingList { day, ranking: places(ranked.standings) }
+}
+
+pub data Line { starts_on: Date, ends_before: Date, rate: Int, points: Int }
+pub data Statement { day: Date, applied_on: Date, points: Int, bar: Bar?, lines: List<Line> }
+pub Statement is Json
+
+pub fn statement(standing: Standing, day: Date) -> Statement {
+  lines = points.statement(standing.history, day.day_number()).map(run => Line {
+    starts_on: Date.from_day_number(run.start),
+    ends_before: Date.from_day_number(run.end),
+    rate: run.rate,
+    points: run.points(),
+  })
+
+  applied_on = Date.from_day_number(standing.score.applied.day)
+  Statement { day, applied_on, points: standing.score.points, bar: standing.bar, lines }
+}
+
+fn show_statement(caller: Caller, edit tx: Tx, id: Int, kind: SpaceKind) -> Statement {
+  households.check_visible(edit tx, caller, id)
+  day = calendar.today()
+  candidates = register.candidates(edit tx, kind)
+  candidate = candidates.first_where(each => each.household_id == id) else fail error.not_found()
+  statement(candidate.standing(day.day_number()), day)
+}

@@ -1,0 +1,100 @@
+// Reads the waiting households out of the database, as the rules in points and ranking need them.
+import sql { Row }
+import time { Date }
+import server/db { Tx }
+import ./access
+import ./applications { SpaceKind }
+import ./calendar
+import ./circumstances
+import ./points { Effect, Level, Period, Stretch }
+import ./ranking { Applied, Candidate }
+
+// Each household's circumstances: those of its residents, for as long as they were in it.
+pub type Periods { by_household: Map<Int, List<Period>> }
+
+pub fn Periods.of(self, household_id: Int) -> List<Period> {
+  copy @by_household.get(household_id) else []
+}
+
+data PeriodRow is Row {
+  household_id: Int,
+  kind: circumstances.Kind,
+  level: Level?,
+  starts_on: Date,
+  ends_before: Date?,
+}
+
+fn PeriodRow.period(self) -> Period {
+  effect: Effect = match @kind {
+    :tenancy => :tenancy
+    :suspension => :suspension
+    :priority => :priority(@level else panic("the table requires a priority to have a level"))
+  }
+
+  Period { days: calendar.span(@starts_on, @ends_before), effect }
+}
+
+pub fn periods(edit tx: Tx) -> Periods {
+  block = access.whole_block()
+  rows = tx.all<PeriodRow>("""
+    select household_id, kind, level,
+      greatest(stay.starts_on, circumstance.starts_on) as starts_on,
+      least(stay.ends_before, circumstance.ends_before) as ends_before
+    from {block.circumstances()} join {block.stays()} using (resident_id)
+    where voided_at is null and daterange(stay.starts_on, stay.ends_before)
+      && daterange(circumstance.starts_on, circumstance.ends_before)
+    order by circumstance.id, stay.id
+    """)
+
+  var by_household = Map<Int, List<Period>>()
+  for found in rows {
+    by_household.get_or_insert(found.household_id, []).push(found.period())
+  }
+
+  Periods { by_household }
+}
+
+// The part of an open application that its resident spent in the household `waited_in`.
+data WaitRow is Row {
+  household_id: Int,
+  application_id: Int,
+  applied_on: Date,
+  waited_in: Int,
+  starts_on: Date,
+  ends_before: Date?,
+}
+
+pub fn candidates(edit tx: Tx, kind: SpaceKind) -> List<Candidate> {
+  block = access.whole_block()
+  known = periods(edit tx)
+  rows = tx.all<WaitRow>("""
+    select home.household_id, application.id as application_id, applied_on,
+      stay.household_id as waited_in, greatest(stay.starts_on, applied_on) as starts_on,
+      stay.ends_before
+    from {block.applications()}
+      join {block.stays()} home using (resident_id)
+      join {block.stays()} using (resident_id)
+    where kind = {kind} and outcome is null and home.ends_before is null
+      and daterange(stay.starts_on, stay.ends_before) && daterange(applied_on, null)
+    order by applied_on, application.id, stay.id
+    """)
+
+  var waiting = Map<Int, Candidate>()
+  for found in rows {
+    // The rows are in order, so a household's first has its earliest application.
+    edit candidate = waiting.get_or_insert_by(found.household_id, () => Candidate {
+      household_id: found.household_id,
+      applied: Applied { day: found.applied_on.day_number(), application_id: found.application_id },
+      history: [],
+      periods: known.of(found.household_id),
+    })
+
+    candidate.history.push_unique(Stretch {
+      household_id: found.waited_in,
+      days: calendar.span(found.starts_on, found.ends_before),
+      periods: known.of(found.waited_in),
+    })
+  }
+
+  waiting.values()
+}
