@@ -86,14 +86,27 @@ Applications is tables.Shared {
   fixed = ["resident_id", "kind", "applied_on", "recorded_at"]
 }
 
+pub type Spaces {}
+Spaces is tables.Shared { name = "space" }
+
+pub type Vacancies {}
+Vacancies is tables.Shared { name = "vacancy" }
+
 // ## What the secretary may change
 
 pub fn households(_: Secretary) -> Table<Households> { Households.rows() }
 pub fn residents(_: Secretary) -> Table<Residents> { Residents.rows() }
 pub fn stays(_: Secretary) -> Table<Stays> { Stays.rows() }
 pub fn circumstances(_: Secretary) -> Table<Circumstances> { Circumstances.rows() }
+pub fn spaces(_: Secretary) -> Table<Spaces> { Spaces.rows() }
+pub fn vacancies(_: Secretary) -> Table<Vacancies> { Vacancies.rows() }
 
-// ## What a caller may see
+// ## What every caller may see
+
+pub fn visible_spaces(_: Caller) -> Rows<Spaces> { Spaces.rows().read_only() }
+pub fn visible_vacancies(_: Caller) -> Rows<Vacancies> { Vacancies.rows().read_only() }
+
+// ## What is private
 // The secretary sees every row, and a resident those of their own household.
 
 pub fn visible_households(caller: Caller) -> Rows<Households> {

@@ -11,6 +11,7 @@ import server/verbs { Verbs }
 import ./access { Caller, Secretary }
 import ./calendar { GivenDate }
 import ./households
+import ./spaces
 
 pub fn add_routes(edit router: http.Router<Text>) {
   router.change("POST /households/:id/applications", apply)
@@ -42,6 +43,10 @@ fn apply(caller: Caller, edit tx: Tx, id: Int, new: NewApplication) {
     fail error.conflict("nobody is in that household", code: "no_residents")
   }
 
+  if spaces.kinds_held(edit tx, caller, id).has(new.kind) {
+    fail error.conflict("that household already has such a space", code: "has_space")
+  }
+
   applications = access.applications(caller)
   recent = row.required(tx.one<Int>("""
     select count(*) from {applications}
@@ -59,6 +64,15 @@ fn apply(caller: Caller, edit tx: Tx, id: Int, new: NewApplication) {
   if added < residents.size {
     fail error.conflict("that household is already waiting", code: "already_waiting")
   }
+}
+
+pub fn is_waiting(edit tx: Tx, caller: Caller, household_id: Int, kind: SpaceKind) -> Bool {
+  residents = households.resident_ids(edit tx, caller, household_id)
+  open = tx.all<Int>("""
+    select id from {access.applications(caller)}
+    where resident_id = any({residents}) and kind = {kind} and outcome is null
+    """)
+  not open.is_empty()
 }
 
 fn withdraw(caller: Caller, edit tx: Tx, id: Int, kind: SpaceKind) {

@@ -68,5 +68,23 @@ pub Migrations is db.Schema {
         create index application_by_resident on application (resident_id, recorded_at)
         """,
     ),
+    db.step(
+      "create_space",
+      """
+        create table space (
+          id bigserial primary key,
+          name text not null unique,
+          kind text not null,
+          held_by bigint references household);
+        create index space_by_holder on space (held_by);
+        create table vacancy (
+          id bigserial primary key,
+          space_id bigint not null references space,
+          freed_on date not null,
+          given_up_by bigint references household,
+          is_open boolean not null default true);
+        create unique index vacant_once on vacancy (space_id) where is_open
+        """,
+    ),
   ]
 }

@@ -15,12 +15,14 @@ import ./circumstances
 import ./database
 import ./households
 import ./lists
+import ./spaces
 
 fn add_routes(edit router: http.Router<Text>) {
   households.add_routes(edit router)
   circumstances.add_routes(edit router)
   applications.add_routes(edit router)
   lists.add_routes(edit router)
+  spaces.add_routes(edit router)
   router.health("/healthz", () => true)
 }
 
