@@ -9,6 +9,7 @@ import server/db { Tx }
 import server/http
 import server/tables
 import server/verbs
+import ./lists { Place }
 
 // ## Callers
 
@@ -92,6 +93,12 @@ Spaces is tables.Shared { name = "space" }
 pub type Vacancies {}
 Vacancies is tables.Shared { name = "vacancy" }
 
+pub type Offers {}
+Offers is tables.Shared { name = "offer" }
+
+pub type Entries {}
+Entries is tables.Shared { name = "offer_entry" }
+
 // ## What the secretary may change
 
 pub fn households(_: Secretary) -> Table<Households> { Households.rows() }
@@ -105,6 +112,14 @@ pub fn vacancies(_: Secretary) -> Table<Vacancies> { Vacancies.rows() }
 
 pub fn visible_spaces(_: Caller) -> Rows<Spaces> { Spaces.rows().read_only() }
 pub fn visible_vacancies(_: Caller) -> Rows<Vacancies> { Vacancies.rows().read_only() }
+pub fn visible_offers(_: Caller) -> Rows<Offers> { Offers.rows().read_only() }
+
+pub fn visible_places(_: Caller, offer_id: Int) -> Rows<Place> {
+  """
+    select place, household_id, points, applied_on, application_id, bar is null as is_eligible
+    from {Entries.rows()} where offer_id = {offer_id}
+    """
+}
 
 // ## What is private
 // The secretary sees every row, and a resident those of their own household.
@@ -121,6 +136,11 @@ pub fn visible_residents(caller: Caller) -> Rows<Residents> {
 pub fn visible_stays(caller: Caller) -> Rows<Stays> {
   :resident(me) = caller.person else return Stays.rows().read_only()
   Stays.rows().where("household_id = {me.household_id}").read_only()
+}
+
+pub fn visible_entries(caller: Caller) -> Rows<Entries> {
+  :resident(me) = caller.person else return Entries.rows().read_only()
+  Entries.rows().where("household_id = {me.household_id}").read_only()
 }
 
 // These have medical evidence in them, so even the rest of the household doesn't see them.
@@ -147,3 +167,7 @@ pub fn whole_block() -> Block { Block {} }
 pub fn Block.stays(self) -> Rows<Stays> { Stays.rows().read_only() }
 pub fn Block.circumstances(self) -> Rows<Circumstances> { Circumstances.rows().read_only() }
 pub fn Block.applications(self) -> Rows<Applications> { Applications.rows().read_only() }
+pub fn Block.spaces(self) -> Table<Spaces> { Spaces.rows() }
+pub fn Block.vacancies(self) -> Table<Vacancies> { Vacancies.rows() }
+pub fn Block.offers(self) -> Table<Offers> { Offers.rows() }
+pub fn Block.entries(self) -> Table<Entries> { Entries.rows() }

@@ -9,6 +9,7 @@ import server/http
 import server/row
 import server/verbs { Verbs }
 import ./access { Caller, Secretary }
+import ./allocation
 import ./calendar { GivenDate }
 import ./households
 import ./spaces
@@ -64,6 +65,8 @@ fn apply(caller: Caller, edit tx: Tx, id: Int, new: NewApplication) {
   if added < residents.size {
     fail error.conflict("that household is already waiting", code: "already_waiting")
   }
+
+  allocation.offer_vacancies(edit tx)
 }
 
 pub fn is_waiting(edit tx: Tx, caller: Caller, household_id: Int, kind: SpaceKind) -> Bool {

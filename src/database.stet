@@ -1,6 +1,8 @@
 // The tables. `stet test` checks every statement in the program against them.
 import server/db
+import server/db_rules
 import server/idempotency_sql
+import server/jobs_sql
 
 pub type Migrations {}
 
@@ -86,5 +88,55 @@ pub Migrations is db.Schema {
         create unique index vacant_once on vacancy (space_id) where is_open
         """,
     ),
+    jobs_sql.create_calls_table,
+
+    // An offer has an entry for each household that was on the list when it was made.
+    db.step(
+      "create_offer",
+      """
+        create table offer (
+          id bigserial primary key,
+          vacancy_id bigint not null references vacancy,
+          kind text not null,
+          household_id bigint not null references household,
+          made_on date not null,
+          list_size bigint not null,
+          status text not null default 'open');
+        create unique index one_taker on offer (vacancy_id) where status in ('open', 'accepted');
+        create unique index one_offer_each on offer (kind, household_id) where status = 'open';
+        create index offer_by_vacancy on offer (vacancy_id);
+        create table offer_entry (
+          offer_id bigint not null references offer,
+          place bigint not null,
+          household_id bigint not null references household,
+          points bigint not null,
+          applied_on date not null,
+          application_id bigint not null references application,
+          bar text,
+          history jsonb not null,
+          primary key (offer_id, household_id))
+        """,
+    ),
+    db_rules.always(
+      "offer_goes_to_first",
+      "offer",
+      """
+        household_id = (
+          select household_id from offer_entry where offer_id = offer.id and bar is null
+          order by points desc, applied_on, application_id limit 1)
+        and list_size = (select count(*) from offer_entry where offer_id = offer.id)
+        """,
+    ),
+    db_rules.on_update(
+      "offer_is_final",
+      "offer",
+      """
+        old.status = 'open'
+        and (new.vacancy_id, new.kind, new.household_id, new.made_on, new.list_size)
+          = (old.vacancy_id, old.kind, old.household_id, old.made_on, old.list_size)
+        """,
+    ),
+    db_rules.on_update("entry_is_final", "offer_entry", "false"),
+    db_rules.on_delete("entry_is_kept", "offer_entry", "false"),
   ]
 }

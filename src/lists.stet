@@ -1,6 +1,7 @@
 // Today's order, and how a household's points add up.
 import error
 import json { Json }
+import sql { Row }
 import time { Date }
 import server/db { Tx }
 import server/http
@@ -27,6 +28,8 @@ pub data Place {
   application_id: Int,
   is_eligible: Bool,
 }
+
+pub Place is Row
 
 pub fn places(standings: [Standing]) -> List<Place> {
   List.filled_by(standings.size, i => {

@@ -10,11 +10,13 @@ import server/config
 import server/db { Db }
 import server/http
 import ./access { Role }
+import ./allocation
 import ./applications
 import ./circumstances
 import ./database
 import ./households
 import ./lists
+import ./offers
 import ./spaces
 
 fn add_routes(edit router: http.Router<Text>) {
@@ -23,6 +25,8 @@ fn add_routes(edit router: http.Router<Text>) {
   applications.add_routes(edit router)
   lists.add_routes(edit router)
   spaces.add_routes(edit router)
+  offers.add_routes(edit router)
+  router.background(allocation.run)
   router.health("/healthz", () => true)
 }
 

@@ -98,3 +98,20 @@ pub fn garage_points(resident: Resident) -> Int {
   household_id = resident.client.get("/households").int_at("items.0.id")
   resident.client.get("/households/{household_id}/applications/garage").int_at("points")
 }
+
+pub fn add_garage(name: Str) -> Int {
+  body = json.object().put("name", name).put("kind", "garage").finish()
+  secretary().post("/spaces", body).int_at("id")
+}
+
+// Adds a garage, and returns the id of its vacancy.
+pub fn free_garage(name: Str) -> Int {
+  body = json.object().put("space_id", add_garage(name)).finish()
+  secretary().post("/vacancies", body).int_at("id")
+}
+
+// The households that have an open offer, in the order that those were made.
+pub fn offered_to() -> List<Int> {
+  listed = secretary().get("/offers?status=open")
+  List.filled_by(listed.int_at("items.size"), i => listed.int_at("items.{i}.household_id"))
+}

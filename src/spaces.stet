@@ -7,6 +7,7 @@ import server/db { Page, Tx }
 import server/http { Created }
 import server/verbs { Verbs }
 import ./access { Caller, Secretary }
+import ./allocation
 import ./applications { SpaceKind }
 import ./calendar
 import ./households { Added, Name, Paging }
@@ -86,5 +87,6 @@ fn add_vacancy(secretary: Secretary, edit tx: Tx, new: NewVacancy) -> Created<Va
     on conflict do nothing returning *
     """)
     else fail error.conflict("that space is already vacant", code: "already_vacant")
+  allocation.offer_vacancies(edit tx)
   Created(vacancy)
 }

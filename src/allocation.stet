@@ -1,0 +1,94 @@
+// Offers each vacancy to whoever is first, and saves all that the choice was based on.
+import json
+import sql { Row }
+import time { Date }
+import server/db { Tx }
+import server/jobs_sql
+import server/row
+import ./access
+import ./applications { SpaceKind }
+import ./calendar
+import ./points { Stretch }
+import ./ranking { Applied, Bar, Score, Standing }
+import ./register
+
+// A household can become eligible with no request, as when its suspension runs out.
+pub fn run() {
+  jobs_sql.every("offer vacancies", 1m, tx => offer_vacancies(edit tx))
+}
+
+data Unoffered is Row { id: Int, declined_by: List<Int> }
+
+// The oldest vacancy goes first. One that nobody is eligible for is left for a later call.
+pub fn offer_vacancies(edit tx: Tx) {
+  (block, day) = (access.whole_block(), calendar.today())
+  offers = block.offers()
+  for kind in SpaceKind.all {
+    vacancies = tx.all<Unoffered>("""
+      select vacancy.id, array(
+        select household_id from {offers} where vacancy_id = vacancy.id and status = 'declined'
+      ) as declined_by
+      from {block.vacancies()} join {block.spaces()} on space.id = space_id
+      where is_open and space.kind = {kind}
+        and not exists (select 1 from {offers} where vacancy_id = vacancy.id and status = 'open')
+      order by vacancy.id
+      """)
+    if vacancies.is_empty() { continue }
+
+    var candidates = register.candidates(edit tx, kind)
+    var offered =
+      tx.all<Int>("select household_id from {offers} where kind = {kind} and status = 'open'")
+    for vacancy in vacancies {
+      for edit candidate in candidates {
+        candidate.has_offer = offered.has(candidate.household_id)
+        candidate.has_declined = vacancy.declined_by.has(candidate.household_id)
+      }
+
+      ranked = ranking.rank(candidates, day.day_number())
+      first = ranked.first else continue
+      offer_id = row.required(tx.execute_one<Int>("""
+        insert into {offers} (vacancy_id, kind, household_id, made_on, list_size)
+        values ({vacancy.id}, {kind}, {first.household_id}, {day}, {ranked.standings.size})
+        returning id
+        """))
+      _ = tx.insert_all(block.entries(), entries_for(offer_id, ranked.standings))
+      offered.push(first.household_id)
+    }
+  }
+}
+
+// One household's standing when an offer was made.
+pub data Entry {
+  offer_id: Int,
+  place: Int,
+  household_id: Int,
+  points: Int,
+  applied_on: Date,
+  application_id: Int,
+  bar: Bar?,
+  history: json.AsText<List<Stretch>>,
+}
+
+pub Entry is Row
+
+fn entries_for(offer_id: Int, standings: [Standing]) -> List<Entry> {
+  List.filled_by(standings.size, i => {
+    standing = standings[i]
+    Entry {
+      offer_id,
+      place: i + 1,
+      household_id: standing.household_id,
+      points: standing.score.points,
+      applied_on: Date.from_day_number(standing.score.applied.day),
+      application_id: standing.score.applied.application_id,
+      bar: standing.bar,
+      history: json.AsText(standing.history),
+    }
+  })
+}
+
+pub fn Entry.standing(self) -> Standing {
+  applied = Applied { day: @applied_on.day_number(), application_id: @application_id }
+  score = Score { points: @points, applied }
+  Standing { household_id: @household_id, score, bar: @bar, history: @history.value }
+}

@@ -1,0 +1,64 @@
+// Offers, and the record of who was first for each.
+import error
+import json { Json }
+import sql { Row }
+import time { Date }
+import server/db { Page, Tx }
+import server/http
+import server/verbs { Verbs }
+import ./access { Caller }
+import ./allocation { Entry }
+import ./applications { SpaceKind }
+import ./households { Paging }
+import ./lists { Place, Statement }
+
+pub fn add_routes(edit router: http.Router<Text>) {
+  router.query("GET /offers", list_offers)
+  router.query("GET /offers/:id", show_offer)
+  router.query("GET /offers/:id/households/:household_id", show_statement)
+}
+
+pub type Status = open | accepted | declined | revoked
+pub Status is Json
+pub Status is Row
+
+data Offer is Json, Row {
+  id: Int,
+  vacancy_id: Int,
+  kind: SpaceKind,
+  household_id: Int,
+  made_on: Date,
+  status: Status,
+}
+
+data Filter is http.Query {
+  household_id: Int? = none,
+  vacancy_id: Int? = none,
+  status: Status? = none,
+}
+
+fn list_offers(caller: Caller, edit tx: Tx, filter: Filter, paging: Paging) -> Page<Offer> {
+  var rows = access.visible_offers(caller)
+  if filter.household_id is some(id) { rows = rows.where("household_id = {id}") }
+  if filter.vacancy_id is some(id) { rows = rows.where("vacancy_id = {id}") }
+  if filter.status is some(status) { rows = rows.where("status = {status}") }
+  tx.page<Offer>(rows, "id", paging.page())
+}
+
+data Decision is Json { offer: Offer, ranking: List<Place> }
+
+fn show_offer(caller: Caller, edit tx: Tx, id: Int) -> Decision {
+  offer = error.found(tx.find<Offer>(access.visible_offers(caller), id))
+  ranking = tx.all<Place>("select * from {access.visible_places(caller, id)} places order by place")
+  Decision { offer, ranking }
+}
+
+// How a household's points added up, by what was known when the offer was made.
+fn show_statement(caller: Caller, edit tx: Tx, id: Int, household_id: Int) -> Statement {
+  offer = error.found(tx.find<Offer>(access.visible_offers(caller), id))
+  entry = error.found(tx.one<Entry>("""
+    select * from {access.visible_entries(caller)}
+    where offer_id = {id} and household_id = {household_id}
+    """))
+  lists.statement(entry.standing(), offer.made_on)
+}
