@@ -157,8 +157,13 @@ pub fn applications(caller: Caller) -> Table<Applications> {
   )
 }
 
+pub fn own_offers(caller: Caller) -> Table<Offers> {
+  :resident(me) = caller.person else return Offers.rows()
+  Offers.rows().where("household_id = {me.household_id}")
+}
+
 // ## The whole block
-// Ranking takes everyone's rows, whoever asked. package.stet says which modules may have them.
+// Filling a vacancy takes everyone's rows, whoever asked. package.stet says which modules may.
 
 pub check Block {}
 

@@ -10,6 +10,7 @@ import server/row
 import server/verbs { Verbs }
 import ./access { Caller, Secretary }
 import ./allocation
+import ./answers
 import ./calendar { GivenDate }
 import ./households
 import ./spaces
@@ -79,6 +80,7 @@ pub fn is_waiting(edit tx: Tx, caller: Caller, household_id: Int, kind: SpaceKin
 }
 
 fn withdraw(caller: Caller, edit tx: Tx, id: Int, kind: SpaceKind) {
+  answers.check_none_due(edit tx, caller, id, [kind])
   if not close(edit tx, caller, id, kind, :withdrawn) { fail error.not_found() }
 }
 

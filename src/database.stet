@@ -138,5 +138,9 @@ pub Migrations is db.Schema {
     ),
     db_rules.on_update("entry_is_final", "offer_entry", "false"),
     db_rules.on_delete("entry_is_kept", "offer_entry", "false"),
+    db.step(
+      "add_answers",
+      "alter table offer add closed_at timestamptz, add closed_by_secretary boolean",
+    ),
   ]
 }

@@ -11,6 +11,7 @@ import server/db { Db }
 import server/http
 import ./access { Role }
 import ./allocation
+import ./answers
 import ./applications
 import ./circumstances
 import ./database
@@ -26,6 +27,7 @@ fn add_routes(edit router: http.Router<Text>) {
   lists.add_routes(edit router)
   spaces.add_routes(edit router)
   offers.add_routes(edit router)
+  answers.add_routes(edit router)
   router.background(allocation.run)
   router.health("/healthz", () => true)
 }

@@ -22,13 +22,15 @@ pub type Status = open | accepted | declined | revoked
 pub Status is Json
 pub Status is Row
 
-data Offer is Json, Row {
+pub data Offer is Json, Row {
   id: Int,
   vacancy_id: Int,
   kind: SpaceKind,
   household_id: Int,
   made_on: Date,
   status: Status,
+  closed_at: Moment?,
+  closed_by_secretary: Bool?,
 }
 
 data Filter is http.Query {

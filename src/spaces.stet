@@ -81,12 +81,21 @@ fn add_vacancy(secretary: Secretary, edit tx: Tx, new: NewVacancy) -> Created<Va
   }
 
   tx.must_change("update {spaces} set held_by = null where id = {space.id}")
+
+  // If the space is vacant and nobody has an offer of it, start again, so that those who declined
+  // it get another chance.
+  tx.execute("""
+    update {vacancies} set is_open = false
+    where space_id = {space.id} and is_open and not exists (
+      select 1 from {access.visible_offers(access.as_caller(secretary))}
+      where offer.vacancy_id = vacancy.id and offer.status = 'open')
+    """)
   vacancy = tx.execute_one<Vacancy>("""
     insert into {vacancies} (space_id, freed_on, given_up_by)
     values ({space.id}, {calendar.today()}, {new.given_up_by})
     on conflict do nothing returning *
     """)
-    else fail error.conflict("that space is already vacant", code: "already_vacant")
+    else fail error.conflict("that space is under offer", code: "under_offer")
   allocation.offer_vacancies(edit tx)
   Created(vacancy)
 }
