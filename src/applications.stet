@@ -84,7 +84,7 @@ fn withdraw(caller: Caller, edit tx: Tx, id: Int, kind: SpaceKind) {
   if not close(edit tx, caller, id, kind, :withdrawn) { fail error.not_found() }
 }
 
-pub type Outcome = withdrawn | has_space
+pub type Outcome = withdrawn | has_space | left
 pub Outcome is Row
 
 // Takes a household off a list, which ends its points there. Returns false if it wasn't on it.

@@ -18,6 +18,7 @@ import ./database
 import ./households
 import ./lists
 import ./offers
+import ./regrouping
 import ./spaces
 
 fn add_routes(edit router: http.Router<Text>) {
@@ -28,6 +29,7 @@ fn add_routes(edit router: http.Router<Text>) {
   spaces.add_routes(edit router)
   offers.add_routes(edit router)
   answers.add_routes(edit router)
+  regrouping.add_routes(edit router)
   router.background(allocation.run)
   router.health("/healthz", () => true)
 }

@@ -212,3 +212,34 @@ pub proof fn same_days_same_points(before: [Stretch], after: [Stretch], today: D
     prove every i in 0..before.size { before[i].rate_on(today - 1) == after[i].rate_on(today - 1) }
   }
 }
+
+// ## Combining
+
+// Each past day earns the better of the two households' rates, and never both. So neither is worse
+// off, and they gain nothing from the days that they both waited.
+pub proof fn combining_counts_each_day_once(
+  one: [Stretch],
+  other: [Stretch],
+  combined: [Stretch],
+  today: Day,
+) {
+  require every stretch in one + other { combined.has(stretch) }
+  require every stretch in combined { one.has(stretch) or other.has(stretch) }
+  claim earned_before(combined, today) == better_of_each_day(one, other, today)
+  claim earned_before(combined, today)
+    >= max(earned_before(one, today), earned_before(other, today))
+  claim earned_before(combined, today) <= earned_before(one, today) + earned_before(other, today)
+  decreases today - first_day
+
+  if today > first_day {
+    combining_counts_each_day_once(one, other, combined, today - 1)
+    prove rate_on(combined, today - 1) == max(rate_on(one, today - 1), rate_on(other, today - 1))
+  }
+}
+
+spec fn better_of_each_day(one: [Stretch], other: [Stretch], day: Int) -> Int {
+  decreases day - first_day
+
+  if day <= first_day { return 0 }
+  better_of_each_day(one, other, day - 1) + max(rate_on(one, day - 1), rate_on(other, day - 1))
+}

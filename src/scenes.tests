@@ -3,7 +3,7 @@
 import json
 import keys { FakeKeys }
 import server/db { Schema }
-import server/scenarios { TestClient, as_user }
+import server/scenarios { Reply, TestClient, as_user }
 import server/test_db
 import ./database
 import ./main
@@ -114,4 +114,19 @@ pub fn free_garage(name: Str) -> Int {
 pub fn offered_to() -> List<Int> {
   listed = secretary().get("/offers?status=open")
   List.filled_by(listed.int_at("items.size"), i => listed.int_at("items.{i}.household_id"))
+}
+
+// Combines the guest's household into the host's.
+pub fn move_in(guest: Resident, host: Resident) -> Reply {
+  body = json.object().put("joining_household_id", guest.household_id).finish()
+  secretary().post("/households/{host.household_id}/combine", body)
+}
+
+pub fn move_out(household_id: Int, resident_ids: [Int], space_ids: [Int] = []) -> Reply {
+  body = json.object()
+    .put("name", "A new household")
+    .put("resident_ids", resident_ids)
+    .put("space_ids", space_ids)
+    .finish()
+  secretary().post("/households/{household_id}/separate", body)
 }

@@ -1,0 +1,115 @@
+import keys
+import tasks
+import server/scenarios { day, move_clock }
+import ./scenes {
+  Resident, free_garage, garage_points, give_priority, give_tenancy, move_in, move_out,
+  new_applicant, new_resident, new_tenant, secretary, suspend, with_server,
+}
+
+with scenarios
+with Keys, keys.KeyChecks = scenes.test_keys()
+
+test "when households combine, each day counts once, at the better rate" {
+  is_reversed = each(false, true)
+  with_server(() => {
+    (ann, bo) = (new_applicant("ann", "2027-02-01"), new_applicant("bo", "2027-02-11"))
+    _ = suspend(ann, "2027-02-06", "2027-02-16")
+    _ = give_priority(bo, "high", "2027-02-21")
+    expect (garage_points(ann), garage_points(bo)) == (5 + 13, 10 + 8 * 3)
+
+    expect (if is_reversed { move_in(ann, bo) } else { move_in(bo, ann) }).status() == 204
+    listed = ann.client.get("/lists/garage")
+    expect listed.int_at("ranking.size") == 1
+      and listed.text_at("ranking.0.applied_on") == "2027-02-01"
+    expect garage_points(bo) == 5 + 10 + 8 * 3
+
+    // A late priority counts only for the days that its own household was waiting.
+    _ = give_priority(bo, "raised", "2027-01-01", "2027-02-13")
+    move_clock(day)
+    expect garage_points(ann) == 39 + 2 + 3
+  })
+}
+
+test "moving in and out again shares only the days that were spent together" {
+  with_server(() => {
+    (ann, bo) = (new_applicant("ann", "2027-02-01"), new_tenant("bo"))
+    _ = give_priority(bo, "urgent", "2020-01-01")
+    _ = move_in(bo, ann)
+    expect garage_points(bo) == 28
+    move_clock(day * 2)
+    _ = move_out(ann.household_id, [bo.id])
+    expect (garage_points(ann), garage_points(bo)) == (38, 10)
+  })
+}
+
+test "both parts of a household keep its points, and reuniting doesn't double them" {
+  with_server(() => {
+    (ann, al) = (new_applicant("ann", "2027-02-01"), new_resident(1, "al"))
+    apart = Resident { ..al, household_id: move_out(1, [al.id]).int_at("id") }
+    expect al.client.get("/households/2/applications/garage").text_at("bar") == "no_tenancy"
+    expect al.client.get("/households/1/applications/garage").status() == 404
+    _ = give_tenancy(al, "2027-03-01")
+    move_clock(day)
+    expect (garage_points(ann), garage_points(al)) == (29, 29)
+    _ = move_in(apart, ann)
+    expect garage_points(al) == 29
+  })
+}
+
+test "combining doesn't shed a suspension" {
+  with_server(() => {
+    (ann, bo) = (new_tenant("ann"), new_applicant("bo", "2027-02-01"))
+    _ = suspend(bo, "2027-02-20")
+    _ = move_in(bo, ann)
+    expect bo.client.get("/households/1/applications/garage").text_at("bar") == "suspended"
+  })
+}
+
+test "a space goes with its household, and ends the other's wait" {
+  with_server(() => {
+    (ann, bo) = (new_applicant("ann", "2027-02-01"), new_tenant("bo"))
+    _ = secretary().post("/spaces", `{"name":"G1","kind":"garage","held_by":2}`)
+    _ = move_in(bo, ann)
+    expect ann.client.get("/spaces").int_at("items.0.held_by") == 1
+    expect ann.client.get("/lists/garage").int_at("ranking.size") == 0
+
+    expect move_out(1, [bo.id], space_ids: [1, 2]).text_at("code") == "wrong_holder"
+    new_id = move_out(1, [bo.id], space_ids: [1]).int_at("id")
+    expect ann.client.get("/spaces").int_at("items.0.held_by") == new_id
+  })
+}
+
+test "a regrouping that makes no sense is refused, as is any while an offer is open" {
+  with_server(() => {
+    (ann, al, bo) = (new_applicant("ann", "2027-02-01"), new_resident(1, "al"), new_tenant("bo"))
+    expect move_in(ann, ann).status() == 400
+    expect move_out(1, []).text_at("code") == "no_residents"
+    expect move_out(1, [ann.id, al.id]).text_at("code") == "no_residents"
+    expect move_out(1, [bo.id]).text_at("code") == "not_in_household"
+
+    _ = free_garage("G1")
+    left = secretary().post("/residents/{al.id}/leave", "")
+    for reply in [move_in(ann, bo), move_in(bo, ann), move_out(1, [al.id]), left] {
+      expect reply.text_at("code") == "has_offer"
+    }
+  })
+}
+
+test "those who stay keep their points when a resident leaves the block" {
+  with_server(() => {
+    (ann, al) = (new_applicant("ann", "2027-02-01"), new_resident(1, "al"))
+    expect secretary().post("/residents/{ann.id}/leave", "").status() == 204
+    expect ann.client.get("/lists/garage").status() == 401
+    expect garage_points(al) == 28
+    expect secretary().post("/residents/{al.id}/leave", "").status() == 204
+    expect secretary().get("/lists/garage").int_at("ranking.size") == 0
+  })
+}
+
+test "two households that join each other at once become one" {
+  with_server(() => {
+    both = [new_applicant("ann", "2027-02-01"), new_applicant("bo", "2027-02-11")]
+    expect tasks.map_index(2, i => move_in(both[i], both[1 - i]).status()).sorted() == [204, 409]
+    expect both.map(resident => garage_points(resident)) == [28, 28]
+  })
+}
