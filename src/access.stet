@@ -99,6 +99,9 @@ Offers is tables.Shared { name = "offer" }
 pub type Entries {}
 Entries is tables.Shared { name = "offer_entry" }
 
+pub type Findings {}
+Findings is tables.Shared { name = "passed_over" }
+
 // ## What the secretary may change
 
 pub fn households(_: Secretary) -> Table<Households> { Households.rows() }
@@ -107,6 +110,7 @@ pub fn stays(_: Secretary) -> Table<Stays> { Stays.rows() }
 pub fn circumstances(_: Secretary) -> Table<Circumstances> { Circumstances.rows() }
 pub fn spaces(_: Secretary) -> Table<Spaces> { Spaces.rows() }
 pub fn vacancies(_: Secretary) -> Table<Vacancies> { Vacancies.rows() }
+pub fn findings(_: Secretary) -> Table<Findings> { Findings.rows() }
 
 // ## What every caller may see
 
@@ -138,9 +142,27 @@ pub fn visible_stays(caller: Caller) -> Rows<Stays> {
   Stays.rows().where("household_id = {me.household_id}").read_only()
 }
 
+// For an offer that was made before they left a household, a resident still sees its rows.
 pub fn visible_entries(caller: Caller) -> Rows<Entries> {
   :resident(me) = caller.person else return Entries.rows().read_only()
-  Entries.rows().where("household_id = {me.household_id}").read_only()
+  own = Entries.rows().where("""
+    household_id in (
+      select stay.household_id from {Stays.rows()}, {Offers.rows()}
+      where stay.resident_id = {me.resident_id} and offer.id = offer_entry.offer_id
+        and (stay.ends_before is null or stay.ends_before > offer.made_on))
+    """)
+  own.read_only()
+}
+
+pub fn visible_findings(caller: Caller) -> Rows<Findings> {
+  :resident(me) = caller.person else return Findings.rows().read_only()
+  own = Findings.rows().where("""
+    household_id in (
+      select stay.household_id from {Stays.rows()}
+      where stay.resident_id = {me.resident_id}
+        and (stay.ends_before is null or stay.ends_before > passed_over.made_on))
+    """)
+  own.read_only()
 }
 
 // These have medical evidence in them, so even the rest of the household doesn't see them.

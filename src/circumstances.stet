@@ -12,6 +12,7 @@ import server/verbs { Verbs }
 import ./access { Caller, Secretary }
 import ./calendar { GivenDate }
 import ./households { Added, Name, Paging }
+import ./passed_over
 import ./points { Level, Span }
 
 pub fn add_routes(edit router: http.Router<Text>) {
@@ -53,13 +54,21 @@ fn record(edit tx: Tx, secretary: Secretary, fact: Fact) -> Added {
   }
 
   _ = error.found(tx.find<Added>(access.residents(secretary), fact.resident_id))
-  row.required(tx.execute_one<Added>("""
+  added = row.required(tx.execute_one<Added>("""
     insert into {access.circumstances(secretary)}
       (resident_id, kind, level, detail, starts_on, ends_before, replaces)
     values ({fact.resident_id}, {fact.kind}, {fact.level}, {fact.detail}, {fact.starts_on},
       {fact.ends_before}, {fact.replaces})
     returning id
     """))
+  review_past_offers(edit tx, secretary, fact)
+  added
+}
+
+fn review_past_offers(edit tx: Tx, secretary: Secretary, changed: Fact) {
+  if changed.kind == :priority {
+    passed_over.review_offers(edit tx, secretary, changed.resident_id, changed.starts_on)
+  }
 }
 
 // Returns what the record said, as the start of one that replaces it.
@@ -68,6 +77,7 @@ fn void(edit tx: Tx, secretary: Secretary, id: Int) -> Fact {
     update {access.circumstances(secretary)} set voided_at = now()
     where id = {id} and voided_at is null returning *
     """))
+  review_past_offers(edit tx, secretary, fact)
   Fact { ..fact, replaces: id }
 }
 

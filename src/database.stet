@@ -142,5 +142,21 @@ pub Migrations is db.Schema {
       "add_answers",
       "alter table offer add closed_at timestamptz, add closed_by_secretary boolean",
     ),
+    db.step(
+      "create_passed_over",
+      """
+        create table passed_over (
+          offer_id bigint not null,
+          made_on date not null,
+          household_id bigint not null,
+          cause text not null,
+          points_counted bigint not null,
+          points_due bigint not null,
+          winner_id bigint not null references household,
+          winners_points_due bigint not null,
+          primary key (offer_id, household_id),
+          foreign key (offer_id, household_id) references offer_entry)
+        """,
+    ),
   ]
 }

@@ -18,6 +18,7 @@ import ./database
 import ./households
 import ./lists
 import ./offers
+import ./passed_over
 import ./regrouping
 import ./spaces
 
@@ -30,6 +31,7 @@ fn add_routes(edit router: http.Router<Text>) {
   offers.add_routes(edit router)
   answers.add_routes(edit router)
   regrouping.add_routes(edit router)
+  passed_over.add_routes(edit router)
   router.background(allocation.run)
   router.health("/healthz", () => true)
 }

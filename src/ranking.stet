@@ -101,6 +101,6 @@ pub fn rank(candidates: [Candidate], today: Day) -> Ranking {
   Ranking { first, standings }
 }
 
-spec fn is_no_later(one: Applied, other: Applied) -> Bool {
+pub spec fn is_no_later(one: Applied, other: Applied) -> Bool {
   one.day < other.day or (one.day == other.day and one.application_id <= other.application_id)
 }
