@@ -1,0 +1,160 @@
+// Tests of the whole server.
+import json
+import keys
+import time
+import server/scenarios { Reply, becomes_true, day, move_clock }
+import ./model { Fact, Model, Person, Vacancy, What }
+import ./scenes { secretary, with_server }
+
+with scenarios
+with Keys, keys.KeyChecks = scenes.test_keys()
+
+// ## Against the model
+
+type Days = Int where 1 <= it <= 9
+
+type Action =
+  | pass(Days)
+  | record(Person, What, Days, Days)
+  | strike_out(u8)
+  | apply(Person)
+  | withdraw(Person)
+  | combine(Person, Person)
+  | separate(Person)
+  | free_garage
+  | accept
+  | decline
+
+type Actions = List<Action> where 15 <= it.size <= 30
+
+fn date_of(scene_day: Int) -> Text {
+  "{time.Date { year: 2027, month: 3, day: 1 }.plus_days(scene_day) else panic("it's in 2027")}"
+}
+
+fn record(edit world: Model, person: Person, what: What, first: Int, last: Int) {
+  dates = json.object().put("starts_on", date_of(first)).put("ends_before", date_of(last + 1))
+  (path, body) = match what {
+    :tenancy => ("tenancies", dates.put("flat", "4A"))
+    :suspension => ("suspensions", dates.put("reason", "arrears"))
+    else => ("priorities", dates.put("level", what.name).put("evidence", "a letter"))
+  }
+
+  id = secretary().post("/residents/{person + 1}/{path}", body.finish()).int_at("id")
+  world.tower.facts.push(Fact { id, person, what, first, last })
+}
+
+// Expects the request to have worked just if the model allows it.
+fn worked(reply: Reply, is_allowed: Bool) -> Bool {
+  expect reply.status() / 100 == if is_allowed { 2 } else { 4 }
+  is_allowed
+}
+
+fn combine(edit world: Model, host: Int, guest: Int) {
+  body = json.object().put("joining_household_id", guest).finish()
+  is_allowed = host != guest and not world.offered_to().any(id => id == host or id == guest)
+  if not worked(secretary().post("/households/{host}/combine", body), is_allowed) { return }
+
+  world.tower.rehouse(world.tower.members(guest), host)
+  if world.holders.has(guest) { world.holders.push(host) }
+  if world.holders.has(host) { world.tower.unlist(host) }
+  if world.tower.queue().has(host) { world.tower.enroll(host) }
+}
+
+fn answer(edit world: Model, accepts: Bool) {
+  at = world.vacancies.find_where(vacancy => vacancy.offer_id is not none) else return
+  id = world.vacancies[at].offer_id else panic("it was just found")
+  household = world.winner(id)
+  if not accepts {
+    expect secretary().post("/offers/{id}/decline", "").status() == 200
+    world.vacancies[at].declined_by.push(household)
+    world.vacancies[at].offer_id = none
+    return
+  }
+
+  is_allowed = world.tower.is_in_good_standing(household, world.tower.today())
+  if not worked(secretary().post("/offers/{id}/accept", ""), is_allowed) { return }
+  world.vacancies.remove(at)
+  world.holders.push(household)
+  world.tower.unlist(household)
+}
+
+fn act(edit world: Model, turn: Int, action: Action) {
+  today = world.tower.today()
+  match action {
+    :pass(days) => {
+      move_clock(day * days)
+      world.tower.diary.grow_by(days, copy world.tower.diary[today])
+    }
+    :record(person, what, ago, length) => {
+      record(edit world, person, what, today + 1 - ago, today - ago + length)
+    }
+    :strike_out(pick) => if not world.tower.facts.is_empty() {
+      fact = world.tower.facts.remove(Int(pick) % world.tower.facts.size)
+      expect secretary().delete("/circumstances/{fact.id}").status() == 204
+    }
+    :apply(person) => {
+      home = world.tower.home(person)
+      reply = secretary().post("/households/{home}/applications", `{"kind":"garage"}`)
+      is_allowed = not world.tower.queue().has(home) and not world.holders.has(home)
+      if worked(reply, is_allowed) { world.tower.enroll(home) }
+    }
+    :withdraw(person) => {
+      home = world.tower.home(person)
+      reply = secretary().delete("/households/{home}/applications/garage")
+      is_allowed = world.tower.queue().has(home) and not world.offered_to().has(home)
+      if worked(reply, is_allowed) { world.tower.unlist(home) }
+    }
+    :combine(host, guest) => combine(edit world, world.tower.home(host), world.tower.home(guest))
+    :separate(person) => {
+      home = world.tower.home(person)
+      reply = scenes.move_out(home, [person + 1])
+      is_allowed = world.tower.members(home).size > 1 and not world.offered_to().has(home)
+      if worked(reply, is_allowed) { world.tower.rehouse([person], reply.int_at("id")) }
+    }
+    :free_garage => {
+      _ = scenes.free_garage("G{turn}")
+      world.vacancies.push(Vacancy {})
+    }
+    :accept => answer(edit world, true)
+    :decline => answer(edit world, false)
+  }
+}
+
+fn pairs_at(path: Str, list: Str, one: Str, other: Str) -> List<(Int, Int)> {
+  reply = secretary().get(path)
+  List.filled_by(reply.int_at("{list}.size"), i => {
+    (reply.int_at("{list}.{i}.{one}"), reply.int_at("{list}.{i}.{other}"))
+  })
+}
+
+// Each run starts with a close race that's already been decided, so that late priorities matter.
+const opening: List<Action> = [
+  :apply(2),
+  :apply(0),
+  :pass(2),
+  :apply(1),
+  :pass(5),
+  :free_garage,
+  :decline,
+  :decline,
+]
+
+test "points, offers and who was passed over all agree with the model" (actions: Actions) {
+  set_time_limit(5m)
+  with_server(() => {
+    var world = Model {}
+    for person in model.everyone {
+      _ = scenes.new_household("resident {person}")
+      record(edit world, person, :tenancy, 0, 999)
+    }
+
+    for turn, action in opening + actions {
+      act(edit world, turn, action)
+      world.make_offers()
+      expect becomes_true(2m, () => scenes.offered_to() == world.offered_to())
+      expect pairs_at("/lists/garage", "ranking", "household_id", "points")
+        == world.tower.queue().map(household => (household, world.tower.points(household)))
+      expect pairs_at("/passed-over", "items", "offer_id", "household_id") == world.passed_over()
+    }
+  })
+}
