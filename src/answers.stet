@@ -60,13 +60,26 @@ fn revoke(secretary: Secretary, edit tx: Tx, id: Int) -> Offer {
   offer
 }
 
+pub fn revoke_all(edit tx: Tx, secretary: Secretary, household_id: Int) {
+  caller = access.as_caller(secretary)
+  for offer in open_offers(edit tx, caller, household_id) {
+    _ = close(edit tx, caller, offer.id, :revoked)
+  }
+
+  allocation.offer_vacancies(edit tx)
+}
+
+fn open_offers(edit tx: Tx, caller: Caller, household_id: Int) -> List<Offer> {
+  tx.all<Offer>("""
+    select * from {access.own_offers(caller)}
+    where household_id = {household_id} and status = 'open' order by id
+    """)
+}
+
 // An offer is made to a household as it stands on a list, so it has to be answered before that
-// household changes or leaves the list.
+// household combines, separates or withdraws.
 pub fn check_none_due(edit tx: Tx, caller: Caller, household_id: Int, kinds: [SpaceKind]) {
-  offered = tx.all<SpaceKind>(
-    "select kind from {access.own_offers(caller)} where household_id = {household_id} and status = 'open'"
-  )
-  if offered.any(kind => kinds.has(kind)) {
+  if open_offers(edit tx, caller, household_id).any(offer => kinds.has(offer.kind)) {
     fail error.conflict("that household has to answer its offer first", code: "has_offer")
   }
 }

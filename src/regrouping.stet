@@ -101,6 +101,7 @@ fn separate(secretary: Secretary, edit tx: Tx, id: Int, separation: Separation) 
   Created(added)
 }
 
+// This doesn't wait for an offer to be answered, or someone who has gone could still answer it.
 fn leave_block(secretary: Secretary, edit tx: Tx, id: Int) {
   caller = access.as_caller(secretary)
   household_id = error.found(
@@ -108,7 +109,6 @@ fn leave_block(secretary: Secretary, edit tx: Tx, id: Int) {
       "select household_id from {access.stays(secretary)} where resident_id = {id} and ends_before is null"
     )
   )
-  answers.check_none_due(edit tx, caller, household_id, SpaceKind.all)
 
   tx.execute("""
     update {access.applications(caller)} set outcome = {applications.Outcome.left}, closed_at = now()
@@ -116,4 +116,5 @@ fn leave_block(secretary: Secretary, edit tx: Tx, id: Int) {
     """)
   tx.must_change("update {access.residents(secretary)} set token_hash = null where id = {id}")
   end_stays(edit tx, secretary, [id], calendar.today())
+  answers.revoke_all(edit tx, secretary, household_id)
 }

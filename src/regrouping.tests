@@ -88,8 +88,7 @@ test "a regrouping that makes no sense is refused, as is any while an offer is o
     expect move_out(1, [bo.id]).text_at("code") == "not_in_household"
 
     _ = free_garage("G1")
-    left = secretary().post("/residents/{al.id}/leave", "")
-    for reply in [move_in(ann, bo), move_in(bo, ann), move_out(1, [al.id]), left] {
+    for reply in [move_in(ann, bo), move_in(bo, ann), move_out(1, [al.id])] {
       expect reply.text_at("code") == "has_offer"
     }
   })
@@ -111,5 +110,18 @@ test "two households that join each other at once become one" {
     both = [new_applicant("ann", "2027-02-01"), new_applicant("bo", "2027-02-11")]
     expect tasks.map_index(2, i => move_in(both[i], both[1 - i]).status()).sorted() == [204, 409]
     expect both.map(resident => garage_points(resident)) == [28, 28]
+  })
+}
+
+test "an open offer is decided again when a resident leaves the block" {
+  (joined_on, next) = each(("2020-01-01", 1), ("2027-02-20", 2))
+  with_server(() => {
+    (ann, _) = (new_applicant("ann", "2027-02-01"), new_applicant("bo", "2027-02-11"))
+    _ = give_tenancy(new_resident(1, "al", joined_on), joined_on)
+    _ = free_garage("G1")
+    expect secretary().post("/residents/{ann.id}/leave", "").status() == 204
+    expect secretary().get("/offers/1").text_at("offer.status") == "revoked"
+    expect ann.client.post("/offers/2/decline", "").status() == 401
+    expect scenes.offered_to() == [next]
   })
 }
