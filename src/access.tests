@@ -1,0 +1,113 @@
+import json
+import server/access_test { Customer }
+import server/request_search
+import server/scenarios
+import server/test_db
+import ./scenes { secretary, with_server }
+
+with scenarios
+with Keys, keys.KeyChecks = scenes.test_keys()
+
+// The test may have left vacancies that nobody took, and a new applicant is offered those first.
+fn decline_leftovers(resident: scenes.Resident) {
+  loop {
+    open = resident.client.get("/offers?status=open&household_id={resident.household_id}")
+    if open.int_at("items.size") == 0 { return }
+    expect resident.client.post("/offers/{open.int_at("items.0.id")}/decline", "").status() == 200
+  }
+}
+
+// The test can't find working requests for these routes by itself.
+fn regroup_neighbors() {
+  (host, guest) = (scenes.new_household("a host"), scenes.new_household("a guest"))
+  tenancy = scenes.give_tenancy(host, "2020-01-01")
+  _ = secretary().post("/circumstances/{tenancy}/move", `{"flat":"9C","moved_on":"2027-02-10"}`)
+  _ = scenes.move_in(guest, host)
+  _ = scenes.move_out(host.household_id, [guest.id])
+}
+
+// A household that was passed over for one offer, and has another open.
+fn set_up_household(name: Str) -> Customer {
+  regroup_neighbors()
+
+  // The second outranks the first, so its offers don't depend on what the first has done.
+  year = if name == access_test.names[0] { 2027 } else { 2021 }
+  resident = scenes.new_applicant(name, "{year}-02-11")
+  decline_leftovers(resident)
+  rival = scenes.new_applicant("a rival", "{year}-02-01")
+  decline_leftovers(rival)
+  lodger = scenes.new_resident(resident.household_id, "{name}'s lodger")
+  vacancy = scenes.free_garage("G{resident.id}")
+  offer = secretary().get("/offers?vacancy_id={vacancy}").int_at("items.0.id")
+
+  priority = json.object()
+    .put("level", "urgent")
+    .put("evidence", "{name}'s diagnosis")
+    .put("starts_on", "2027-02-01")
+  _ = secretary().post("/residents/{resident.id}/priorities", priority.finish())
+  _ = secretary().post("/offers/{offer}/revoke", "")
+  _ = secretary().post("/residents/{rival.id}/leave", "")
+
+  applications = "/households/{resident.household_id}/applications"
+  _ = resident.client.post(applications, `{"kind":"storage"}`)
+  _ = resident.client.delete("{applications}/storage")
+  _ = resident.client.get("{applications}/garage")
+  missed = resident.client.get("/passed-over").int_at("items.0.offer_id")
+  _ = resident.client.get("/offers/{missed}/households/{resident.household_id}")
+
+  Customer {
+    people: [resident.client],
+    staff: [secretary()],
+    staff_only: [
+      "POST /households",
+      "POST /households/:id/residents",
+      "POST /households/:id/combine",
+      "POST /households/:id/separate",
+      "/residents/*",
+      "POST DELETE /circumstances/*",
+      "POST /spaces",
+      "POST /vacancies",
+      "POST /offers/:id/revoke",
+    ],
+    never_changes: [
+      ([resident.client], "select * from circumstance"),
+      ([resident.client], "select * from stay"),
+      (
+        [resident.client],
+        "select * from offer where household_id <> {resident.household_id} and status <> 'open' order by id",
+      ),
+    ],
+    leavers: [(lodger.client, secretary().new_request("POST", "/residents/{lodger.id}/leave", ""))],
+  }
+}
+
+// This finds each route by itself, including any that are added later.
+test "each route keeps households apart" {
+  set_time_limit(10m)
+  access_test.run(
+    with_server,
+    set_up_household,
+    [
+      :shared("GET /lists/:kind"),
+      :shared("GET /spaces"),
+      :shared("GET /vacancies"),
+      :shared("GET /offers"),
+      :shared("GET /offers/:id"),
+      :shared_table("space"),
+      :shared_table("vacancy"),
+
+      // One household's decline creates the next one's offer. `never_changes` covers these.
+      :shared_table("offer"),
+    ],
+    read_rows: test_db.rows,
+  )
+}
+
+test "no request breaks one of the database's rules, or gets a 500" {
+  seed: request_search.Seed = each(0, 1)  // Each takes about half a minute.
+  set_time_limit(10m)
+  request_search.run(with_server, seed, name => {
+    household = set_up_household(name)
+    Customer { people: household.staff + household.people }
+  })
+}
