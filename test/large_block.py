@@ -1,0 +1,127 @@
+#!/usr/bin/env python3
+"""Runs the built server for a very large block, with a thirty-year-old list.
+
+Usage: large_block.py [HOUSEHOLDS [GARAGES]]
+"""
+import datetime
+import json
+import os
+import subprocess
+import sys
+import time
+import urllib.error
+import urllib.request
+from concurrent.futures import ThreadPoolExecutor
+
+HOUSEHOLDS = int(sys.argv[1]) if len(sys.argv) > 1 else 500
+GARAGES = int(sys.argv[2]) if len(sys.argv) > 2 else 40
+SECRETARY = "the-secretary-token-for-this-script"
+slowest = {}
+
+
+def call(method, path, body=None, token=SECRETARY):
+    request = urllib.request.Request(
+        os.environ["URL"] + path,
+        method=method,
+        data=None if body is None else json.dumps(body).encode(),
+        headers={"Authorization": f"Bearer {token}", "Content-Type": "application/json"},
+    )
+    started = time.monotonic()
+    try:
+        with urllib.request.urlopen(request, timeout=60) as reply:
+            text = reply.read()
+    except urllib.error.HTTPError as refusal:
+        raise AssertionError(f"{method} {path}: {refusal.code} {refusal.read()}") from None
+    route = method + " " + "/".join(":id" if part.isdigit() else part for part in path.split("?")[0].split("/"))
+    slowest[route] = max(slowest.get(route, 0), time.monotonic() - started)
+    return json.loads(text) if text else None
+
+
+def post(path, token=SECRETARY, **body):
+    return call("POST", path, body or None, token)
+
+
+def all_pages(path):
+    items, after = [], ""
+    while after is not None:
+        page = call("GET", f"{path}{'&' if '?' in path else '?'}after={after}")
+        items += page["items"]
+        after = page.get("next")
+    return items
+
+
+def wait_for_server():
+    for _ in range(300):
+        try:
+            return urllib.request.urlopen(os.environ["URL"] + "/healthz", timeout=5).close()
+        except OSError:
+            time.sleep(0.1)
+    raise AssertionError("the server didn't start")
+
+
+def add_household(number):
+    """Each applies a day after the last, and all have the same circumstances."""
+    household = post("/households", name="🏠" * 200)["id"]
+    tenant, partner = (
+        post(f"/households/{household}/residents", name=name, joined_on="1990-01-01")["id"]
+        for name in ("tenant", "partner")
+    )
+    tenancy = post(f"/residents/{tenant}/tenancies", flat=f"{number}A", starts_on="1990-01-01")
+    post(f"/circumstances/{tenancy['id']}/move", flat=f"{number}B", moved_on="2005-06-01")
+    post(f"/residents/{tenant}/suspensions", reason="away", starts_on="2012-01-01", ends_before="2012-03-01")
+    post(f"/residents/{partner}/priorities", level="high", evidence="🩺" * 2000,
+         starts_on="2010-01-01", ends_before="2011-01-01")
+    applied_on = datetime.date(1995, 1, 1) + datetime.timedelta(days=number)
+    post(f"/households/{household}/applications", kind="garage", applied_on=str(applied_on))
+    return {"id": household, "tenant": tenant, "token": post(f"/residents/{tenant}/token")["token"]}
+
+
+def run():
+    households = [add_household(number) for number in range(HOUSEHOLDS)]
+    ids = [household["id"] for household in households]
+    tokens = {household["id"]: household["token"] for household in households}
+
+    listed = call("GET", "/lists/garage")
+    days = (datetime.date.fromisoformat(listed["day"]) - datetime.date(1995, 1, 1)).days
+    assert [place["household_id"] for place in listed["ranking"]] == ids
+    assert listed["ranking"][0]["points"] == days + 2 * 365 - 60
+
+    for number in range(GARAGES):
+        post("/vacancies", space_id=post("/spaces", name=f"G{number}", kind="garage")["id"])
+
+    def answer_all(answer):
+        offers = all_pages("/offers?status=open")
+        list(pool.map(lambda offer: post(f"/offers/{offer['id']}/{answer}", tokens[offer["household_id"]]), offers))
+        return [offer["household_id"] for offer in offers]
+
+    with ThreadPoolExecutor(8) as pool:
+        list(pool.map(lambda id: post(f"/households/{id}/applications", tokens[id], kind="storage"), ids))
+        assert answer_all("decline") == ids[:GARAGES]
+        holders = answer_all("accept")
+    assert len(call("GET", "/lists/storage")["ranking"]) == HOUSEHOLDS
+    assert len(set(holders)) == GARAGES
+    assert {space["held_by"] for space in all_pages("/spaces")} == set(holders)
+    assert len(call("GET", "/offers/1")["ranking"]) == HOUSEHOLDS
+
+    # This would have put the last household first for every offer.
+    last = households[-1]
+    late = post(f"/residents/{last['tenant']}/priorities", level="urgent", evidence="letter", starts_on="2000-01-01")
+    assert [found["household_id"] for found in all_pages("/passed-over")] == [last["id"]] * (2 * GARAGES)
+    post(f"/circumstances/{late['id']}/correct", starts_on="1900-01-01", ends_before="1990-01-01")
+    assert all_pages("/passed-over") == []
+
+
+with open("server.log", "w") as log:
+    server = subprocess.Popen([os.environ["PROGRAM"]], env={**os.environ, "SECRETARY_TOKEN": SECRETARY}, stderr=log)
+    try:
+        wait_for_server()
+        run()
+    except AssertionError:
+        print("".join([line for line in open("server.log") if "audit:" not in line][-20:]))
+        raise
+    finally:
+        server.terminate()
+        server.wait()
+
+for route, seconds in sorted(slowest.items(), key=lambda item: -item[1])[:8]:
+    print(f"{seconds * 1000:6.0f} ms at most for {route}")
