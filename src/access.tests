@@ -8,12 +8,11 @@ import ./scenes { secretary, with_server }
 with scenarios
 with Keys, keys.KeyChecks = scenes.test_keys()
 
-// The test may have left vacancies that nobody took, and a new applicant is offered those first.
-fn decline_leftovers(resident: scenes.Resident) {
+fn answer_all(resident: scenes.Resident, answer: Str) {
   loop {
     open = resident.client.get("/offers?status=open&household_id={resident.household_id}")
     if open.int_at("items.size") == 0 { return }
-    expect resident.client.post("/offers/{open.int_at("items.0.id")}/decline", "").status() == 200
+    expect resident.client.post("/offers/{open.int_at("items.0.id")}/{answer}", "").status() == 200
   }
 }
 
@@ -22,6 +21,8 @@ fn regroup_neighbors() {
   (host, guest) = (scenes.new_household("a host"), scenes.new_household("a guest"))
   tenancy = scenes.give_tenancy(host, "2020-01-01")
   _ = secretary().post("/circumstances/{tenancy}/move", `{"flat":"9C","moved_on":"2027-02-10"}`)
+  suspension = scenes.suspend(host, "2027-01-01")
+  _ = secretary().post("/circumstances/{suspension}/correct", `{"starts_on":"2027-02-10"}`)
   _ = scenes.move_in(guest, host)
   _ = scenes.move_out(host.household_id, [guest.id])
 }
@@ -33,9 +34,9 @@ fn set_up_household(name: Str) -> Customer {
   // The second outranks the first, so its offers don't depend on what the first has done.
   year = if name == access_test.names[0] { 2027 } else { 2021 }
   resident = scenes.new_applicant(name, "{year}-02-11")
-  decline_leftovers(resident)
-  rival = scenes.new_applicant("a rival", "{year}-02-01")
-  decline_leftovers(rival)
+  answer_all(resident, "decline")  // The test may have left vacancies that nobody took.
+  rival = scenes.Resident { ..scenes.new_applicant("a rival", "{year}-02-01"), client: secretary() }
+  answer_all(rival, "decline")
   lodger = scenes.new_resident(resident.household_id, "{name}'s lodger")
   vacancy = scenes.free_garage("G{resident.id}")
   offer = secretary().get("/offers?vacancy_id={vacancy}").int_at("items.0.id")
@@ -46,12 +47,22 @@ fn set_up_household(name: Str) -> Customer {
     .put("starts_on", "2027-02-01")
   _ = secretary().post("/residents/{resident.id}/priorities", priority.finish())
   _ = secretary().post("/offers/{offer}/revoke", "")
-  _ = secretary().post("/residents/{rival.id}/leave", "")
+  answer_all(resident, "decline")
+  answer_all(rival, "accept")
 
   applications = "/households/{resident.household_id}/applications"
   _ = resident.client.post(applications, `{"kind":"storage"}`)
   _ = resident.client.delete("{applications}/storage")
+  _ = resident.client.post(applications, `{"kind":"storage"}`)
+  room = json.object().put("name", "S{resident.id}").put("kind", "storage").finish()
+  room_id = secretary().post("/spaces", room).int_at("id")
+  _ = secretary().post("/vacancies", json.object().put("space_id", room_id).finish())
+  answer_all(resident, "accept")
+
+  _ = scenes.free_garage("H{resident.id}")
+  _ = resident.client.get("/offers?status=open&household_id={resident.household_id}")
   _ = resident.client.get("{applications}/garage")
+  _ = resident.client.get("/households/{resident.household_id}/stays")
   missed = resident.client.get("/passed-over").int_at("items.0.offer_id")
   _ = resident.client.get("/offers/{missed}/households/{resident.household_id}")
 

@@ -72,3 +72,13 @@ test "a move leaves no gap between the two tenancies" {
     expect secretary().post("/circumstances/{suspension}/move", body).status() == 409
   })
 }
+
+test "a resident can't change even their own circumstances" {
+  with_server(() => {
+    ann = new_tenant("ann").client
+    expect ann.post("/circumstances/1/correct", `{"starts_on":"2019-01-01"}`).status() == 403
+    expect ann.post("/circumstances/1/move", `{"flat":"9C","moved_on":"2027-02-01"}`).status()
+      == 403
+    expect ann.delete("/circumstances/1").status() == 403
+  })
+}
