@@ -23,6 +23,11 @@ fn revise(stretch: Stretch, known_now: [Period]) -> Stretch {
 }
 
 fn revised_history(standing: Standing, known: Periods) -> List<Stretch> {
+  claim result.size == standing.history.size
+  claim every i, stretch in standing.history {
+    result[i] == revise(stretch, known.of(stretch.household_id))
+  }
+
   standing.history.map(stretch => revise(stretch, known.of(stretch.household_id)))
 }
 

@@ -52,7 +52,7 @@ pub data Standing { household_id: Int, score: Score, bar: Bar?, history: List<St
 
 pub fn Candidate.standing(self, today: Day) -> Standing {
   claim result.household_id == @household_id and result.score.applied == @applied
-  claim result.score.points == points.earned_before(@history, today)
+  claim result.history == @history and result.score.points == points.earned_before(@history, today)
   claim (result.bar is none) == @is_eligible(today)
 
   score = Score { points: points.total(@history, today), applied: @applied }
