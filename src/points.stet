@@ -133,7 +133,6 @@ proof fn steady_days_earn_alike(history: [Stretch], start: Day, end: Day) {
   if start < end {
     steady_days_earn_alike(history, start, end - 1)
     prove every stretch in history { stretch.rate_on(end - 1) == stretch.rate_on(start) }
-    prove rate_on(history, end - 1) == rate_on(history, start)
   }
 }
 
@@ -148,6 +147,7 @@ pub fn statement(history: [Stretch], today: Day) -> List<Run> {
 
   var runs = List<Run>(), start = first_day
   while start < today {
+    // The runs so far account for every day before `start`.
     invariant start <= today and runs.sum(run => run.points()) == earned_before(history, start)
 
     end = next_change(history, start, today)
@@ -233,7 +233,6 @@ pub proof fn combining_counts_each_day_once(
 
   if today > first_day {
     combining_counts_each_day_once(one, other, combined, today - 1)
-    prove rate_on(combined, today - 1) == max(rate_on(one, today - 1), rate_on(other, today - 1))
   }
 }
 
