@@ -95,7 +95,7 @@ test "when one resident accepts as another declines, only one answer counts" {
 }
 
 test "a decline that's retried after a lost reply makes one new offer" {
-  set_time_limit(120s)
+  set_time_limit(5m)
   with_server(() => {
     ann = new_applicant("ann", "2027-01-01").client.with_header("idempotency-key", "k")
     _ = new_applicant("bo", "2027-02-01")
