@@ -10,6 +10,7 @@ SPEC.md is silent on these. Each says what the service does until the council de
 - **What does a household get if it was passed over?** It's named, and has its points for the next vacancy. The secretary may revoke an offer that's still open, but nobody loses a space that they've accepted.
 - **May a household wait for a second garage?** No, nor a second storage room. So combining with a household that holds one ends the wait, and its points. Two that each hold one keep both.
 - **Is a pause the same as a suspension?** Yes. The secretary records either, with the reason.
+- **May someone who joins a household see its earlier offers?** Only as a neighbor does. How its points added up for an offer, and whether it was passed over, are shown to those who were in it when the offer was made, whichever household they're in now.
 
 ## Rules that must always hold
 1. A vacancy goes to the eligible household with the most points that day, and a tie goes to the earlier application.

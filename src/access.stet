@@ -142,26 +142,33 @@ pub fn visible_stays(caller: Caller) -> Rows<Stays> {
   Stays.rows().where("household_id = {me.household_id}").read_only()
 }
 
-// For an offer that was made before they left a household, a resident still sees its rows.
+data Home is Row { offer_id: Int, household_id: Int }
+
+// The household that a resident was in when each offer was made. What was saved of it then stays
+// theirs to see if they move on, and isn't shown to those who join it later.
+fn homes_at_offers(me: Member) -> Rows<Home> {
+  """
+    select distinct on (offer.id) offer.id as offer_id, stay.household_id
+    from {Offers.rows()}, {Stays.rows()}
+    where stay.resident_id = {me.resident_id}
+      and coalesce(offer.id > stay.after_offer_id, offer.made_on >= stay.starts_on)
+    order by offer.id, stay.id desc
+    """
+}
+
 pub fn visible_entries(caller: Caller) -> Rows<Entries> {
   :resident(me) = caller.person else return Entries.rows().read_only()
-  own = Entries.rows().where("""
-    household_id in (
-      select stay.household_id from {Stays.rows()}, {Offers.rows()}
-      where stay.resident_id = {me.resident_id} and offer.id = offer_entry.offer_id
-        and (stay.ends_before is null or stay.ends_before > offer.made_on))
-    """)
+  own = Entries.rows().where(
+    "(offer_id, household_id) in (select home.offer_id, home.household_id from {homes_at_offers(me)} home)"
+  )
   own.read_only()
 }
 
 pub fn visible_findings(caller: Caller) -> Rows<Findings> {
   :resident(me) = caller.person else return Findings.rows().read_only()
-  own = Findings.rows().where("""
-    household_id in (
-      select stay.household_id from {Stays.rows()}
-      where stay.resident_id = {me.resident_id}
-        and (stay.ends_before is null or stay.ends_before > passed_over.made_on))
-    """)
+  own = Findings.rows().where(
+    "(offer_id, household_id) in (select home.offer_id, home.household_id from {homes_at_offers(me)} home)"
+  )
   own.read_only()
 }
 

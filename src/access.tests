@@ -1,7 +1,7 @@
 import json
 import server/access_test { Customer }
 import server/request_search
-import server/scenarios
+import server/scenarios { day, move_clock }
 import server/test_db
 import ./scenes { secretary, with_server }
 
@@ -120,5 +120,79 @@ test "no request breaks one of the database's rules, or gets a 500" {
   request_search.run(with_server, seed, name => {
     household = set_up_household(name)
     Customer { people: household.staff + household.people }
+  })
+}
+
+// ## After a change of household
+
+// Households 1, 2 and 3 are waiting, and the garage is offered to the last. A late priority then
+// shows that Bo, in household 2, was passed over.
+fn pass_over_bo() -> (scenes.Resident, scenes.Resident) {
+  (ann, bo) = (scenes.new_applicant("ann", "2027-02-11"), scenes.new_applicant("bo", "2027-02-11"))
+  _ = scenes.new_applicant("cy", "2027-02-01")
+  _ = scenes.free_garage("G1")
+  _ = scenes.give_priority(bo, "urgent", "2027-02-11")
+  (ann, bo)
+}
+
+// The households whose points for that offer are explained to the resident.
+fn statements_shown(resident: scenes.Resident, offer_id: Int) -> List<Int> {
+  [1, 2, 3, 4].filter(id => {
+    resident.client.get("/offers/{offer_id}/households/{id}").status() != 404
+  })
+}
+
+fn findings_shown(resident: scenes.Resident) -> Int {
+  resident.client.get("/passed-over").int_at("items.size")
+}
+
+test "passing through a household doesn't show that it was once suspended" {
+  with_server(() => {
+    ann = scenes.new_tenant("ann")
+    bo = scenes.new_applicant("bo", "2027-01-01")
+    _ = scenes.new_applicant("cy", "2027-02-01")
+    _ = scenes.suspend(bo, "2027-02-20", "2027-03-10")
+    _ = scenes.free_garage("G1")
+
+    move_clock(day * 31)
+    expect scenes.move_in(ann, bo).status() == 204
+    expect scenes.move_out(bo.household_id, [ann.id]).status() == 201
+    move_clock(day * 5)
+    expect ann.client.get("/offers/1/households/2").status() == 404
+    expect bo.client.get("/offers/1/households/2").text_at("bar") == "suspended"
+  })
+}
+
+test "an offer's private record stays with those who were in the household for it" {
+  (days_before, days_together, does_ann_go) = (each(0, 31), each(0, 5), each(true, false))
+  with_server(() => {
+    (ann, bo) = pass_over_bo()
+    move_clock(day * days_before)
+    expect scenes.move_in(ann, bo).status() == 204
+    expect statements_shown(ann, 1) == [1] and findings_shown(ann) == 0
+
+    // This makes offer 2, while they're together.
+    expect secretary().post("/offers/1/decline", "").status() == 200
+    expect ann.client.post("/offers/2/decline", "").status() == 200
+    move_clock(day * days_together)
+    expect scenes.move_out(2, [if does_ann_go { ann.id } else { bo.id }]).status() == 201
+    _ = scenes.free_garage("G2")
+
+    expect statements_shown(ann, 1) == [1] and findings_shown(ann) == 0
+    expect statements_shown(bo, 1) == [2] and findings_shown(bo) == 1
+    expect statements_shown(ann, 2) == [2] and statements_shown(bo, 2) == [2]
+    expect statements_shown(ann, 3) == [if does_ann_go { 4 } else { 2 }]
+    expect statements_shown(bo, 3) == [if does_ann_go { 2 } else { 4 }]
+  })
+}
+
+test "a resident who is recorded late sees the offers from the day that they joined" {
+  with_server(() => {
+    _ = pass_over_bo()
+    move_clock(day)
+    there = scenes.new_resident(2, "al", "2027-03-01")
+    later = scenes.new_resident(2, "di", "2027-03-02")
+    expect statements_shown(there, 1) == [2] and findings_shown(there) == 1
+    expect statements_shown(later, 1) == [] and findings_shown(later) == 0
   })
 }

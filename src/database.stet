@@ -158,5 +158,11 @@ pub Migrations is db.Schema {
           foreign key (offer_id, household_id) references offer_entry)
         """,
     ),
+
+    // A resident may change households on the day of an offer, so the new stay names the last offer
+    // before it. A stay that names none goes by its date. An older build would show them offers
+    // from before they joined, so it mustn't start.
+    db.step("add_stay_after_offer", "alter table stay add after_offer_id bigint references offer")
+      .block_rollback(),
   ]
 }

@@ -44,8 +44,9 @@ fn transfer(edit tx: Tx, secretary: Secretary, residents: [Int], household_id: I
   today = calendar.today()
   end_stays(edit tx, secretary, residents, today)
   tx.execute("""
-    insert into {access.stays(secretary)} (resident_id, household_id, starts_on)
-    select unnest({residents}::bigint[]), {household_id}, {today}::date
+    insert into {access.stays(secretary)} (resident_id, household_id, starts_on, after_offer_id)
+    select unnest({residents}::bigint[]), {household_id}, {today}::date,
+      (select max(offer.id) from {access.visible_offers(access.as_caller(secretary))})
     """)
 }
 
