@@ -23,6 +23,7 @@ SPEC.md is silent on these. Each says what the service does until the council de
 
 ## Other rules
 - A day earns its points once it's over, so a household has none on the day that it applies.
+- A statement has one line for each run of days at the same rate, and none for days that earned nothing.
 - Garages and storage rooms have separate lists and separate points.
 - Applications that were made on the same day rank in the order that they were entered. A combined household has its earliest one.
 - If the parts of a separated household tie, the one with the resident who was put on the application first wins.

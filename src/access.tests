@@ -3,6 +3,7 @@ import server/access_test { Customer }
 import server/request_search
 import server/scenarios { day, move_clock }
 import server/test_db
+import server/two_worlds
 import ./scenes { secretary, with_server }
 
 with scenarios
@@ -194,5 +195,36 @@ test "a resident who is recorded late sees the offers from the day that they joi
     later = scenes.new_resident(2, "di", "2027-03-02")
     expect statements_shown(there, 1) == [2] and findings_shown(there) == 1
     expect statements_shown(later, 1) == [] and findings_shown(later) == 0
+  })
+}
+
+// Either suspension costs the same points, and bars Bo from the offer. That much is in the list.
+test "no neighbor or former housemate can tell when or why a household was suspended" {
+  set_time_limit(5m)
+  two_worlds.run(with_server, worlds => {
+    (bo, former) = (scenes.new_applicant("bo", "2027-01-01"), scenes.new_resident(1, "al"))
+    (neighbor, guest) = (scenes.new_applicant("cy", "2027-02-01"), scenes.new_tenant("ann"))
+    expect scenes.move_out(1, [former.id]).status() == 201
+    _ = scenes.give_tenancy(former, "2027-03-01")
+
+    move_clock(day * 20)
+    _ = scenes.suspend(bo, "2027-03-21", "2027-03-22")
+    path = "/residents/{bo.id}/suspensions"
+    arrears = `{"reason":"arrears","starts_on":"2027-03-05","ends_before":"2027-03-08"}`
+    prison = `{"reason":"in prison","starts_on":"2027-03-12","ends_before":"2027-03-15"}`
+    _ = worlds.secretly_either(
+      owner: bo.client,
+      outsiders: [former.client, neighbor.client, guest.client],
+      () => secretary().post(path, arrears),
+      () => secretary().post(path, prison),
+    )
+
+    _ = scenes.free_garage("G1")
+    move_clock(day * 31)
+    expect scenes.move_in(guest, bo).status() == 204
+    expect scenes.move_out(1, [guest.id]).status() == 201
+    for id in 1..=5 {
+      worlds.also_get(["/offers/1/households/{id}", "/households/{id}/applications/garage"])
+    }
   })
 }

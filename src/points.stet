@@ -124,16 +124,41 @@ fn next_change(history: [Stretch], day: Day, limit: Day) -> Day {
   next
 }
 
-proof fn steady_days_earn_alike(history: [Stretch], start: Day, end: Day) {
-  require start <= end, every stretch in history { stretch.is_steady(start, end) }
-  claim earned_before(history, end)
-    == earned_before(history, start) + (end - start) * rate_on(history, start)
+// The first day after `start` that has another rate, or `limit` if that's sooner.
+fn next_rate_change(history: [Stretch], start: Day, limit: Day) -> Day {
+  require start < limit
+  claim start < result <= limit
+  claim every day in start..result { rate_on(history, day) == rate_on(history, start) }
+  claim result == limit or rate_on(history, result) != rate_on(history, start)
+
+  rate = rate_on(history, start)
+  var end = start
+  loop {
+    invariant start <= end < limit and every day in start..=end { rate_on(history, day) == rate }
+
+    next = next_change(history, end, limit)
+    prove every day in end..next { rate_on(history, day) == rate } by {
+      steady_days_earn_alike(history, end, next, day)
+    }
+
+    if next == limit or rate_on(history, next) != rate { return next }
+    end = next
+  }
+}
+
+proof fn steady_days_earn_alike(history: [Stretch], start: Day, end: Day, day: Int) {
+  require start <= day < end, every stretch in history { stretch.is_steady(start, end) }
+  claim rate_on(history, day) == rate_on(history, start)
+
+  prove every stretch in history { stretch.rate_on(day) == stretch.rate_on(start) }
+}
+
+proof fn equal_days_add_up(history: [Stretch], start: Day, end: Day, rate: Rate) {
+  require start <= end, every day in start..end { rate_on(history, day) == rate }
+  claim earned_before(history, end) == earned_before(history, start) + (end - start) * rate
   decreases end - start
 
-  if start < end {
-    steady_days_earn_alike(history, start, end - 1)
-    prove every stretch in history { stretch.rate_on(end - 1) == stretch.rate_on(start) }
-  }
+  if start < end { equal_days_add_up(history, start, end - 1, rate) }
 }
 
 // Days in a row that each earned `rate`.
@@ -141,18 +166,29 @@ pub data Run { start: Day, end: Day, rate: Rate }
 
 pub fn Run.points(self) -> Int { (@end - @start) * @rate }
 
+spec fn Run.is_whole(self, history: [Stretch], today: Day) -> Bool {
+  rate_on(history, @start - 1) != @rate and (@end == today or rate_on(history, @end) != @rate)
+}
+
 // The days before `today` that earned something, in order.
 pub fn statement(history: [Stretch], today: Day) -> List<Run> {
   claim result.sum(run => run.points()) == earned_before(history, today)
+
+  // A run only starts or ends where the rate changes. A history has all the periods of a resident's
+  // former households, so a break anywhere else could give away another household's dates.
+  claim every run in result { run.is_whole(history, today) }
 
   var runs = List<Run>(), start = first_day
   while start < today {
     // The runs so far account for every day before `start`.
     invariant start <= today and runs.sum(run => run.points()) == earned_before(history, start)
+    invariant start == today
+      or rate_on(history, start) == 0
+      or rate_on(history, start - 1) != rate_on(history, start)
 
-    end = next_change(history, start, today)
+    end = next_rate_change(history, start, today)
     rate = rate_on(history, start)
-    proof steady_days_earn_alike(history, start, end)
+    proof equal_days_add_up(history, start, end, rate)
     if rate > 0 { runs.push(Run { start, end, rate }) }
     start = end
   }

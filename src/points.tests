@@ -34,6 +34,12 @@ test "days without a tenancy earn nothing, and take nothing away" {
   expect total([Stretch { household_id: 1, days: Span { start: 0 }, periods }], 10) == 7
 }
 
+test "a run isn't broken by what happens in a household that the resident has left" {
+  former = waiting_since(0, [during(7, 9, :suspension), during(8, 12, :priority(:high))])
+  history = [Stretch { ..former, days: Span { start: 0, end: 5 } }, waiting_since(5)]
+  expect statement(history, 20) == [Run { start: 0, end: 20, rate: 1 }]
+}
+
 test "the whole calendar adds up" {
   last_day = 2_932_896
   expect total([waiting_since(0, [during(0, none, :priority(:urgent))])], last_day) == 5 * last_day
