@@ -58,6 +58,22 @@ pub data Statement { day: Date, applied_on: Date, points: Int, bar: Bar?, lines:
 pub Statement is Json
 
 pub fn statement(standing: Standing, day: Date) -> Statement {
+  claim result.day == day and result.applied_on.day_number() == standing.score.applied.day
+  claim result.points == standing.score.points and result.bar == standing.bar
+
+  // There's a line for each run, with the same days and rate.
+  spec runs = points.statement(standing.history, day.day_number())
+  claim result.lines.size == runs.size
+  claim every i, line in result.lines {
+    line.starts_on.day_number() == runs[i].start
+      and line.ends_before.day_number() == runs[i].end
+      and line.rate == runs[i].rate
+      and line.points == (runs[i].end - runs[i].start) * line.rate
+  }
+
+  claim result.lines.sum(line => line.points)
+    == points.earned_before(standing.history, day.day_number())
+
   lines = points.statement(standing.history, day.day_number()).map(run => Line {
     starts_on: Date.from_day_number(run.start),
     ends_before: Date.from_day_number(run.end),

@@ -13,6 +13,9 @@ pub type Day = time.DayNumber
 pub data Span is Json { start: Day, end: Day? = none }
 
 pub fn Span.covers(self, day: Int) -> Bool {
+  // The other claims are written with this function, so they can't notice if it's off by a day.
+  claim result == not (day < @start or (@end is some(end) and day >= end))
+
   @start <= day and (if @end is some(end) { day < end } else { true })
 }
 
@@ -26,6 +29,8 @@ pub table Level | rate: Rate {
   high          | 3
   urgent        | 5
 }
+
+claim Level.raised.rate == 2 and Level.high.rate == 3 and Level.urgent.rate == 5
 
 pub Level is Json
 pub Level is Row
@@ -173,6 +178,23 @@ spec fn Run.is_whole(self, history: [Stretch], today: Day) -> Bool {
 // The days before `today` that earned something, in order.
 pub fn statement(history: [Stretch], today: Day) -> List<Run> {
   claim result.sum(run => run.points()) == earned_before(history, today)
+
+  // Each run is of past days that earned just its rate.
+  claim every run in result { run.start < run.end <= today and run.rate > 0 }
+  claim every run in result {
+    every day in run.start..run.end { rate_on(history, day) == run.rate }
+  }
+
+  // No day that earned is left out, and none is shown twice.
+  claim every day in first_day..today {
+    if rate_on(history, day) > 0 {
+      any run in result { run.start <= day < run.end }
+    }
+  }
+
+  claim every i in 0..result.size {
+    every j in 0..i { result[j].end <= result[i].start }
+  }
 
   // A run only starts or ends where the rate changes. A history has all the periods of a resident's
   // former households, so a break anywhere else could give away another household's dates.
