@@ -71,7 +71,21 @@ pub data Entry {
 
 pub Entry is Row
 
+spec fn Entry.records(self, standing: Standing) -> Bool {
+  @household_id == standing.household_id
+    and @points == standing.score.points
+    and @applied_on.day_number() == standing.score.applied.day
+    and @application_id == standing.score.applied.application_id
+    and @bar == standing.bar
+    and @history.value == standing.history
+}
+
 fn entries_for(offer_id: Int, standings: [Standing]) -> List<Entry> {
+  claim result.size == standings.size
+  claim every i, entry in result {
+    entry.offer_id == offer_id and entry.place == i + 1 and entry.records(standings[i])
+  }
+
   List.filled_by(standings.size, i => {
     standing = standings[i]
     Entry {
@@ -88,6 +102,8 @@ fn entries_for(offer_id: Int, standings: [Standing]) -> List<Entry> {
 }
 
 pub fn Entry.standing(self) -> Standing {
+  claim @records(result)
+
   applied = Applied { day: @applied_on.day_number(), application_id: @application_id }
   score = Score { points: @points, applied }
   Standing { household_id: @household_id, score, bar: @bar, history: @history.value }

@@ -32,6 +32,16 @@ pub data Place {
 pub Place is Row
 
 pub fn places(standings: [Standing]) -> List<Place> {
+  claim result.size == standings.size
+  claim every i, standing in standings {
+    result[i].place == i + 1
+      and result[i].household_id == standing.household_id
+      and result[i].points == standing.score.points
+      and result[i].applied_on.day_number() == standing.score.applied.day
+      and result[i].application_id == standing.score.applied.application_id
+      and result[i].is_eligible == (standing.bar is none)
+  }
+
   List.filled_by(standings.size, i => {
     standing = standings[i]
     Place {

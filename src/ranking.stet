@@ -50,9 +50,31 @@ pub fn Score.is_ahead_of(self, other: Score) -> Bool {
 
 pub data Standing { household_id: Int, score: Score, bar: Bar?, history: List<Stretch> }
 
+spec fn Candidate.is_barred_by(self, bar: Bar, today: Day) -> Bool {
+  match bar {
+    :no_tenancy => not points.applies(@periods, :tenancy, today)
+    :suspended => points.applies(@periods, :suspension, today)
+    :has_offer => @has_offer
+    :declined => @has_declined
+  }
+}
+
+// All that the standing says is true of the candidate. It's saved with an offer, and later decides
+// who was passed over.
+spec fn Standing.is_true_of(self, candidate: Candidate, today: Day) -> Bool {
+  @household_id == candidate.household_id
+    and @score.applied == candidate.applied
+    and @score.points == points.earned_before(candidate.history, today)
+    and @history == candidate.history
+    and if @bar is some(bar) {
+      candidate.is_barred_by(bar, today)
+    } else {
+      candidate.is_eligible(today)
+    }
+}
+
 pub fn Candidate.standing(self, today: Day) -> Standing {
-  claim result.household_id == @household_id and result.score.applied == @applied
-  claim result.history == @history and result.score.points == points.earned_before(@history, today)
+  claim result.is_true_of(self, today)
   claim (result.bar is none) == @is_eligible(today)
 
   score = Score { points: points.total(@history, today), applied: @applied }
@@ -63,12 +85,19 @@ pub fn Candidate.standing(self, today: Day) -> Standing {
 pub data Ranking { standings: List<Standing>, first: Standing? }
 
 pub fn rank(candidates: [Candidate], today: Day) -> Ranking {
-  // Everyone is listed, and nobody is listed below a household that they're ahead of.
+  // Everyone is listed once, with their own points, application, bar and history.
   claim result.standings.size == candidates.size
   claim every candidate in candidates {
-    any standing in result.standings { standing.household_id == candidate.household_id }
+    any standing in result.standings { standing.is_true_of(candidate, today) }
   }
 
+  claim every standing in result.standings {
+    any candidate in candidates { standing.is_true_of(candidate, today) }
+  }
+
+  claim is_permutation(result.standings, candidates.map(candidate => candidate.standing(today)))
+
+  // Nobody is listed below a household that they're ahead of.
   claim every i in 0..result.standings.size {
     every j in 0..i {
       not result.standings[i].score.is_ahead_of(result.standings[j].score)
@@ -83,6 +112,13 @@ pub fn rank(candidates: [Candidate], today: Day) -> Ranking {
         and candidate.household_id == first.household_id
         and candidate.applied == first.score.applied
         and points.earned_before(candidate.history, today) == first.score.points
+    }
+  }
+
+  // The list bears the choice out: everyone above the winner is barred.
+  claim if result.first is some(first) {
+    any i in 0..result.standings.size {
+      result.standings[i] == first and every j in 0..i { result.standings[j].bar is not none }
     }
   }
 
