@@ -2,7 +2,7 @@
 // it was known then, so any difference is down to a priority.
 import json { Json }
 import sql { Row }
-import ./points { Day, Period, Stretch }
+import ./points { Day, Level, Period, Stretch }
 import ./ranking { Score, Standing }
 import ./register { Periods }
 
@@ -68,4 +68,35 @@ pub fn review(rival: Standing, winner: Standing, day: Day, known: Periods) -> Fi
   }
 
   Finding { cause, points_due: own.points, winners_points_due: winners.points }
+}
+
+// The standing's points were right, and nothing has changed in its priorities before that day.
+spec fn is_up_to_date(standing: Standing, day: Day, known: Periods) -> Bool {
+  standing.score.points == points.earned_before(standing.history, day)
+    and every stretch in standing.history {
+      every level: Level {
+        every past: Day {
+          if past < day {
+            points.applies(known.of(stretch.household_id), :priority(level), past)
+              == points.applies(stretch.periods, :priority(level), past)
+          }
+        }
+      }
+    }
+}
+
+// A fair offer is never called into question by a priority that was recorded in time, or by one
+// that only starts or ends afterward.
+pub proof fn timely_priorities_name_nobody(
+  rival: Standing,
+  winner: Standing,
+  day: Day,
+  known: Periods,
+) {
+  require is_up_to_date(rival, day, known), is_up_to_date(winner, day, known)
+  require not rival.score.is_ahead_of(winner.score)
+  claim review(rival, winner, day, known) is none
+
+  points.same_days_same_points(rival.history, revised_history(rival, known), day)
+  points.same_days_same_points(winner.history, revised_history(winner, known), day)
 }

@@ -235,9 +235,12 @@ pub fn Span.split_at(self, day: Day) -> (Span, Span)? {
   (Span { start: @start, end: day }, Span { start: day, end: @end })
 }
 
-pub spec fn say_the_same(first: [Period], second: [Period]) -> Bool {
+// They give the same circumstances for each day before `today`.
+pub spec fn say_the_same(first: [Period], second: [Period], today: Int) -> Bool {
   every effect: Effect {
-    every day: Day { applies(first, effect, day) == applies(second, effect, day) }
+    every day: Day {
+      if day < today { applies(first, effect, day) == applies(second, effect, day) }
+    }
   }
 }
 
@@ -253,13 +256,13 @@ pub proof fn a_move_changes_no_day(
     and after
       == others
         + [Period { days: old_flat, effect: :tenancy }, Period { days: new_flat, effect: :tenancy }]
-  claim say_the_same(before, after)
+  claim every today: Int { say_the_same(before, after, today) }
 }
 
 pub proof fn same_days_same_points(before: [Stretch], after: [Stretch], today: Day) {
   require before.size == after.size
   require every i in 0..before.size {
-    before[i].days == after[i].days and say_the_same(before[i].periods, after[i].periods)
+    before[i].days == after[i].days and say_the_same(before[i].periods, after[i].periods, today)
   }
 
   claim earned_before(before, today) == earned_before(after, today)
