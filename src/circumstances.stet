@@ -132,21 +132,49 @@ fn correct_dates(secretary: Secretary, edit tx: Tx, id: Int, new: NewDates) -> C
 
 data Move is Json { flat: Name, moved_on: GivenDate }
 
-// The new tenancy takes over on the day that the old one stops, so no day falls between them.
+spec fn Fact.covers(self, day: Int) -> Bool {
+  @starts_on.day_number() <= day and not (@ends_before is some(end) and end.day_number() <= day)
+}
+
+// Returns the tenancies of the old flat and the new one.
+fn split_tenancy(tenancy: Fact, move: Move) -> (Fact, Fact)? {
+  spec moved_on = move.moved_on.day_number()
+  claim (result is not none) == (tenancy.covers(moved_on - 1) and tenancy.covers(moved_on))
+
+  // Each of the tenancy's days is in just one of them, and no other day is in either.
+  claim if result is some((before, after)) {
+    every day: Int {
+      before.covers(day) == (tenancy.covers(day) and day < moved_on)
+        and after.covers(day) == (tenancy.covers(day) and day >= moved_on)
+    }
+  }
+
+  claim if result is some((before, after)) {
+    before.detail == tenancy.detail
+      and after.detail == move.flat
+      and every part in [before, after] {
+        part.resident_id == tenancy.resident_id and part.kind == tenancy.kind
+      }
+  }
+
+  days = calendar.span(tenancy.starts_on, tenancy.ends_before)
+  (before, after) = try days.split_at(move.moved_on.day_number())
+  (tenancy.during(before), Fact { ..tenancy.during(after), detail: move.flat })
+}
+
 fn move_flat(secretary: Secretary, edit tx: Tx, id: Int, move: Move) -> Created<Added> {
   tenancy = void(edit tx, secretary, id)
   if tenancy.kind != :tenancy {
     fail error.conflict("that isn't a tenancy", code: "not_a_tenancy")
   }
 
-  days = calendar.span(tenancy.starts_on, tenancy.ends_before)
-  (before, after) = days.split_at(move.moved_on.day_number()) else fail error.conflict(
+  (before, after) = split_tenancy(tenancy, move) else fail error.conflict(
     "a move has to be during the tenancy, after its first day",
     code: "outside_tenancy",
   )
 
-  _ = record(edit tx, secretary, tenancy.during(before))
-  Created(record(edit tx, secretary, Fact { ..tenancy.during(after), detail: move.flat }))
+  _ = record(edit tx, secretary, before)
+  Created(record(edit tx, secretary, after))
 }
 
 fn strike_out(secretary: Secretary, edit tx: Tx, id: Int) { _ = void(edit tx, secretary, id) }
