@@ -164,5 +164,68 @@ pub Migrations is db.Schema {
     // from before they joined, so it mustn't start.
     db.step("add_stay_after_offer", "alter table stay add after_offer_id bigint references offer")
       .block_rollback(),
+
+    // These tie who holds a space to its vacancies and offers.
+    db.step("index_vacancy_by_space", "create index vacancy_by_space on vacancy (space_id, id)"),
+    db_rules.always(
+      "space_is_held_or_vacant",
+      "space",
+      """
+        not exists (select 1 from vacancy where space_id = space.id)
+        or (held_by is null) = exists (select 1 from vacancy where space_id = space.id and is_open)
+        """,
+    ),
+    db_rules.always(
+      "offer_fits_its_vacancy",
+      "offer",
+      """
+        exists (
+          select 1 from vacancy join space on space.id = vacancy.space_id
+          where vacancy.id = offer.vacancy_id and space.kind = offer.kind
+            and (offer.status <> 'open' or vacancy.is_open)
+            and (offer.status <> 'accepted' or not vacancy.is_open))
+        """,
+    ),
+    db_rules.on_update(
+      "vacancy_is_final",
+      "vacancy",
+      """
+        old.is_open and (new.id, new.space_id, new.freed_on) = (old.id, old.space_id, old.freed_on)
+        and new.given_up_by is not distinct from old.given_up_by
+        """,
+    ),
+    db_rules.on_insert("offer_starts_unaccepted", "offer", "new.status <> 'accepted'"),
+    db_rules.on_update(
+      "accepting_gives_the_space",
+      "offer",
+      """
+        new.status <> 'accepted' or exists (
+          select 1 from vacancy join space on space.id = vacancy.space_id
+          where vacancy.id = new.vacancy_id and space.held_by = new.household_id)
+        """,
+    ),
+
+    // A space is given up by its holder, is taken by accepting its latest vacancy, or goes with a
+    // resident from their last household to their present one.
+    db_rules.on_update(
+      "space_changes_hands_fairly",
+      "space",
+      """
+        case
+          when new.held_by is not distinct from old.held_by then true
+          when new.held_by is null then exists (
+            select 1 from vacancy where space_id = new.id and is_open and given_up_by = old.held_by)
+          when old.held_by is null then exists (
+            select 1 from offer where status = 'accepted' and household_id = new.held_by
+              and vacancy_id = (select max(id) from vacancy where space_id = new.id))
+          else exists (
+            select 1 from stay where household_id = new.held_by and ends_before is null
+              and old.held_by = (
+                select earlier.household_id from stay earlier
+                where earlier.resident_id = stay.resident_id and earlier.id < stay.id
+                order by earlier.id desc limit 1))
+        end
+        """,
+    ),
   ]
 }
