@@ -13,17 +13,23 @@ with Keys, keys.KeyChecks = scenes.test_keys()
 
 type Days = Int where 1 <= it <= 9
 
+// Chooses one of a list, however long it is by then.
+type Pick = Int where 0 <= it <= 59
+
 type Action =
   | pass(Days)
-  | record(Person, What, Days, Days)
-  | strike_out(u8)
+  | record(Person, What, Days, Days?)
+  | correct(Pick, Days, Days?)
+  | move(Pick, Days)
+  | strike_out(Pick)
   | apply(Person)
   | withdraw(Person)
   | combine(Person, Person)
   | separate(Person)
   | free_garage
-  | accept
-  | decline
+  | accept(Pick)
+  | decline(Pick)
+  | revoke(Pick)
 
 type Actions = List<Action> where 15 <= it.size <= 30
 
@@ -31,8 +37,14 @@ fn date_of(scene_day: Int) -> Text {
   "{time.Date { year: 2027, month: 3, day: 1 }.plus_days(scene_day) else panic("it's in 2027")}"
 }
 
-fn record(edit world: Model, person: Person, what: What, first: Int, last: Int) {
-  dates = json.object().put("starts_on", date_of(first)).put("ends_before", date_of(last + 1))
+fn period(first: Int, last: Int?) -> json.Writer {
+  json.object()
+    .put("starts_on", date_of(first))
+    .put("ends_before", last.map(end => date_of(end + 1)))
+}
+
+fn record(edit world: Model, person: Person, what: What, first: Int, last: Int?) {
+  dates = period(first, last)
   (path, body) = match what {
     :tenancy => ("tenancies", dates.put("flat", "4A"))
     :suspension => ("suspensions", dates.put("reason", "arrears"))
@@ -49,6 +61,29 @@ fn worked(reply: Reply, is_allowed: Bool) -> Bool {
   is_allowed
 }
 
+fn correct(edit world: Model, pick: Pick, first: Int, last: Int?) {
+  if world.tower.facts.is_empty() { return }
+  fact = world.tower.facts.remove(pick % world.tower.facts.size)
+  reply = secretary().post("/circumstances/{fact.id}/correct", period(first, last).finish())
+  world.tower.facts.push(Fact { ..fact, id: reply.int_at("id"), first, last })
+}
+
+fn move_flat(edit world: Model, pick: Pick, moved_on: Int) {
+  if world.tower.facts.is_empty() { return }
+  at = pick % world.tower.facts.size
+  fact = world.tower.facts[at]
+  listed = secretary().get("/lists/garage").body
+  body = json.object().put("flat", "9C").put("moved_on", date_of(moved_on)).finish()
+  reply = secretary().post("/circumstances/{fact.id}/move", body)
+  expect secretary().get("/lists/garage").body == listed
+
+  is_allowed = fact.what == :tenancy and fact.covers(moved_on - 1) and fact.covers(moved_on)
+  if not worked(reply, is_allowed) { return }
+  id = reply.int_at("id")
+  world.tower.facts[at] = Fact { ..fact, id: id - 1, last: moved_on - 1 }
+  world.tower.facts.push(Fact { ..fact, id, first: moved_on })
+}
+
 fn combine(edit world: Model, host: Int, guest: Int) {
   body = json.object().put("joining_household_id", guest).finish()
   is_allowed = host != guest and not world.offered_to().any(id => id == host or id == guest)
@@ -60,13 +95,17 @@ fn combine(edit world: Model, host: Int, guest: Int) {
   if world.tower.queue().has(host) { world.tower.enroll(host) }
 }
 
-fn answer(edit world: Model, accepts: Bool) {
-  at = world.vacancies.find_where(vacancy => vacancy.offer_id is not none) else return
-  id = world.vacancies[at].offer_id else panic("it was just found")
+type Answer = accept | decline | revoke
+
+fn answer(edit world: Model, pick: Pick, given: Answer) {
+  open = world.vacancies.filter_map(vacancy => vacancy.offer_id)
+  if open.is_empty() { return }
+  id = open[pick % open.size]
+  at = world.vacancies.find_where(vacancy => vacancy.offer_id == id) else panic("it was just found")
   household = world.winner(id)
-  if not accepts {
-    expect secretary().post("/offers/{id}/decline", "").status() == 200
-    world.vacancies[at].declined_by.push(household)
+  if given != :accept {
+    expect secretary().post("/offers/{id}/{given.name}", "").status() == 200
+    if given == :decline { world.vacancies[at].declined_by.push(household) }
     world.vacancies[at].offer_id = none
     return
   }
@@ -86,10 +125,14 @@ fn act(edit world: Model, turn: Int, action: Action) {
       world.tower.diary.grow_by(days, copy world.tower.diary[today])
     }
     :record(person, what, ago, length) => {
-      record(edit world, person, what, today + 1 - ago, today - ago + length)
+      record(edit world, person, what, today + 1 - ago, length.map(days => today - ago + days))
     }
+    :correct(pick, ago, length) => {
+      correct(edit world, pick, today + 1 - ago, length.map(days => today - ago + days))
+    }
+    :move(pick, ago) => move_flat(edit world, pick, today + 2 - ago)
     :strike_out(pick) => if not world.tower.facts.is_empty() {
-      fact = world.tower.facts.remove(Int(pick) % world.tower.facts.size)
+      fact = world.tower.facts.remove(pick % world.tower.facts.size)
       expect secretary().delete("/circumstances/{fact.id}").status() == 204
     }
     :apply(person) => {
@@ -115,8 +158,9 @@ fn act(edit world: Model, turn: Int, action: Action) {
       _ = scenes.free_garage("G{turn}")
       world.vacancies.push(Vacancy {})
     }
-    :accept => answer(edit world, true)
-    :decline => answer(edit world, false)
+    :accept(pick) => answer(edit world, pick, :accept)
+    :decline(pick) => answer(edit world, pick, :decline)
+    :revoke(pick) => answer(edit world, pick, :revoke)
   }
 }
 
@@ -135,8 +179,8 @@ const opening: List<Action> = [
   :apply(1),
   :pass(5),
   :free_garage,
-  :decline,
-  :decline,
+  :decline(0),
+  :decline(0),
 ]
 
 test "points, offers and who was passed over all agree with the model" (actions: Actions) {
@@ -145,7 +189,7 @@ test "points, offers and who was passed over all agree with the model" (actions:
     var world = Model {}
     for person in model.everyone {
       _ = scenes.new_household("resident {person}")
-      record(edit world, person, :tenancy, 0, 999)
+      record(edit world, person, :tenancy, 0, none)
     }
 
     for turn, action in opening + actions {

@@ -5,8 +5,9 @@ pub type Person = Int where 0 <= it <= 3
 pub const everyone: List<Person> = [0, 1, 2, 3]
 
 pub type What = tenancy | suspension | raised | high | urgent
-pub data Fact { id: Int, person: Person, what: What, first: Int, last: Int }
+pub data Fact { id: Int, person: Person, what: What, first: Int, last: Int? }
 
+pub fn Fact.covers(self, day: Int) -> Bool { @first <= day <= (@last else day) }
 pub fn Fact.is_priority(self) -> Bool { @what is :raised | :high | :urgent }
 
 // Each list has an item for each person, but `diary` has everyone's household for each day so far.
@@ -27,7 +28,7 @@ pub fn Tower.members(self, household: Int) -> List<Person> {
 
 fn Tower.has(self, household: Int, what: What, day: Int) -> Bool {
   @facts.any(fact => {
-    fact.what == what and fact.first <= day <= fact.last and @diary[day][fact.person] == household
+    fact.what == what and fact.covers(day) and @diary[day][fact.person] == household
   })
 }
 
