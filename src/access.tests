@@ -24,8 +24,14 @@ fn regroup_neighbors() {
   _ = secretary().post("/circumstances/{tenancy}/move", `{"flat":"9C","moved_on":"2027-02-10"}`)
   suspension = scenes.suspend(host, "2027-01-01")
   _ = secretary().post("/circumstances/{suspension}/correct", `{"starts_on":"2027-02-10"}`)
+  partner = scenes.new_resident(guest.household_id, "a partner")
+  garages = ["A", "B"].map(row => {
+    garage = json.object().put("name", "{row}{guest.id}").put("kind", "garage")
+    secretary().post("/spaces", garage.put("held_by", guest.household_id).finish()).int_at("id")
+  })
+
   _ = scenes.move_in(guest, host)
-  _ = scenes.move_out(host.household_id, [guest.id])
+  expect scenes.move_out(host.household_id, [guest.id, partner.id], garages).status() == 201
 }
 
 // A household that was passed over for one offer, and has another open.

@@ -56,6 +56,40 @@ test "both parts of a household keep its points, and reuniting doesn't double th
   })
 }
 
+test "several residents separate together, with their own days and circumstances" {
+  with_server(() => {
+    ann = new_applicant("ann", "2027-02-01")
+    (al, gran) = (new_resident(1, "al", "2027-02-11"), new_resident(1, "gran", "2027-02-21"))
+    di = new_resident(1, "di")
+    _ = give_priority(gran, "high", "2020-01-01")
+    _ = give_tenancy(al, "2027-03-01")
+    for name in ["S1", "S2", "S3"] {
+      _ = secretary().post("/spaces", "\{\"name\":\"{name}\",\"kind\":\"storage\",\"held_by\":1}")
+    }
+
+    expect move_out(1, [gran.id, al.id], space_ids: [1, 3]).int_at("id") == 2
+    everyone = [ann, al, gran, di]
+    expect everyone.map(resident => resident.client.get("/households").int_at("items.0.id"))
+      == [1, 2, 2, 1]
+    expect [0, 1, 2].map(i => al.client.get("/spaces").int_at("items.{i}.held_by")) == [2, 1, 2]
+    expect al.client.get("/households/2/applications/garage").text_at("applied_on") == "2027-02-11"
+
+    // The eight days that Al and Gran both waited count once.
+    expect (garage_points(ann), garage_points(al)) == (20 + 8 * 3, 10 + 8 * 3)
+    move_clock(day)
+    expect (garage_points(di), garage_points(gran)) == (44 + 1, 34 + 3)
+  })
+}
+
+test "two separations at once that name the same resident don't both happen" {
+  with_server(() => {
+    _ = new_applicant("ann", "2027-02-01")
+    ids = ["al", "di", "gran"].map(name => new_resident(1, name).id)
+    expect tasks.map_index(2, i => move_out(1, ids[i..i + 2]).status()).sorted() == [201, 409]
+    expect secretary().get("/lists/garage").int_at("ranking.size") == 2
+  })
+}
+
 test "combining doesn't shed a suspension" {
   with_server(() => {
     (ann, bo) = (new_tenant("ann"), new_applicant("bo", "2027-02-01"))
