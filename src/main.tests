@@ -18,20 +18,44 @@ type Pick = Int where 0 <= it <= 59
 
 type Action =
   | pass(Days)
-  | record(Person, What, Days, Days?)
+  | record(Pick, What, Days, Days?)
   | correct(Pick, Days, Days?)
   | move(Pick, Days)
   | strike_out(Pick)
-  | apply(Person)
-  | withdraw(Person)
-  | combine(Person, Person)
-  | separate(Person)
+  | apply(Pick, Days?)
+  | withdraw(Pick)
+  | join(Pick, Days)
+  | leave(Pick)
+  | combine(Pick, Pick)
+  | separate(Pick, Pick)
   | free_garage
   | accept(Pick)
   | decline(Pick)
   | revoke(Pick)
 
 type Actions = List<Action> where 15 <= it.size <= 30
+
+// Takes the items whose bits are set in `pick`.
+fn some_of<T: Copy>(items: [T], pick: Int) -> List<T> {
+  var chosen = List<T>()
+  for i, item in items {
+    if i < 6 and ((pick >> i) & 1) == 1 { chosen.push(item) }
+  }
+
+  chosen
+}
+
+// They may have left the block.
+fn Model.pick_person(self, pick: Pick) -> Person {
+  model.everyone[pick % @tower.moved_in.count(came => came is not none)]
+}
+
+// It may be empty, but the larger it is, the likelier.
+fn Model.pick_household(self, pick: Pick) -> Int {
+  homes = model.everyone.map(person => @tower.home(person)).filter(home => home != model.nowhere)
+  choices = homes + @households.filter(id => not homes.has(id)).last_items(1)
+  choices[pick % choices.size]
+}
 
 fn date_of(scene_day: Int) -> Text {
   "{time.Date { year: 2027, month: 3, day: 1 }.plus_days(scene_day) else panic("it's in 2027")}"
@@ -84,15 +108,60 @@ fn move_flat(edit world: Model, pick: Pick, moved_on: Int) {
   world.tower.facts.push(Fact { ..fact, id, first: moved_on })
 }
 
+fn apply(edit world: Model, household: Int, applied_on: Int?) {
+  body = json.object().put("kind", "garage").put("applied_on", applied_on.map(date_of)).finish()
+  is_allowed = not world.tower.members(household).is_empty()
+    and not world.tower.queue().has(household)
+    and not world.holders.has(household)
+  if worked(secretary().post("/households/{household}/applications", body), is_allowed) {
+    world.tower.enroll(household, applied_on else world.tower.today())
+  }
+}
+
+fn join(edit world: Model, household: Int, joined_on: Int) {
+  newcomer = model.everyone.first_where(person => world.tower.moved_in[person] is none) else return
+  expect scenes.new_resident(household, "resident {newcomer}", date_of(joined_on)).id
+    == newcomer + 1
+  world.tower.admit(newcomer, household, joined_on)
+}
+
+fn leave(edit world: Model, person: Person) {
+  home = world.tower.home(person)
+  if not worked(secretary().post("/residents/{person + 1}/leave", ""), home != model.nowhere) {
+    return
+  }
+
+  world.tower.see_off(person)
+  for i in 0..world.vacancies.size {
+    if world.vacancies[i].offer_id is some(id) and world.winner(id) == home {
+      world.vacancies[i].offer_id = none
+    }
+  }
+}
+
+fn Model.can_regroup(self, household: Int) -> Bool {
+  not @tower.members(household).is_empty() and not @offered_to().has(household)
+}
+
 fn combine(edit world: Model, host: Int, guest: Int) {
   body = json.object().put("joining_household_id", guest).finish()
-  is_allowed = host != guest and not world.offered_to().any(id => id == host or id == guest)
+  is_allowed = host != guest and world.can_regroup(host) and world.can_regroup(guest)
   if not worked(secretary().post("/households/{host}/combine", body), is_allowed) { return }
 
   world.tower.rehouse(world.tower.members(guest), host)
   if world.holders.has(guest) { world.holders.push(host) }
   if world.holders.has(host) { world.tower.unlist(host) }
-  if world.tower.queue().has(host) { world.tower.enroll(host) }
+  if world.tower.queue().has(host) { world.tower.enroll(host, world.tower.today()) }
+}
+
+fn separate(edit world: Model, household: Int, who: Pick) {
+  members = world.tower.members(household)
+  leaving = some_of(members, who + 1)
+  reply = scenes.move_out(household, leaving.map(person => person + 1))
+  if not worked(reply, world.can_regroup(household) and 0 < leaving.size < members.size) { return }
+  id = reply.int_at("id")
+  world.households.push(id)
+  world.tower.rehouse(leaving, id)
 }
 
 type Answer = accept | decline | revoke
@@ -124,8 +193,14 @@ fn act(edit world: Model, turn: Int, action: Action) {
       move_clock(day * days)
       world.tower.diary.grow_by(days, copy world.tower.diary[today])
     }
-    :record(person, what, ago, length) => {
-      record(edit world, person, what, today + 1 - ago, length.map(days => today - ago + days))
+    :record(pick, what, ago, length) => {
+      record(
+        edit world,
+        world.pick_person(pick),
+        what,
+        today + 1 - ago,
+        length.map(days => today - ago + days),
+      )
     }
     :correct(pick, ago, length) => {
       correct(edit world, pick, today + 1 - ago, length.map(days => today - ago + days))
@@ -135,25 +210,19 @@ fn act(edit world: Model, turn: Int, action: Action) {
       fact = world.tower.facts.remove(pick % world.tower.facts.size)
       expect secretary().delete("/circumstances/{fact.id}").status() == 204
     }
-    :apply(person) => {
-      home = world.tower.home(person)
-      reply = secretary().post("/households/{home}/applications", `{"kind":"garage"}`)
-      is_allowed = not world.tower.queue().has(home) and not world.holders.has(home)
-      if worked(reply, is_allowed) { world.tower.enroll(home) }
-    }
-    :withdraw(person) => {
-      home = world.tower.home(person)
+    :apply(pick, ago) =>
+      apply(edit world, world.pick_household(pick), ago.map(days => max(today - days, 0)))
+    :withdraw(pick) => {
+      home = world.pick_household(pick)
       reply = secretary().delete("/households/{home}/applications/garage")
       is_allowed = world.tower.queue().has(home) and not world.offered_to().has(home)
       if worked(reply, is_allowed) { world.tower.unlist(home) }
     }
-    :combine(host, guest) => combine(edit world, world.tower.home(host), world.tower.home(guest))
-    :separate(person) => {
-      home = world.tower.home(person)
-      reply = scenes.move_out(home, [person + 1])
-      is_allowed = world.tower.members(home).size > 1 and not world.offered_to().has(home)
-      if worked(reply, is_allowed) { world.tower.rehouse([person], reply.int_at("id")) }
-    }
+    :join(pick, ago) => join(edit world, world.pick_household(pick), max(today + 1 - ago, 0))
+    :leave(pick) => leave(edit world, world.pick_person(pick))
+    :combine(host, guest) =>
+      combine(edit world, world.pick_household(host), world.pick_household(guest))
+    :separate(pick, who) => separate(edit world, world.pick_household(pick), who)
     :free_garage => {
       _ = scenes.free_garage("G{turn}")
       world.vacancies.push(Vacancy {})
@@ -172,23 +241,28 @@ fn pairs_at(path: Str, list: Str, one: Str, other: Str) -> List<(Int, Int)> {
 }
 
 // Each run starts with a close race that's already been decided, so that late priorities matter.
+// It also has a household of three, so that several can separate.
 const opening: List<Action> = [
-  :apply(2),
-  :apply(0),
+  :apply(2, none),
+  :apply(0, none),
   :pass(2),
-  :apply(1),
+  :apply(1, none),
   :pass(5),
   :free_garage,
   :decline(0),
   :decline(0),
+  :join(0, 4),
+  :join(0, 2),
 ]
 
 test "points, offers and who was passed over all agree with the model" (actions: Actions) {
   set_time_limit(5m)
   with_server(() => {
     var world = Model {}
-    for person in model.everyone {
-      _ = scenes.new_household("resident {person}")
+    for person in model.everyone[..4] {
+      id = secretary().post("/households", `{"name":"A household"}`).int_at("id")
+      world.households.push(id)
+      join(edit world, id, 0)
       record(edit world, person, :tenancy, 0, none)
     }
 

@@ -1,8 +1,12 @@
 // A slow model of the rules, which keeps a diary and counts every day of it. It shares no code
 // with the server.
 
-pub type Person = Int where 0 <= it <= 3
-pub const everyone: List<Person> = [0, 1, 2, 3]
+// The first four are there from the start, and the rest may join.
+pub type Person = Int where 0 <= it <= 7
+pub const everyone: List<Person> = [0, 1, 2, 3, 4, 5, 6, 7]
+
+// The household of someone who hasn't come yet, or has left the block.
+pub const nowhere = 0
 
 pub type What = tenancy | suspension | raised | high | urgent
 pub data Fact { id: Int, person: Person, what: What, first: Int, last: Int? }
@@ -11,10 +15,12 @@ pub fn Fact.covers(self, day: Int) -> Bool { @first <= day <= (@last else day) }
 pub fn Fact.is_priority(self) -> Bool { @what is :raised | :high | :urgent }
 
 // Each list has an item for each person, but `diary` has everyone's household for each day so far.
-// An application is its day, and its number.
+// `moved_in` is the day that they came to their present one. An application is its day, and its
+// number.
 pub data Tower {
-  diary: List<List<Int>> = [[1, 2, 3, 4]],
-  applied: List<(Int, Int)?> = [none, none, none, none],
+  diary: List<List<Int>> = [everyone.map(_ => nowhere)],
+  moved_in: List<Int?> = everyone.map(_ => none),
+  applied: List<(Int, Int)?> = everyone.map(_ => none),
   applications_made: Int = 0,
   facts: List<Fact> = [],
 }
@@ -39,7 +45,7 @@ pub fn Tower.is_in_good_standing(self, household: Int, day: Int) -> Bool {
 fn Tower.earned(self, person: Person, day: Int) -> Int {
   (since, _) = @applied[person] else return 0
   household = @diary[day][person]
-  if day < since or not @is_in_good_standing(household, day) { return 0 }
+  if day < since or household == nowhere or not @is_in_good_standing(household, day) { return 0 }
   if @has(household, :urgent, day) { return 5 }
   if @has(household, :high, day) { return 3 }
   if @has(household, :raised, day) { 2 } else { 1 }
@@ -63,11 +69,11 @@ pub fn Tower.queue(self) -> List<Int> {
   households
 }
 
-pub fn Tower.enroll(edit self, household: Int) {
+pub fn Tower.enroll(edit self, household: Int, day: Int) {
   for person in @members(household) {
     if @applied[person] is not none { continue }
     @applications_made += 1
-    @applied[person] = (@today(), @applications_made)
+    @applied[person] = (day, @applications_made)
   }
 }
 
@@ -77,7 +83,31 @@ pub fn Tower.unlist(edit self, household: Int) {
 
 pub fn Tower.rehouse(edit self, people: [Person], household: Int) {
   today = @today()
-  for person in people { @diary[today][person] = household }
+  for person in people {
+    @diary[today][person] = household
+    @moved_in[person] = today
+  }
+}
+
+// A newcomer waits from their first day beside someone who has been waiting there ever since.
+pub fn Tower.admit(edit self, newcomer: Person, household: Int, joined_on: Int) {
+  others = @members(household)
+  @moved_in[newcomer] = joined_on
+  for day in joined_on..=@today() { @diary[day][newcomer] = household }
+  for day in joined_on..=@today() {
+    has_company = others.any(other => {
+      @applied[other] is some((since, _))
+        and @moved_in[other] is some(came)
+        and max(since, came) <= day
+    })
+
+    if has_company { @enroll(household, day) }
+  }
+}
+
+pub fn Tower.see_off(edit self, person: Person) {
+  @applied[person] = none
+  @rehouse([person], nowhere)
 }
 
 // `eligible` is in order, so the offer went to its first.
@@ -86,6 +116,7 @@ pub data Vacancy { declined_by: List<Int> = [], offer_id: Int? = none }
 
 pub data Model {
   tower: Tower = Tower {},
+  households: List<Int> = [],
   holders: List<Int> = [],
   vacancies: List<Vacancy> = [],
   offers: List<Offer> = [],
@@ -117,7 +148,10 @@ pub fn Model.passed_over(self) -> List<(Int, Int)> {
   for i, offer in @offers {
     facts = offer.then.facts.filter(fact => not fact.is_priority())
       + @tower.facts.filter(fact => fact.is_priority())
-    revised = Tower { ..offer.then, facts }
+
+    // A priority may be that of a resident who was themselves recorded late.
+    day = offer.then.today()
+    revised = Tower { ..offer.then, facts, diary: @tower.diary[..day] + offer.then.diary[day..] }
     for household in revised.queue() {
       if household == offer.eligible[0] { break }
       if offer.eligible.has(household) { named.push((i + 1, household)) }
