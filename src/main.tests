@@ -3,7 +3,7 @@ import json
 import keys
 import time
 import server/scenarios { Reply, becomes_true, day, move_clock }
-import ./model { Fact, Model, Person, Vacancy, What }
+import ./model { Fact, Model, Person, Space, Vacancy, What }
 import ./scenes { secretary, with_server }
 
 with scenarios
@@ -27,8 +27,10 @@ type Action =
   | join(Pick, Days)
   | leave(Pick)
   | combine(Pick, Pick)
-  | separate(Pick, Pick)
+  | separate(Pick, Pick, Pick)
   | free_garage
+  | add_held(Pick)
+  | vacate(Pick)
   | accept(Pick)
   | decline(Pick)
   | revoke(Pick)
@@ -112,7 +114,7 @@ fn apply(edit world: Model, household: Int, applied_on: Int?) {
   body = json.object().put("kind", "garage").put("applied_on", applied_on.map(date_of)).finish()
   is_allowed = not world.tower.members(household).is_empty()
     and not world.tower.queue().has(household)
-    and not world.holders.has(household)
+    and world.spaces_of(household).is_empty()
   if worked(secretary().post("/households/{household}/applications", body), is_allowed) {
     world.tower.enroll(household, applied_on else world.tower.today())
   }
@@ -149,19 +151,42 @@ fn combine(edit world: Model, host: Int, guest: Int) {
   if not worked(secretary().post("/households/{host}/combine", body), is_allowed) { return }
 
   world.tower.rehouse(world.tower.members(guest), host)
-  if world.holders.has(guest) { world.holders.push(host) }
-  if world.holders.has(host) { world.tower.unlist(host) }
+  for space in world.spaces_of(guest) { world.hand_over(space.id, host) }
+  if not world.spaces_of(host).is_empty() { world.tower.unlist(host) }
   if world.tower.queue().has(host) { world.tower.enroll(host, world.tower.today()) }
 }
 
-fn separate(edit world: Model, household: Int, who: Pick) {
+fn separate(edit world: Model, household: Int, who: Pick, which_spaces: Pick) {
   members = world.tower.members(household)
   leaving = some_of(members, who + 1)
-  reply = scenes.move_out(household, leaving.map(person => person + 1))
+  taken = some_of(world.spaces_of(household), which_spaces).map(space => space.id)
+  reply = scenes.move_out(household, leaving.map(person => person + 1), taken)
   if not worked(reply, world.can_regroup(household) and 0 < leaving.size < members.size) { return }
   id = reply.int_at("id")
   world.households.push(id)
   world.tower.rehouse(leaving, id)
+  for space_id in taken { world.hand_over(space_id, id) }
+}
+
+fn add_space(edit world: Model, held_by: Int?) {
+  id = world.spaces.size + 1
+  body = json.object().put("name", "Space {id}").put("kind", "garage").put("held_by", held_by)
+  is_allowed = not (held_by is some(holder) and world.tower.queue().has(holder))
+  if worked(secretary().post("/spaces", body.finish()), is_allowed) {
+    world.spaces.push(Space { id, held_by })
+  }
+}
+
+// Its holder gives the space up, or if it has none, it's listed afresh.
+fn vacate(edit world: Model, space_id: Int) {
+  body =
+    json.object().put("space_id", space_id).put("given_up_by", world.spaces[space_id - 1].held_by)
+  is_allowed =
+    world.vacancies.all(vacancy => vacancy.space_id != space_id or vacancy.offer_id is none)
+  if not worked(secretary().post("/vacancies", body.finish()), is_allowed) { return }
+  world.hand_over(space_id, none)
+  world.vacancies.retain(vacancy => vacancy.space_id != space_id)
+  world.vacancies.push(Vacancy { space_id })
 }
 
 type Answer = accept | decline | revoke
@@ -181,12 +206,12 @@ fn answer(edit world: Model, pick: Pick, given: Answer) {
 
   is_allowed = world.tower.is_in_good_standing(household, world.tower.today())
   if not worked(secretary().post("/offers/{id}/accept", ""), is_allowed) { return }
-  world.vacancies.remove(at)
-  world.holders.push(household)
+  filled = world.vacancies.remove(at)
+  world.hand_over(filled.space_id, household)
   world.tower.unlist(household)
 }
 
-fn act(edit world: Model, turn: Int, action: Action) {
+fn act(edit world: Model, action: Action) {
   today = world.tower.today()
   match action {
     :pass(days) => {
@@ -222,11 +247,13 @@ fn act(edit world: Model, turn: Int, action: Action) {
     :leave(pick) => leave(edit world, world.pick_person(pick))
     :combine(host, guest) =>
       combine(edit world, world.pick_household(host), world.pick_household(guest))
-    :separate(pick, who) => separate(edit world, world.pick_household(pick), who)
+    :separate(pick, who, spaces) => separate(edit world, world.pick_household(pick), who, spaces)
     :free_garage => {
-      _ = scenes.free_garage("G{turn}")
-      world.vacancies.push(Vacancy {})
+      add_space(edit world, none)
+      vacate(edit world, world.spaces.size)
     }
+    :add_held(pick) => add_space(edit world, world.pick_household(pick))
+    :vacate(pick) => vacate(edit world, pick % world.spaces.size + 1)
     :accept(pick) => answer(edit world, pick, :accept)
     :decline(pick) => answer(edit world, pick, :decline)
     :revoke(pick) => answer(edit world, pick, :revoke)
@@ -266,13 +293,14 @@ test "points, offers and who was passed over all agree with the model" (actions:
       record(edit world, person, :tenancy, 0, none)
     }
 
-    for turn, action in opening + actions {
-      act(edit world, turn, action)
+    for action in opening + actions {
+      act(edit world, action)
       world.make_offers()
       expect becomes_true(2m, () => scenes.offered_to() == world.offered_to())
       expect pairs_at("/lists/garage", "ranking", "household_id", "points")
         == world.tower.queue().map(household => (household, world.tower.points(household)))
       expect pairs_at("/passed-over", "items", "offer_id", "household_id") == world.passed_over()
+      expect json.decode<List<Space>>(secretary().get("/spaces").json_at("items")) == world.spaces
     }
   })
 }

@@ -1,5 +1,6 @@
 // A slow model of the rules, which keeps a diary and counts every day of it. It shares no code
 // with the server.
+import json { Json }
 
 // The first four are there from the start, and the rest may join.
 pub type Person = Int where 0 <= it <= 7
@@ -112,14 +113,23 @@ pub fn Tower.see_off(edit self, person: Person) {
 
 // `eligible` is in order, so the offer went to its first.
 pub data Offer { then: Tower, eligible: List<Int> }
-pub data Vacancy { declined_by: List<Int> = [], offer_id: Int? = none }
+pub data Space is Json { id: Int, held_by: Int? }
+pub data Vacancy { space_id: Int, declined_by: List<Int> = [], offer_id: Int? = none }
 
 pub data Model {
   tower: Tower = Tower {},
   households: List<Int> = [],
-  holders: List<Int> = [],
+  spaces: List<Space> = [],
   vacancies: List<Vacancy> = [],
   offers: List<Offer> = [],
+}
+
+pub fn Model.spaces_of(self, household: Int) -> List<Space> {
+  @spaces.filter(space => space.held_by == household)
+}
+
+pub fn Model.hand_over(edit self, space_id: Int, household: Int?) {
+  @spaces[space_id - 1].held_by = household
 }
 
 pub fn Model.winner(self, offer_id: Int) -> Int { @offers[offer_id - 1].eligible[0] }
