@@ -3,7 +3,7 @@ import json
 import keys
 import time
 import server/scenarios { Reply, becomes_true, day, move_clock }
-import ./model { Fact, Model, Person, Space, Vacancy, What }
+import ./model { Fact, Kind, Model, Person, Space, Vacancy, What }
 import ./scenes { secretary, with_server }
 
 with scenarios
@@ -22,14 +22,14 @@ type Action =
   | correct(Pick, Days, Days?)
   | move(Pick, Days)
   | strike_out(Pick)
-  | apply(Pick, Days?)
-  | withdraw(Pick)
+  | apply(Kind, Pick, Days?)
+  | withdraw(Kind, Pick)
   | join(Pick, Days)
   | leave(Pick)
   | combine(Pick, Pick)
   | separate(Pick, Pick, Pick)
-  | free_garage
-  | add_held(Pick)
+  | add_vacant(Kind)
+  | add_held(Kind, Pick)
   | vacate(Pick)
   | accept(Pick)
   | decline(Pick)
@@ -94,14 +94,18 @@ fn correct(edit world: Model, pick: Pick, first: Int, last: Int?) {
   world.tower.facts.push(Fact { ..fact, id: reply.int_at("id"), first, last })
 }
 
+fn both_lists() -> List<Text> {
+  Kind.all.map(kind => secretary().get("/lists/{kind.name}").body)
+}
+
 fn move_flat(edit world: Model, pick: Pick, moved_on: Int) {
   if world.tower.facts.is_empty() { return }
   at = pick % world.tower.facts.size
   fact = world.tower.facts[at]
-  listed = secretary().get("/lists/garage").body
+  listed = both_lists()
   body = json.object().put("flat", "9C").put("moved_on", date_of(moved_on)).finish()
   reply = secretary().post("/circumstances/{fact.id}/move", body)
-  expect secretary().get("/lists/garage").body == listed
+  expect both_lists() == listed
 
   is_allowed = fact.what == :tenancy and fact.covers(moved_on - 1) and fact.covers(moved_on)
   if not worked(reply, is_allowed) { return }
@@ -110,13 +114,13 @@ fn move_flat(edit world: Model, pick: Pick, moved_on: Int) {
   world.tower.facts.push(Fact { ..fact, id, first: moved_on })
 }
 
-fn apply(edit world: Model, household: Int, applied_on: Int?) {
-  body = json.object().put("kind", "garage").put("applied_on", applied_on.map(date_of)).finish()
+fn apply(edit world: Model, kind: Kind, household: Int, applied_on: Int?) {
+  body = json.object().put("kind", kind.name).put("applied_on", applied_on.map(date_of)).finish()
   is_allowed = not world.tower.members(household).is_empty()
-    and not world.tower.queue().has(household)
-    and world.spaces_of(household).is_empty()
+    and not world.tower.queue(kind).has(household)
+    and not world.holds(kind, household)
   if worked(secretary().post("/households/{household}/applications", body), is_allowed) {
-    world.tower.enroll(household, applied_on else world.tower.today())
+    world.tower.enroll(kind, household, applied_on else world.tower.today())
   }
 }
 
@@ -152,8 +156,10 @@ fn combine(edit world: Model, host: Int, guest: Int) {
 
   world.tower.rehouse(world.tower.members(guest), host)
   for space in world.spaces_of(guest) { world.hand_over(space.id, host) }
-  if not world.spaces_of(host).is_empty() { world.tower.unlist(host) }
-  if world.tower.queue().has(host) { world.tower.enroll(host, world.tower.today()) }
+  for kind in Kind.all {
+    if world.holds(kind, host) { world.tower.unlist(kind, host) }
+    if world.tower.queue(kind).has(host) { world.tower.enroll(kind, host, world.tower.today()) }
+  }
 }
 
 fn separate(edit world: Model, household: Int, who: Pick, which_spaces: Pick) {
@@ -168,12 +174,12 @@ fn separate(edit world: Model, household: Int, who: Pick, which_spaces: Pick) {
   for space_id in taken { world.hand_over(space_id, id) }
 }
 
-fn add_space(edit world: Model, held_by: Int?) {
+fn add_space(edit world: Model, kind: Kind, held_by: Int?) {
   id = world.spaces.size + 1
-  body = json.object().put("name", "Space {id}").put("kind", "garage").put("held_by", held_by)
-  is_allowed = not (held_by is some(holder) and world.tower.queue().has(holder))
+  body = json.object().put("name", "Space {id}").put("kind", kind.name).put("held_by", held_by)
+  is_allowed = not (held_by is some(holder) and world.tower.queue(kind).has(holder))
   if worked(secretary().post("/spaces", body.finish()), is_allowed) {
-    world.spaces.push(Space { id, held_by })
+    world.spaces.push(Space { id, kind, held_by })
   }
 }
 
@@ -208,7 +214,7 @@ fn answer(edit world: Model, pick: Pick, given: Answer) {
   if not worked(secretary().post("/offers/{id}/accept", ""), is_allowed) { return }
   filled = world.vacancies.remove(at)
   world.hand_over(filled.space_id, household)
-  world.tower.unlist(household)
+  world.tower.unlist(world.offers[id - 1].kind, household)
 }
 
 fn act(edit world: Model, action: Action) {
@@ -235,24 +241,24 @@ fn act(edit world: Model, action: Action) {
       fact = world.tower.facts.remove(pick % world.tower.facts.size)
       expect secretary().delete("/circumstances/{fact.id}").status() == 204
     }
-    :apply(pick, ago) =>
-      apply(edit world, world.pick_household(pick), ago.map(days => max(today - days, 0)))
-    :withdraw(pick) => {
+    :apply(kind, pick, ago) =>
+      apply(edit world, kind, world.pick_household(pick), ago.map(days => max(today - days, 0)))
+    :withdraw(kind, pick) => {
       home = world.pick_household(pick)
-      reply = secretary().delete("/households/{home}/applications/garage")
-      is_allowed = world.tower.queue().has(home) and not world.offered_to().has(home)
-      if worked(reply, is_allowed) { world.tower.unlist(home) }
+      reply = secretary().delete("/households/{home}/applications/{kind.name}")
+      is_allowed = world.tower.queue(kind).has(home) and not world.offered_to([kind]).has(home)
+      if worked(reply, is_allowed) { world.tower.unlist(kind, home) }
     }
     :join(pick, ago) => join(edit world, world.pick_household(pick), max(today + 1 - ago, 0))
     :leave(pick) => leave(edit world, world.pick_person(pick))
     :combine(host, guest) =>
       combine(edit world, world.pick_household(host), world.pick_household(guest))
     :separate(pick, who, spaces) => separate(edit world, world.pick_household(pick), who, spaces)
-    :free_garage => {
-      add_space(edit world, none)
+    :add_vacant(kind) => {
+      add_space(edit world, kind, none)
       vacate(edit world, world.spaces.size)
     }
-    :add_held(pick) => add_space(edit world, world.pick_household(pick))
+    :add_held(kind, pick) => add_space(edit world, kind, world.pick_household(pick))
     :vacate(pick) => vacate(edit world, pick % world.spaces.size + 1)
     :accept(pick) => answer(edit world, pick, :accept)
     :decline(pick) => answer(edit world, pick, :decline)
@@ -270,12 +276,14 @@ fn pairs_at(path: Str, list: Str, one: Str, other: Str) -> List<(Int, Int)> {
 // Each run starts with a close race that's already been decided, so that late priorities matter.
 // It also has a household of three, so that several can separate.
 const opening: List<Action> = [
-  :apply(2, none),
-  :apply(0, none),
+  :apply(:garage, 2, none),
+  :apply(:garage, 0, none),
   :pass(2),
-  :apply(1, none),
+  :apply(:garage, 1, none),
+  :apply(:storage, 0, none),
+  :apply(:storage, 3, 1),
   :pass(5),
-  :free_garage,
+  :add_vacant(:garage),
   :decline(0),
   :decline(0),
   :join(0, 4),
@@ -295,10 +303,13 @@ test "points, offers and who was passed over all agree with the model" (actions:
 
     for action in opening + actions {
       act(edit world, action)
-      world.make_offers()
+      for kind in Kind.all { world.make_offers(kind) }
       expect becomes_true(2m, () => scenes.offered_to() == world.offered_to())
-      expect pairs_at("/lists/garage", "ranking", "household_id", "points")
-        == world.tower.queue().map(household => (household, world.tower.points(household)))
+      for kind in Kind.all {
+        expect pairs_at("/lists/{kind.name}", "ranking", "household_id", "points")
+          == world.tower.queue(kind).map(id => (id, world.tower.points(kind, id)))
+      }
+
       expect pairs_at("/passed-over", "items", "offer_id", "household_id") == world.passed_over()
       expect json.decode<List<Space>>(secretary().get("/spaces").json_at("items")) == world.spaces
     }

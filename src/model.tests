@@ -9,6 +9,7 @@ pub const everyone: List<Person> = [0, 1, 2, 3, 4, 5, 6, 7]
 // The household of someone who hasn't come yet, or has left the block.
 pub const nowhere = 0
 
+pub type Kind = garage | storage
 pub type What = tenancy | suspension | raised | high | urgent
 pub data Fact { id: Int, person: Person, what: What, first: Int, last: Int? }
 
@@ -21,7 +22,7 @@ pub fn Fact.is_priority(self) -> Bool { @what is :raised | :high | :urgent }
 pub data Tower {
   diary: List<List<Int>> = [everyone.map(_ => nowhere)],
   moved_in: List<Int?> = everyone.map(_ => none),
-  applied: List<(Int, Int)?> = everyone.map(_ => none),
+  applied: Map<(Kind, Person), (Int, Int)> = Map(),
   applications_made: Int = 0,
   facts: List<Fact> = [],
 }
@@ -43,8 +44,8 @@ pub fn Tower.is_in_good_standing(self, household: Int, day: Int) -> Bool {
   @has(household, :tenancy, day) and not @has(household, :suspension, day)
 }
 
-fn Tower.earned(self, person: Person, day: Int) -> Int {
-  (since, _) = @applied[person] else return 0
+fn Tower.earned(self, kind: Kind, person: Person, day: Int) -> Int {
+  (since, _) = @applied.get((kind, person)) else return 0
   household = @diary[day][person]
   if day < since or household == nowhere or not @is_in_good_standing(household, day) { return 0 }
   if @has(household, :urgent, day) { return 5 }
@@ -52,34 +53,37 @@ fn Tower.earned(self, person: Person, day: Int) -> Int {
   if @has(household, :raised, day) { 2 } else { 1 }
 }
 
-pub fn Tower.points(self, household: Int) -> Int {
+pub fn Tower.points(self, kind: Kind, household: Int) -> Int {
   var total = 0
   for day in 0..@today() {
-    total += (@members(household).map(person => @earned(person, day)).max() else 0)
+    total += (@members(household).map(person => @earned(kind, person, day)).max() else 0)
   }
 
   total
 }
 
 // The waiting households, with the first at the front.
-pub fn Tower.queue(self) -> List<Int> {
-  rows =
-    everyone.filter_map(person => (-@points(@home(person)), try @applied[person], @home(person)))
+pub fn Tower.queue(self, kind: Kind) -> List<Int> {
+  rows = everyone.filter_map(person => {
+    application = try @applied.get((kind, person))
+    (-@points(kind, @home(person)), application, @home(person))
+  })
+
   var households = List<Int>()
   for (_, _, household) in rows.sorted() { households.push_unique(household) }
   households
 }
 
-pub fn Tower.enroll(edit self, household: Int, day: Int) {
+pub fn Tower.enroll(edit self, kind: Kind, household: Int, day: Int) {
   for person in @members(household) {
-    if @applied[person] is not none { continue }
+    if @applied.has((kind, person)) { continue }
     @applications_made += 1
-    @applied[person] = (day, @applications_made)
+    @applied[(kind, person)] = (day, @applications_made)
   }
 }
 
-pub fn Tower.unlist(edit self, household: Int) {
-  for person in @members(household) { @applied[person] = none }
+pub fn Tower.unlist(edit self, kind: Kind, household: Int) {
+  for person in @members(household) { _ = @applied.swap_remove((kind, person)) }
 }
 
 pub fn Tower.rehouse(edit self, people: [Person], household: Int) {
@@ -95,25 +99,28 @@ pub fn Tower.admit(edit self, newcomer: Person, household: Int, joined_on: Int) 
   others = @members(household)
   @moved_in[newcomer] = joined_on
   for day in joined_on..=@today() { @diary[day][newcomer] = household }
-  for day in joined_on..=@today() {
-    has_company = others.any(other => {
-      @applied[other] is some((since, _))
-        and @moved_in[other] is some(came)
-        and max(since, came) <= day
-    })
-
-    if has_company { @enroll(household, day) }
+  for kind in Kind.all {
+    for day in joined_on..=@today() {
+      if others.any(other => @has_waited_at_home_since(kind, other, day)) {
+        @enroll(kind, household, day)
+      }
+    }
   }
 }
 
+fn Tower.has_waited_at_home_since(self, kind: Kind, person: Person, day: Int) -> Bool {
+  (applied_on, _) = @applied.get((kind, person)) else return false
+  applied_on <= day and @moved_in[person] is some(came) and came <= day
+}
+
 pub fn Tower.see_off(edit self, person: Person) {
-  @applied[person] = none
+  for kind in Kind.all { _ = @applied.swap_remove((kind, person)) }
   @rehouse([person], nowhere)
 }
 
 // `eligible` is in order, so the offer went to its first.
-pub data Offer { then: Tower, eligible: List<Int> }
-pub data Space is Json { id: Int, held_by: Int? }
+pub data Offer { kind: Kind, then: Tower, eligible: List<Int> }
+pub data Space is Json { id: Int, kind: Kind, held_by: Int? }
 pub data Vacancy { space_id: Int, declined_by: List<Int> = [], offer_id: Int? = none }
 
 pub data Model {
@@ -128,26 +135,33 @@ pub fn Model.spaces_of(self, household: Int) -> List<Space> {
   @spaces.filter(space => space.held_by == household)
 }
 
+pub fn Model.holds(self, kind: Kind, household: Int) -> Bool {
+  @spaces_of(household).any(space => space.kind == kind)
+}
+
 pub fn Model.hand_over(edit self, space_id: Int, household: Int?) {
   @spaces[space_id - 1].held_by = household
 }
 
 pub fn Model.winner(self, offer_id: Int) -> Int { @offers[offer_id - 1].eligible[0] }
 
-pub fn Model.offered_to(self) -> List<Int> {
-  @vacancies.filter_map(vacancy => vacancy.offer_id).sorted().map(id => @winner(id))
+pub fn Model.offered_to(self, kinds: [Kind] = Kind.all) -> List<Int> {
+  open = @vacancies.filter_map(vacancy => vacancy.offer_id).sorted()
+  open.filter(id => kinds.has(@offers[id - 1].kind)).map(id => @winner(id))
 }
 
-pub fn Model.make_offers(edit self) {
+pub fn Model.make_offers(edit self, kind: Kind) {
   for i in 0..@vacancies.size {
-    eligible = @tower.queue().filter(household => {
+    vacancy = @vacancies[i]
+    if vacancy.offer_id is not none or @spaces[vacancy.space_id - 1].kind != kind { continue }
+    eligible = @tower.queue(kind).filter(household => {
       @tower.is_in_good_standing(household, @tower.today())
-        and not @offered_to().has(household)
-        and not @vacancies[i].declined_by.has(household)
+        and not @offered_to([kind]).has(household)
+        and not vacancy.declined_by.has(household)
     })
 
-    if @vacancies[i].offer_id is not none or eligible.is_empty() { continue }
-    @offers.push(Offer { then: @tower, eligible })
+    if eligible.is_empty() { continue }
+    @offers.push(Offer { kind, then: @tower, eligible })
     @vacancies[i].offer_id = @offers.size
   }
 }
@@ -162,7 +176,7 @@ pub fn Model.passed_over(self) -> List<(Int, Int)> {
     // A priority may be that of a resident who was themselves recorded late.
     day = offer.then.today()
     revised = Tower { ..offer.then, facts, diary: @tower.diary[..day] + offer.then.diary[day..] }
-    for household in revised.queue() {
+    for household in revised.queue(offer.kind) {
       if household == offer.eligible[0] { break }
       if offer.eligible.has(household) { named.push((i + 1, household)) }
     }
