@@ -1,15 +1,15 @@
-// Tests of the whole server.
-import json
+// Takes the same actions on the whole server and on a model, and compares them.
+import json { Json }
 import keys
 import time
-import server/scenarios { Reply, becomes_true, day, move_clock }
-import ./model { Fact, Kind, Model, Person, Space, Vacancy, What }
+import server/scenarios { Reply, TestClient, becomes_true, day, move_clock }
+import ./model { Fact, Finding, Kind, Model, Person, Space, Tower, Vacancy, What }
 import ./scenes { secretary, with_server }
 
 with scenarios
 with Keys, keys.KeyChecks = scenes.test_keys()
 
-// ## Against the model
+// ## Actions
 
 type Days = Int where 1 <= it <= 9
 
@@ -48,9 +48,7 @@ fn some_of<T: Copy>(items: [T], pick: Int) -> List<T> {
 }
 
 // They may have left the block.
-fn Model.pick_person(self, pick: Pick) -> Person {
-  model.everyone[pick % @tower.moved_in.count(came => came is not none)]
-}
+fn Model.pick_person(self, pick: Pick) -> Person { model.everyone[pick % @arrivals.size] }
 
 // It may be empty, but the larger it is, the likelier.
 fn Model.pick_household(self, pick: Pick) -> Int {
@@ -125,9 +123,10 @@ fn apply(edit world: Model, kind: Kind, household: Int, applied_on: Int?) {
 }
 
 fn join(edit world: Model, household: Int, joined_on: Int) {
-  newcomer = model.everyone.first_where(person => world.tower.moved_in[person] is none) else return
+  newcomer = model.everyone.get(world.arrivals.size) else return
   expect scenes.new_resident(household, "resident {newcomer}", date_of(joined_on)).id
     == newcomer + 1
+  world.arrivals.push((household, joined_on))
   world.tower.admit(newcomer, household, joined_on)
 }
 
@@ -266,12 +265,86 @@ fn act(edit world: Model, action: Action) {
   }
 }
 
-fn pairs_at(path: Str, list: Str, one: Str, other: Str) -> List<(Int, Int)> {
-  reply = secretary().get(path)
-  List.filled_by(reply.int_at("{list}.size"), i => {
-    (reply.int_at("{list}.{i}.{one}"), reply.int_at("{list}.{i}.{other}"))
+// ## What the server has to show
+
+data Place is Json { household_id: Int, points: Int, is_eligible: Bool }
+
+fn expect_ranking(path: Str, tower: Tower, kind: Kind, is_eligible: fn(Int) -> Bool) {
+  expected = tower.queue(kind).map(id => {
+    Place { household_id: id, points: tower.points(kind, id), is_eligible: is_eligible(id) }
   })
+
+  expect json.decode<List<Place>>(secretary().get(path).json_at("ranking")) == expected
 }
+
+data Line is Json { starts_on: Text, ends_before: Text, rate: Int }
+
+fn expect_statement(reply: Reply, rates: [Int]) {
+  var expected = List<Line>(), start = 0
+  for run in rates.chunks_by(rate => rate) {
+    end = start + run.size
+    if run[0] > 0 {
+      expected.push(Line { starts_on: date_of(start), ends_before: date_of(end), rate: run[0] })
+    }
+
+    start = end
+  }
+
+  expect json.decode<List<Line>>(reply.json_at("lines")) == expected
+}
+
+fn findings_shown(client: TestClient) -> List<Finding> {
+  json.decode<List<Finding>>(client.get("/passed-over").json_at("items"))
+}
+
+fn expect_present(world: Model) {
+  tower = world.tower
+  expect becomes_true(2m, () => scenes.offered_to() == world.offered_to())
+  for kind in Kind.all {
+    expect_ranking(
+      "/lists/{kind.name}",
+      tower,
+      kind,
+      id => tower.is_in_good_standing(id, tower.today()),
+    )
+  }
+
+  expect findings_shown(secretary()) == world.passed_over()
+  expect json.decode<List<Space>>(secretary().get("/spaces").json_at("items")) == world.spaces
+}
+
+fn expect_residents_view(world: Model, person: Person) {
+  token = secretary().post("/residents/{person + 1}/token", "").text_at("token")
+  (client, home) = (scenes.with_token("resident {person}", token), world.tower.home(person))
+  if home == model.nowhere {
+    expect client.get("/passed-over").status() == 403
+    return
+  }
+
+  for kind in Kind.all {
+    for household in world.tower.queue(kind) {
+      reply = client.get("/households/{household}/applications/{kind.name}")
+      if worked(reply, household == home) { expect_statement(reply, world.tower.rates(kind, home)) }
+    }
+  }
+
+  for i, offer in world.offers {
+    for household in offer.then.queue(offer.kind) {
+      reply = client.get("/offers/{i + 1}/households/{household}")
+      if worked(reply, household == world.home_at(offer, person)) {
+        expect_statement(reply, offer.then.rates(offer.kind, household))
+      }
+    }
+  }
+
+  own = world.passed_over().filter(finding => {
+    finding.household_id == world.home_at(world.offers[finding.offer_id - 1], person)
+  })
+
+  expect findings_shown(client) == own
+}
+
+// ## Runs
 
 // Each run starts with a close race that's already been decided, so that late priorities matter.
 // It also has a household of three, so that several can separate.
@@ -290,28 +363,39 @@ const opening: List<Action> = [
   :join(0, 2),
 ]
 
-test "points, offers and who was passed over all agree with the model" (actions: Actions) {
+fn compare_with_model(actions: [Action]) {
+  var world = Model {}
+  for person in model.everyone[..4] {
+    id = secretary().post("/households", `{"name":"A household"}`).int_at("id")
+    world.households.push(id)
+    join(edit world, id, 0)
+    record(edit world, person, :tenancy, 0, none)
+  }
+
+  for action in opening + actions {
+    act(edit world, action)
+    for kind in Kind.all { world.make_offers(kind) }
+    expect_present(world)
+  }
+
+  // Whatever has happened since, each offer's record shows the list as it was.
+  for i, offer in world.offers {
+    expect_ranking("/offers/{i + 1}", offer.then, offer.kind, id => offer.eligible.has(id))
+  }
+
+  for person in model.everyone[..world.arrivals.size] { expect_residents_view(world, person) }
+}
+
+test "points, offers, who was passed over and who sees what all agree with the model" (
+  actions: Actions,
+) {
   set_time_limit(5m)
+  with_server(() => compare_with_model(actions))
+}
+
+test "the priority of a resident who was recorded late is reviewed like any other" {
   with_server(() => {
-    var world = Model {}
-    for person in model.everyone[..4] {
-      id = secretary().post("/households", `{"name":"A household"}`).int_at("id")
-      world.households.push(id)
-      join(edit world, id, 0)
-      record(edit world, person, :tenancy, 0, none)
-    }
-
-    for action in opening + actions {
-      act(edit world, action)
-      for kind in Kind.all { world.make_offers(kind) }
-      expect becomes_true(2m, () => scenes.offered_to() == world.offered_to())
-      for kind in Kind.all {
-        expect pairs_at("/lists/{kind.name}", "ranking", "household_id", "points")
-          == world.tower.queue(kind).map(id => (id, world.tower.points(kind, id)))
-      }
-
-      expect pairs_at("/passed-over", "items", "offer_id", "household_id") == world.passed_over()
-      expect json.decode<List<Space>>(secretary().get("/spaces").json_at("items")) == world.spaces
-    }
+    compare_with_model([:record(4, :high, 2, none)])
+    expect findings_shown(secretary()).map(finding => finding.household_id) == [1]
   })
 }

@@ -53,14 +53,13 @@ fn Tower.earned(self, kind: Kind, person: Person, day: Int) -> Int {
   if @has(household, :raised, day) { 2 } else { 1 }
 }
 
-pub fn Tower.points(self, kind: Kind, household: Int) -> Int {
-  var total = 0
-  for day in 0..@today() {
-    total += (@members(household).map(person => @earned(kind, person, day)).max() else 0)
-  }
-
-  total
+// What the household has earned on each past day.
+pub fn Tower.rates(self, kind: Kind, household: Int) -> List<Int> {
+  members = @members(household)
+  List.filled_by(@today(), day => members.map(person => @earned(kind, person, day)).max() else 0)
 }
+
+pub fn Tower.points(self, kind: Kind, household: Int) -> Int { @rates(kind, household).sum() }
 
 // The waiting households, with the first at the front.
 pub fn Tower.queue(self, kind: Kind) -> List<Int> {
@@ -123,9 +122,11 @@ pub data Offer { kind: Kind, then: Tower, eligible: List<Int> }
 pub data Space is Json { id: Int, kind: Kind, held_by: Int? }
 pub data Vacancy { space_id: Int, declined_by: List<Int> = [], offer_id: Int? = none }
 
+// `arrivals` has each person's first household, and the day that they joined it.
 pub data Model {
   tower: Tower = Tower {},
   households: List<Int> = [],
+  arrivals: List<(Int, Int)> = [],
   spaces: List<Space> = [],
   vacancies: List<Vacancy> = [],
   offers: List<Offer> = [],
@@ -166,9 +167,24 @@ pub fn Model.make_offers(edit self, kind: Kind) {
   }
 }
 
-// Each pair is an offer and a household.
-pub fn Model.passed_over(self) -> List<(Int, Int)> {
-  var named = List<(Int, Int)>()
+// The household that someone was in when the offer was made, even if that wasn't yet recorded.
+pub fn Model.home_at(self, offer: Offer, person: Person) -> Int {
+  if offer.then.moved_in[person] is not none { return offer.then.home(person) }
+  (household, joined_on) = @arrivals[person]
+  if joined_on <= offer.then.today() { household } else { nowhere }
+}
+
+pub data Finding is Json {
+  offer_id: Int,
+  household_id: Int,
+  points_counted: Int,
+  points_due: Int,
+  winner_id: Int,
+  winners_points_due: Int,
+}
+
+pub fn Model.passed_over(self) -> List<Finding> {
+  var named = List<Finding>()
   for i, offer in @offers {
     facts = offer.then.facts.filter(fact => not fact.is_priority())
       + @tower.facts.filter(fact => fact.is_priority())
@@ -176,11 +192,20 @@ pub fn Model.passed_over(self) -> List<(Int, Int)> {
     // A priority may be that of a resident who was themselves recorded late.
     day = offer.then.today()
     revised = Tower { ..offer.then, facts, diary: @tower.diary[..day] + offer.then.diary[day..] }
-    for household in revised.queue(offer.kind) {
-      if household == offer.eligible[0] { break }
-      if offer.eligible.has(household) { named.push((i + 1, household)) }
+    winner_id = offer.eligible[0]
+    for household_id in revised.queue(offer.kind) {
+      if household_id == winner_id { break }
+      if not offer.eligible.has(household_id) { continue }
+      named.push(Finding {
+        offer_id: i + 1,
+        household_id,
+        points_counted: offer.then.points(offer.kind, household_id),
+        points_due: revised.points(offer.kind, household_id),
+        winner_id,
+        winners_points_due: revised.points(offer.kind, winner_id),
+      })
     }
   }
 
-  named.sorted()
+  named.sorted_by(finding => (finding.offer_id, finding.household_id))
 }
