@@ -24,14 +24,8 @@ fn regroup_neighbors() {
   _ = secretary().post("/circumstances/{tenancy}/move", `{"flat":"9C","moved_on":"2027-02-10"}`)
   suspension = scenes.suspend(host, "2027-01-01")
   _ = secretary().post("/circumstances/{suspension}/correct", `{"starts_on":"2027-02-10"}`)
-  partner = scenes.new_resident(guest.household_id, "a partner")
-  garages = ["A", "B"].map(row => {
-    garage = json.object().put("name", "{row}{guest.id}").put("kind", "garage")
-    secretary().post("/spaces", garage.put("held_by", guest.household_id).finish()).int_at("id")
-  })
-
   _ = scenes.move_in(guest, host)
-  expect scenes.move_out(host.household_id, [guest.id, partner.id], garages).status() == 201
+  _ = scenes.move_out(host.household_id, [guest.id])
 }
 
 // A household that was passed over for one offer, and has another open.
@@ -130,6 +124,29 @@ test "no request breaks one of the database's rules, or gets a 500" {
   })
 }
 
+// The access test can't try all of these, since some only work once.
+const secretarys_requests: List<(Str, Str)> = [
+  ("/households/1/residents", `{"name":"al","joined_on":"2027-01-01"}`),
+  ("/households/1/combine", `{"joining_household_id":2}`),
+  ("/spaces", `{"name":"G1","kind":"garage","held_by":1}`),
+  ("/spaces", `{"name":"G2","kind":"garage","held_by":1}`),
+  ("/households/1/separate", `{"name":"new","resident_ids":[2,3],"space_ids":[1,2]}`),
+  ("/vacancies", `{"space_id":1,"given_up_by":3}`),
+  ("/residents/1/tenancies", `{"flat":"9C","starts_on":"2027-01-01"}`),
+  ("/residents/2/suspensions", `{"reason":"noise","starts_on":"2027-01-01"}`),
+  ("/residents/2/leave", ""),
+]
+
+test "a resident is refused requests that work for the secretary" {
+  with_server(() => {
+    (ann, _) = (scenes.new_tenant("ann"), scenes.new_tenant("bo"))
+    for (path, body) in secretarys_requests {
+      expect ann.client.post(path, body).status() == 403
+      expect secretary().post(path, body).status() / 100 == 2
+    }
+  })
+}
+
 // ## After a change of household
 
 // Households 1, 2 and 3 are waiting, and the garage is offered to the last. A late priority then
@@ -190,6 +207,21 @@ test "an offer's private record stays with those who were in the household for i
     expect statements_shown(ann, 2) == [2] and statements_shown(bo, 2) == [2]
     expect statements_shown(ann, 3) == [if does_ann_go { 4 } else { 2 }]
     expect statements_shown(bo, 3) == [if does_ann_go { 2 } else { 4 }]
+  })
+}
+
+test "a resident who has separated can't act for their former household" {
+  with_server(() => {
+    (ann, al) = (scenes.new_applicant("ann", "2027-02-01"), scenes.new_resident(1, "al"))
+    expect scenes.move_out(1, [al.id]).status() == 201
+    expect al.client.delete("/households/1/applications/garage").status() == 404
+    expect al.client.post("/households/1/applications", `{"kind":"storage"}`).status() == 404
+    expect al.client.get("/households/1/stays").status() == 404
+
+    _ = scenes.free_garage("G1")
+    expect al.client.post("/offers/1/accept", "").status() == 404
+    expect al.client.post("/offers/1/decline", "").status() == 404
+    expect ann.client.post("/offers/1/accept", "").status() == 200
   })
 }
 
