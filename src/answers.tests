@@ -94,6 +94,31 @@ test "when one resident accepts as another declines, only one answer counts" {
   })
 }
 
+test "a space that's accepted as the secretary steps in is either held or on offer, never both" {
+  accepting_task = each(0, 1)
+  (path, body) =
+    each(("/offers/1/revoke", ""), ("/residents/2/leave", ""), ("/vacancies", `{"space_id":1}`))
+  with_server(() => {
+    (ann, _) = (new_applicant("ann", "2027-01-01"), new_resident(1, "al"))
+    _ = new_applicant("bo", "2027-02-01")
+    _ = free_garage("G1")
+    statuses = tasks.map_index(2, i => {
+      if i == accepting_task { return ann.client.post("/offers/1/accept", "").status() }
+      secretary().post(path, body).status()
+    })
+
+    (anns, secretarys) = (statuses[accepting_task], statuses[1 - accepting_task])
+    expect match path {
+      "/vacancies" => (anns, secretarys) == (200, 409)
+      "/residents/2/leave" => anns is 200 | 409 and secretarys == 204
+      else => statuses.sorted() == [200, 409]
+    }
+
+    expect secretary().get("/spaces").contains(`"held_by":1`) == (anns == 200)
+    expect offered_to().size == if anns == 200 { 0 } else { 1 }
+  })
+}
+
 test "a decline that's retried after a lost reply makes one new offer" {
   set_time_limit(5m)
   with_server(() => {
