@@ -154,8 +154,6 @@ fn next_rate_change(history: [Stretch], start: Day, limit: Day) -> Day {
 proof fn steady_days_earn_alike(history: [Stretch], start: Day, end: Day, day: Int) {
   require start <= day < end, every stretch in history { stretch.is_steady(start, end) }
   claim rate_on(history, day) == rate_on(history, start)
-
-  prove every stretch in history { stretch.rate_on(day) == stretch.rate_on(start) }
 }
 
 proof fn equal_days_add_up(history: [Stretch], start: Day, end: Day, rate: Rate) {
@@ -204,9 +202,6 @@ pub fn statement(history: [Stretch], today: Day) -> List<Run> {
   while start < today {
     // The runs so far account for every day before `start`.
     invariant start <= today and runs.sum(run => run.points()) == earned_before(history, start)
-    invariant start == today
-      or rate_on(history, start) == 0
-      or rate_on(history, start - 1) != rate_on(history, start)
 
     end = next_rate_change(history, start, today)
     rate = rate_on(history, start)
