@@ -39,6 +39,8 @@ pub type Effect = tenancy | priority(Level) | suspension
 pub data Period is Json { days: Span, effect: Effect }
 
 pub fn applies(periods: [Period], effect: Effect, day: Int) -> Bool {
+  claim result == any period in periods { period.effect == effect and period.days.covers(day) }
+
   periods.any(period => period.effect == effect and period.days.covers(day))
 }
 

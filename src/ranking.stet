@@ -43,6 +43,10 @@ fn Candidate.bar(self, today: Day) -> Bar? {
 pub data Score { points: Int, applied: Applied }
 
 pub fn Score.is_ahead_of(self, other: Score) -> Bool {
+  claim result
+    == (@points > other.points
+      or (@points == other.points and not is_no_later(other.applied, @applied)))
+
   if @points != other.points { return @points > other.points }
   if @applied.day != other.applied.day { return @applied.day < other.applied.day }
   @applied.application_id < other.applied.application_id
