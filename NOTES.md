@@ -19,7 +19,7 @@ SPEC.md is silent on these. Each says what the service does until the council de
 4. Anyone who was passed over because a priority was recorded late is identified, and nobody else is.
 5. The record of who was first for an offer never changes.
 6. A space is never offered to two households at once, or given to two.
-7. Only the secretary records circumstances, and a resident can't see or act for another household, beyond seeing its place in the list.
+7. Only the secretary records circumstances, and a resident can't see or act for another household, beyond seeing its place in the list, and its record for offers that were made while they were in it.
 
 ## Other rules
 - A day earns its points once it's over, so a household has none on the day that it applies.

@@ -54,8 +54,8 @@ Bodies are JSON, and `?` marks an optional field. A `kind` is `garage` or `stora
 | `GET /households/:id/applications/:kind` | Shows how its points add up |
 | `DELETE /households/:id/applications/:kind` | Withdraws |
 | `POST /offers/:id/accept`, `POST /offers/:id/decline` | Answers its offer |
-| `GET /offers/:id/households/:household_id` | Shows how its points added up for that offer |
-| `GET /passed-over` | Lists the offers that it was passed over for |
+| `GET /offers/:id/households/:household_id` | Shows how its points added up for that offer, to those who were in it then |
+| `GET /passed-over` | Lists the offers that it was passed over for, to those who were in it then |
 | `GET /households`, `GET /households/:id/stays` | Shows it, and who has lived in it |
 | `GET /circumstances` | Lists the resident's own. Filter by `resident_id` |
 
@@ -68,13 +68,23 @@ Bodies are JSON, and `?` marks an optional field. A `kind` is `garage` or `stora
 
 ## How sure it is
 
-**Proved,** for any history that the rules are given:
-- A household's points are the sum of its past days' rates. A day earns only with a tenancy and no suspension, at the best priority's rate (src/points.stet).
-- The household that's chosen is eligible, and no eligible one has more points, or as many and an earlier application. One is chosen whenever any is eligible (src/ranking.stet).
-- Splitting a tenancy at a move changes no day's circumstances, and the same circumstances give the same points.
-- When two histories are combined, each past day earns the better of its two rates, and never both.
-- In a review of an old offer, a household is named exactly if it was eligible then, and comes before the winner once the priorities are brought up to date (src/hindsight.stet).
+The numbers are those of the rules in NOTES.md.
 
-**Checked by the database** at each commit: an offer goes to the best eligible household in its saved ranking, that ranking never changes, a vacancy has at most one open or accepted offer, and a space has at most one open vacancy.
+**Proved,** for any history that the rules are given. No proof sees into SQL, so each stops where rows are read or saved.
+- A household's points are the sum of its past days' rates. A day earns only with a tenancy and no suspension: 1 point, or the best priority's 2, 3 or 5. A period includes its first day, and not the one that it ends before (src/points.stet).
+- A statement's lines show each past day that earned something, once, in order and at its own rate, and add up to those points. A line starts and ends only where the rate changes, or ends on the statement's day (src/points.stet, src/lists.stet).
+- (1) The household that's chosen is eligible, and no eligible one has more points, or as many and an earlier application. One is chosen whenever any is eligible (src/ranking.stet).
+- (1, 4, 5) A ranking has each household that it was given once, in order, with its own points, application and history. It has a bar just if the household isn't eligible, and the bar's reason is true. The rows that are made for an offer's record, and the places in today's list, are copied from it unchanged (src/ranking.stet, src/allocation.stet, src/lists.stet).
+- (2) The two tenancies that a move makes are the same resident's, and have exactly the old one's days between them. Such a split changes no day's circumstances, and the same circumstances give the same points (src/circumstances.stet, src/points.stet).
+- (3) When two histories are combined, each past day earns the better of its two rates, and never both (src/points.stet).
+- (4) In a review of an old offer, a household is named exactly if it was eligible then, and comes before the winner once the priorities are brought up to date. One that lost fairly isn't named if neither its priorities nor the winner's have changed for the days before the offer (src/hindsight.stet).
 
-**Only tested:** the rates and the edges of periods, reading histories from the database, saving moves and changes of household, finding which offers to review, and who may see and do what. The tests compare the whole server with a day-by-day model, race callers against each other, and try routes as another household. test/large_block.py runs the built program with 500 households.
+**Checked by the database** at each commit, and not proved (src/database.stet):
+- (1, 5) An offer goes to the best eligible household in its saved ranking, and that ranking never changes.
+- (6) A space has at most one open vacancy, and a vacancy at most one open or accepted offer. An open offer's vacancy is open, and an accepted one's is closed. A space that has ever come free has either a holder or an open vacancy, and never both.
+- (6) Accepting an offer makes that household the holder. Once a space has been added, its holder changes only in that way, by a vacancy that names them, or to the household that one of their residents went to next. The database doesn't check when that resident went.
+
+**Only tested:**
+- (1 to 5) Reading histories and today's priorities from the database, saving and showing offers, saving applications, moves and changes of household, and finding which offers to review. src/main.tests compares the whole server with a day-by-day model, on generated runs of up to 30 actions and eight residents. Those draw every kind of change to circumstances, applications, residents, spaces and offers, on both lists. It compares the lists, the offers and their saved rankings, who holds each space, who was passed over, and what each resident is shown.
+- (7) Who may see and do what. src/access.tests tries routes as another household, and before and after a change of household. It also plays one scene with two different suspensions, and no reply to a neighbor or a former housemate may differ.
+- Callers who act at the same time, and the built program with 500 households (test/large_block.py).
