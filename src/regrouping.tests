@@ -159,3 +159,20 @@ test "an open offer is decided again when a resident leaves the block" {
     expect scenes.offered_to() == [next]
   })
 }
+
+test "a household keeps its place in a tie when those left in it were recorded late" {
+  does_ann_leave = each(true, false)
+  with_server(() => {
+    (ann, _) = (new_applicant("ann", "2027-02-01"), new_applicant("bo", "2027-02-01"))
+    _ = give_tenancy(new_resident(1, "al"), "2020-01-01")
+    if does_ann_leave {
+      expect secretary().post("/residents/{ann.id}/leave", "").status() == 204
+    } else {
+      expect move_out(1, [ann.id]).status() == 201
+      _ = suspend(ann, "2027-03-01")
+    }
+
+    _ = free_garage("G1")
+    expect scenes.offered_to() == [1]
+  })
+}
