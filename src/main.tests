@@ -157,7 +157,7 @@ fn combine(edit world: Model, host: Int, guest: Int) {
   for space in world.spaces_of(guest) { world.hand_over(space.id, host) }
   for kind in Kind.all {
     if world.holds(kind, host) { world.tower.unlist(kind, host) }
-    if world.tower.queue(kind).has(host) { world.tower.enroll(kind, host, world.tower.today()) }
+    world.tower.share(kind, world.tower.members(host), host, world.tower.today())
   }
 }
 
@@ -372,7 +372,7 @@ fn compare_with_model(actions: [Action]) {
     record(edit world, person, :tenancy, 0, none)
   }
 
-  for action in opening + actions {
+  for action in actions {
     act(edit world, action)
     for kind in Kind.all { world.make_offers(kind) }
     expect_present(world)
@@ -390,12 +390,34 @@ test "points, offers, who was passed over and who sees what all agree with the m
   actions: Actions,
 ) {
   set_time_limit(5m)
-  with_server(() => compare_with_model(actions))
+  with_server(() => compare_with_model(opening + actions))
 }
 
 test "the priority of a resident who was recorded late is reviewed like any other" {
   with_server(() => {
-    compare_with_model([:record(4, :high, 2, none)])
+    compare_with_model(opening + [:record(4, :high, 2, none)])
     expect findings_shown(secretary()).map(finding => finding.household_id) == [1]
   })
+}
+
+type Regrouping = join(Pick, Days) | leave(Pick) | combine(Pick, Pick) | separate(Pick, Pick)
+type Regroupings = List<Regrouping> where 6 <= it.size <= 12
+
+fn Regrouping.action(self) -> Action {
+  match self {
+    :join(pick, ago) => :join(pick, ago)
+    :leave(pick) => :leave(pick)
+    :combine(host, guest) => :combine(host, guest)
+    :separate(pick, who) => :separate(pick, who, 0)
+  }
+}
+
+// No day passes, so nobody has a point, and only the applications decide the order.
+test "a tie goes to the earlier application, whoever has come and gone since" (
+  changes: Regroupings,
+) {
+  set_time_limit(2m)
+  applications = List.filled_by(4, i => Action.apply(:garage, [2, 0, 3, 1][i], none))
+  regroupings = changes.map(change => change.action())
+  with_server(() => compare_with_model(applications + regroupings + [:add_vacant(:garage)]))
 }

@@ -17,13 +17,15 @@ pub fn Fact.covers(self, day: Int) -> Bool { @first <= day <= (@last else day) }
 pub fn Fact.is_priority(self) -> Bool { @what is :raised | :high | :urgent }
 
 // Each list has an item for each person, but `diary` has everyone's household for each day so far.
-// `moved_in` is the day that they came to their present one. An application is its day, and its
-// number.
+// `moved_in` is the day that they came to their present one. `applied` has the day that someone's
+// wait began, the number of the household's application that they're on, and their turn among all
+// who have been put on one.
 pub data Tower {
   diary: List<List<Int>> = [everyone.map(_ => nowhere)],
   moved_in: List<Int?> = everyone.map(_ => none),
-  applied: Map<(Kind, Person), (Int, Int)> = Map(),
+  applied: Map<(Kind, Person), (Int, Int, Int)> = Map(),
   applications_made: Int = 0,
+  turns: Int = 0,
   facts: List<Fact> = [],
 }
 
@@ -45,7 +47,7 @@ pub fn Tower.is_in_good_standing(self, household: Int, day: Int) -> Bool {
 }
 
 fn Tower.earned(self, kind: Kind, person: Person, day: Int) -> Int {
-  (since, _) = @applied.get((kind, person)) else return 0
+  (since, _, _) = @applied.get((kind, person)) else return 0
   household = @diary[day][person]
   if day < since or household == nowhere or not @is_in_good_standing(household, day) { return 0 }
   if @has(household, :urgent, day) { return 5 }
@@ -73,12 +75,23 @@ pub fn Tower.queue(self, kind: Kind) -> List<Int> {
   households
 }
 
-pub fn Tower.enroll(edit self, kind: Kind, household: Int, day: Int) {
+fn Tower.put_on(edit self, kind: Kind, household: Int, day: Int, application: Int) {
   for person in @members(household) {
     if @applied.has((kind, person)) { continue }
-    @applications_made += 1
-    @applied[(kind, person)] = (day, @applications_made)
+    @turns += 1
+    @applied[(kind, person)] = (day, application, @turns)
   }
+}
+
+pub fn Tower.enroll(edit self, kind: Kind, household: Int, day: Int) {
+  @applications_made += 1
+  @put_on(kind, household, day, @applications_made)
+}
+
+// Joining makes no new application. The rest of the household go on the earliest of these people's.
+pub fn Tower.share(edit self, kind: Kind, people: [Person], household: Int, day: Int) {
+  (_, application, _) = people.filter_map(person => @applied.get((kind, person))).min() else return
+  @put_on(kind, household, day, application)
 }
 
 pub fn Tower.unlist(edit self, kind: Kind, household: Int) {
@@ -100,15 +113,14 @@ pub fn Tower.admit(edit self, newcomer: Person, household: Int, joined_on: Int) 
   for day in joined_on..=@today() { @diary[day][newcomer] = household }
   for kind in Kind.all {
     for day in joined_on..=@today() {
-      if others.any(other => @has_waited_at_home_since(kind, other, day)) {
-        @enroll(kind, household, day)
-      }
+      waiting = others.filter(other => @has_waited_at_home_since(kind, other, day))
+      @share(kind, waiting, household, day)
     }
   }
 }
 
 fn Tower.has_waited_at_home_since(self, kind: Kind, person: Person, day: Int) -> Bool {
-  (applied_on, _) = @applied.get((kind, person)) else return false
+  (applied_on, _, _) = @applied.get((kind, person)) else return false
   applied_on <= day and @moved_in[person] is some(came) and came <= day
 }
 
