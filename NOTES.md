@@ -25,7 +25,7 @@ SPEC.md is silent on these. Each says what the service does until the council de
 - A day earns its points once it's over, so a household has none on the day that it applies.
 - A statement has one line for each run of days at the same rate, and none for days that earned nothing.
 - Garages and storage rooms have separate lists and separate points.
-- Applications that were made on the same day rank in the order that they were entered. A combined household has its earliest one.
+- Applications that were made on the same day rank in the order that they were entered. A combined household has its earliest one, and a resident who joins later goes on the one that was already made.
 - If the parts of a separated household tie, the one with the resident who was put on the application first wins.
 - A household is eligible if it has a tenancy that day, isn't suspended, has no open offer of that kind, and hasn't declined that vacancy. So while it considers one garage, another goes to the next household.
 - A household can't accept while it's suspended or has no tenancy. Its offer stays open.

@@ -65,6 +65,7 @@ pub data Entry {
   points: Int,
   applied_on: Date,
   application_id: Int,
+  turn: Int,
   bar: Bar?,
   history: json.AsText<List<Stretch>>,
 }
@@ -76,6 +77,7 @@ spec fn Entry.records(self, standing: Standing) -> Bool {
     and @points == standing.score.points
     and @applied_on.day_number() == standing.score.applied.day
     and @application_id == standing.score.applied.application_id
+    and @turn == standing.score.applied.turn
     and @bar == standing.bar
     and @history.value == standing.history
 }
@@ -95,6 +97,7 @@ fn entries_for(offer_id: Int, standings: [Standing]) -> List<Entry> {
       points: standing.score.points,
       applied_on: Date.from_day_number(standing.score.applied.day),
       application_id: standing.score.applied.application_id,
+      turn: standing.score.applied.turn,
       bar: standing.bar,
       history: json.AsText(standing.history),
     }
@@ -104,7 +107,7 @@ fn entries_for(offer_id: Int, standings: [Standing]) -> List<Entry> {
 pub fn Entry.standing(self) -> Standing {
   claim @records(result)
 
-  applied = Applied { day: @applied_on.day_number(), application_id: @application_id }
+  applied = Applied { day: @applied_on.day_number(), application_id: @application_id, turn: @turn }
   score = Score { points: @points, applied }
   Standing { household_id: @household_id, score, bar: @bar, history: @history.value }
 }

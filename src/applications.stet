@@ -58,13 +58,17 @@ fn apply(caller: Caller, edit tx: Tx, id: Int, new: NewApplication) {
     fail error.new(429, "that household has applied too often today", code: "too_many_applications")
   }
 
-  added = tx.execute_and_count("""
-    insert into {applications} (resident_id, kind, applied_on)
-    select unnest({residents}::bigint[]), {new.kind}, {applied_on}::date
-    on conflict do nothing
-    """)
-  if added < residents.size {
+  if is_waiting(edit tx, caller, id, new.kind) {
     fail error.conflict("that household is already waiting", code: "already_waiting")
+  }
+
+  var shares_id: Int? = none
+  for resident_id in residents {
+    row_id = row.required(tx.execute_one<Int>("""
+      insert into {applications} (resident_id, kind, applied_on, shares_id)
+      values ({resident_id}, {new.kind}, {applied_on}, {shares_id}) returning id
+      """))
+    shares_id = shares_id else row_id
   }
 
   allocation.offer_vacancies(edit tx)
@@ -103,22 +107,24 @@ pub fn close(
   closed > 0
 }
 
-data Wait is Row { resident_id: Int, kind: SpaceKind, applied_on: Date }
+data Wait is Row { resident_id: Int, kind: SpaceKind, applied_on: Date, shares_id: Int }
 
 // Has everyone in a household wait for whatever any of them does. A newcomer's wait starts on the
-// first day that they and someone who was waiting were both in it, so it adds no points.
+// first day that they and someone who was waiting were both in it, so it adds no points. They go on
+// that resident's application, so the household keeps its place in a tie whoever leaves it later.
 pub fn share_within(edit tx: Tx, secretary: Secretary, household_id: Int) {
   (applications, stays) =
     (access.applications(access.as_caller(secretary)), access.stays(secretary))
   missing = tx.all<Wait>("""
-    select newcomer.resident_id, kind,
-      min(greatest(newcomer.starts_on, stay.starts_on, applied_on)) as applied_on
+    select distinct on (newcomer.resident_id, kind) newcomer.resident_id, kind,
+      greatest(newcomer.starts_on, stay.starts_on, application.applied_on) as applied_on,
+      coalesce(shares_id, application.id) as shares_id
     from {applications} join {stays} using (resident_id) join {stays} newcomer using (household_id)
     where household_id = {household_id} and outcome is null
       and stay.ends_before is null and newcomer.ends_before is null
-    group by newcomer.resident_id, kind
-    having bool_and(application.resident_id <> newcomer.resident_id)
-    order by newcomer.resident_id, kind
+      and (newcomer.resident_id, kind) not in (
+        select own.resident_id, own.kind from {applications} own where own.outcome is null)
+    order by newcomer.resident_id, kind, applied_on, application.applied_on, shares_id
     """)
   for wait in missing { tx.insert(applications, wait) }
 }

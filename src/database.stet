@@ -227,5 +227,25 @@ pub Migrations is db.Schema {
         end
         """,
     ),
+
+    // An application is known by its first row, which each of the other residents' rows names.
+    db.step(
+      "add_shared_applications",
+      """
+        alter table application add shares_id bigint references application;
+        alter table offer_entry add turn bigint not null default 0
+        """,
+    ),
+    db_rules.drop("offer_goes_to_first"),
+    db_rules.always(
+      "offer_goes_to_the_first",
+      "offer",
+      """
+        household_id = (
+          select household_id from offer_entry where offer_id = offer.id and bar is null
+          order by points desc, applied_on, application_id, turn limit 1)
+        and list_size = (select count(*) from offer_entry where offer_id = offer.id)
+        """,
+    ),
   ]
 }

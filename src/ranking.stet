@@ -3,8 +3,9 @@ import json { Json }
 import sql { Row }
 import ./points { Day, Period, Stretch }
 
-// A household's earliest open application. The id orders those that were made on the same day.
-pub data Applied { day: Day, application_id: Int }
+// A household's earliest open application. The id orders those that were made on the same day. The
+// parts of a separated household share one, and `turn` says whose resident was put on it first.
+pub data Applied { day: Day, application_id: Int, turn: Int }
 
 // A household that's waiting. `periods` are its own circumstances.
 pub data Candidate {
@@ -49,7 +50,11 @@ pub fn Score.is_ahead_of(self, other: Score) -> Bool {
 
   if @points != other.points { return @points > other.points }
   if @applied.day != other.applied.day { return @applied.day < other.applied.day }
-  @applied.application_id < other.applied.application_id
+  if @applied.application_id != other.applied.application_id {
+    return @applied.application_id < other.applied.application_id
+  }
+
+  @applied.turn < other.applied.turn
 }
 
 pub data Standing { household_id: Int, score: Score, bar: Bar?, history: List<Stretch> }
@@ -142,5 +147,5 @@ pub fn rank(candidates: [Candidate], today: Day) -> Ranking {
 }
 
 pub spec fn is_no_later(one: Applied, other: Applied) -> Bool {
-  one.day < other.day or (one.day == other.day and one.application_id <= other.application_id)
+  (one.day, one.application_id, one.turn) <= (other.day, other.application_id, other.turn)
 }

@@ -9,7 +9,7 @@ fn applicant(id: Int, applied_on: Day, others: [Period] = []) -> Candidate {
   periods: List<Period> = [during(0, none, :tenancy)] + others
   Candidate {
     household_id: id,
-    applied: Applied { day: applied_on, application_id: id },
+    applied: Applied { day: applied_on, application_id: id, turn: id },
     history: [Stretch { household_id: id, days: Span { start: applied_on }, periods }],
     periods,
   }

@@ -58,6 +58,7 @@ pub fn periods(edit tx: Tx) -> Periods {
 data WaitRow is Row {
   household_id: Int,
   application_id: Int,
+  turn: Int,
   applied_on: Date,
   waited_in: Int,
   starts_on: Date,
@@ -68,15 +69,15 @@ pub fn candidates(edit tx: Tx, kind: SpaceKind) -> List<Candidate> {
   block = access.whole_block()
   known = periods(edit tx)
   rows = tx.all<WaitRow>("""
-    select home.household_id, application.id as application_id, applied_on,
-      stay.household_id as waited_in, greatest(stay.starts_on, applied_on) as starts_on,
-      stay.ends_before
+    select home.household_id, coalesce(shares_id, application.id) as application_id,
+      application.id as turn, applied_on, stay.household_id as waited_in,
+      greatest(stay.starts_on, applied_on) as starts_on, stay.ends_before
     from {block.applications()}
       join {block.stays()} home using (resident_id)
       join {block.stays()} using (resident_id)
     where kind = {kind} and outcome is null and home.ends_before is null
       and daterange(stay.starts_on, stay.ends_before) && daterange(applied_on, null)
-    order by applied_on, application.id, stay.id
+    order by applied_on, application_id, turn, stay.id
     """)
 
   var waiting = Map<Int, Candidate>()
@@ -84,7 +85,11 @@ pub fn candidates(edit tx: Tx, kind: SpaceKind) -> List<Candidate> {
     // The rows are in order, so a household's first has its earliest application.
     edit candidate = waiting.get_or_insert_by(found.household_id, () => Candidate {
       household_id: found.household_id,
-      applied: Applied { day: found.applied_on.day_number(), application_id: found.application_id },
+      applied: Applied {
+        day: found.applied_on.day_number(),
+        application_id: found.application_id,
+        turn: found.turn,
+      },
       history: [],
       periods: known.of(found.household_id),
     })
