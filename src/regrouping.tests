@@ -176,3 +176,18 @@ test "a household keeps its place in a tie when those left in it were recorded l
     expect scenes.offered_to() == [1]
   })
 }
+
+test "a paper application earns nothing for days in a household that hadn't applied" {
+  with_server(() => {
+    (ann, bo) = (new_tenant("ann"), new_tenant("bo"))
+    _ = give_priority(bo, "urgent", "2020-01-01")
+    _ = new_applicant("cy", "2027-01-01")
+    _ = move_in(bo, ann)
+    move_clock(day * 2)
+
+    scenes.apply_on(ann, "2027-02-01")
+    expect garage_points(ann) == 28 + 2 * 5
+    _ = free_garage("G1")
+    expect scenes.offered_to() == [3]
+  })
+}
