@@ -118,7 +118,7 @@ fn apply(edit world: Model, kind: Kind, household: Int, applied_on: Int?) {
     and not world.tower.queue(kind).has(household)
     and not world.holds(kind, household)
   if worked(secretary().post("/households/{household}/applications", body), is_allowed) {
-    world.tower.enroll(kind, household, applied_on else world.tower.today())
+    world.enroll(kind, household, applied_on else world.tower.today())
   }
 }
 
@@ -169,6 +169,7 @@ fn separate(edit world: Model, household: Int, who: Pick, which_spaces: Pick) {
   if not worked(reply, world.can_regroup(household) and 0 < leaving.size < members.size) { return }
   id = reply.int_at("id")
   world.households.push(id)
+  world.founders[id] = (leaving[0], world.tower.today())
   world.tower.rehouse(leaving, id)
   for space_id in taken { world.hand_over(space_id, id) }
 }
@@ -420,4 +421,22 @@ test "a tie goes to the earlier application, whoever has come and gone since" (
   applications = List.filled_by(4, i => Action.apply(:garage, [2, 0, 3, 1][i], none))
   regroupings = changes.map(change => change.action())
   with_server(() => compare_with_model(applications + regroupings + [:add_vacant(:garage)]))
+}
+
+type DailyRegroupings = List<Regrouping> where 4 <= it.size <= 8
+
+// Residents have different rates, so it shows if a day is counted in the wrong household.
+const priorities: List<Action> = [
+  :record(1, :raised, 1, none),
+  :record(2, :high, 1, none),
+  :record(3, :urgent, 1, none),
+]
+
+test "paper applications agree with the model, however the households have changed since" (
+  changes: DailyRegroupings,
+) {
+  set_time_limit(2m)
+  days = changes.flat_map(change => [Action.pass(1), change.action()])
+  papers = List.filled_by(8, i => Action.apply(:garage, i, 9))
+  with_server(() => compare_with_model(priorities + days + papers))
 }

@@ -75,23 +75,16 @@ pub fn Tower.queue(self, kind: Kind) -> List<Int> {
   households
 }
 
-fn Tower.put_on(edit self, kind: Kind, household: Int, day: Int, application: Int) {
-  for person in @members(household) {
-    if @applied.has((kind, person)) { continue }
-    @turns += 1
-    @applied[(kind, person)] = (day, application, @turns)
-  }
-}
-
-pub fn Tower.enroll(edit self, kind: Kind, household: Int, day: Int) {
-  @applications_made += 1
-  @put_on(kind, household, day, @applications_made)
+fn Tower.put_on(edit self, kind: Kind, person: Person, day: Int, application: Int) {
+  if @applied.has((kind, person)) { return }
+  @turns += 1
+  @applied[(kind, person)] = (day, application, @turns)
 }
 
 // Joining makes no new application. The rest of the household go on the earliest of these people's.
 pub fn Tower.share(edit self, kind: Kind, people: [Person], household: Int, day: Int) {
   (_, application, _) = people.filter_map(person => @applied.get((kind, person))).min() else return
-  @put_on(kind, household, day, application)
+  for person in @members(household) { @put_on(kind, person, day, application) }
 }
 
 pub fn Tower.unlist(edit self, kind: Kind, household: Int) {
@@ -134,14 +127,36 @@ pub data Offer { kind: Kind, then: Tower, eligible: List<Int> }
 pub data Space is Json { id: Int, kind: Kind, held_by: Int? }
 pub data Vacancy { space_id: Int, declined_by: List<Int> = [], offer_id: Int? = none }
 
-// `arrivals` has each person's first household, and the day that they joined it.
+// `arrivals` has each person's first household, and the day that they joined it. `founders` has the
+// first resident of each household that was formed by a separation, and the day of that.
 pub data Model {
   tower: Tower = Tower {},
   households: List<Int> = [],
   arrivals: List<(Int, Int)> = [],
+  founders: Map<Int, (Person, Int)> = Map(),
   spaces: List<Space> = [],
   vacancies: List<Vacancy> = [],
   offers: List<Offer> = [],
+}
+
+// The household that this one was, or was part of, on that day.
+fn Model.forerunner(self, household: Int, day: Int) -> Int {
+  (founder, formed_on) = @founders.get(household) else return household
+  if day >= formed_on { return household }
+  (first_home, joined_on) = @arrivals[founder]
+  if day < joined_on { first_home } else { @tower.diary[day][founder] }
+}
+
+// Someone who has come from another household since `applied_on` waits from the day that they came.
+pub fn Model.enroll(edit self, kind: Kind, household: Int, applied_on: Int) {
+  @tower.applications_made += 1
+  for person in @tower.members(household) {
+    var came = applied_on
+    while @tower.diary[came][person] != @forerunner(household, came) { came += 1 }
+    (_, joined_on) = @arrivals[person]
+    since = if came > joined_on { came } else { applied_on }
+    @tower.put_on(kind, person, since, @tower.applications_made)
+  }
 }
 
 pub fn Model.spaces_of(self, household: Int) -> List<Space> {

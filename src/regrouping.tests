@@ -191,3 +191,34 @@ test "a paper application earns nothing for days in a household that hadn't appl
     expect scenes.offered_to() == [3]
   })
 }
+
+type Guest = Int where 0 <= it <= 2
+type Visits = List<Guest> where 1 <= it.size <= 8
+
+// Each day one of the guests moves in with Ann, or out again if they're with her.
+test "an application earns the same whether it's entered on the day or later" (visits: Visits) {
+  set_time_limit(2m)
+  with_server(() => {
+    ann = new_tenant("ann")
+    expect ann.client.post("/households/1/applications", `{"kind":"storage"}`).status() == 204
+    var guests = List.filled_by(3, i => new_tenant("guest {i}"))
+    for i, level in ["raised", "high", "urgent"] {
+      _ = give_priority(guests[i], level, "2020-01-01")
+    }
+
+    for visit in visits {
+      move_clock(day)
+      edit guest = guests[visit]
+      if guest.household_id == ann.household_id {
+        guest.household_id = move_out(ann.household_id, [guest.id]).int_at("id")
+      } else {
+        expect move_in(guest, ann).status() == 204
+        guest.household_id = ann.household_id
+      }
+    }
+
+    scenes.apply_on(ann, "2027-03-01")
+    expect ann.client.get("/households/1/applications/garage").body
+      == ann.client.get("/households/1/applications/storage").body
+  })
+}
