@@ -33,6 +33,7 @@ SPEC.md is silent on these. Each says what the service does until the council de
 - Accepting or withdrawing ends a household's points on that list.
 - A circumstance names a resident, and counts for whichever household they're in on the day. So a household that loses its named tenant needs a new tenancy, which can be backdated.
 - A resident who joins a waiting household waits with it from that day. If they're recorded late, that goes back no further than one of its present residents has waited there without a break. One who leaves the block takes away any days that only they had waited.
+- A paper application is that of the household that it's entered for. Someone who has come from another household since its date waits from the day that they came. A household that was formed by a separation is traced back through whichever of its first residents was recorded first. So to enter the paper of a household that has since joined another, separate its residents, enter it, and combine them again.
 - Vacancies, combinations, separations and departures take effect on the day that they're recorded.
 - A household has to answer its offer before it combines, separates or withdraws from that list. If a resident leaves the block, its open offers are decided again.
 - A decline belongs to the household's number, and doesn't follow residents into another household.

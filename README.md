@@ -24,7 +24,7 @@ That uses a development database. In production, set `DATABASE_URL` and run the 
     as $ADA /offers/1
     as $ADA /offers/1/accept -X POST
 
-To take over a paper list, enter all of its applications before any vacancy, since a vacancy is offered at once.
+To take over a paper list, enter all of its applications before any vacancy, since a vacancy is offered at once, and before any households combine.
 
 ## Routes
 

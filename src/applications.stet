@@ -63,15 +63,45 @@ fn apply(caller: Caller, edit tx: Tx, id: Int, new: NewApplication) {
   }
 
   var shares_id: Int? = none
-  for resident_id in residents {
+  for start in wait_starts(edit tx, caller, id, applied_on) {
     row_id = row.required(tx.execute_one<Int>("""
       insert into {applications} (resident_id, kind, applied_on, shares_id)
-      values ({resident_id}, {new.kind}, {applied_on}, {shares_id}) returning id
+      values ({start.resident_id}, {new.kind}, {start.day}, {shares_id}) returning id
       """))
     shares_id = shares_id else row_id
   }
 
   allocation.offer_vacancies(edit tx)
+}
+
+data WaitStart is Row { resident_id: Int, day: Date }
+
+// When each resident's wait begins, if the household applied on that day. Someone who has come from
+// another household since waits from the day that they came, or it would earn that one's points
+// too. Before a separation formed it, a household was whichever one its first resident was in.
+fn wait_starts(
+  edit tx: Tx,
+  caller: Caller,
+  household_id: Int,
+  applied_on: Date,
+) -> List<WaitStart> {
+  stays = access.visible_stays(caller)
+  residents = households.resident_ids(edit tx, caller, household_id)
+  tx.all<WaitStart>("""
+    with founding as (
+        select id, resident_id from {stays} where household_id = {household_id} order by id limit 1),
+      forerunner as (
+        select household_id, daterange(lag(ends_before) over past, lead(starts_on) over past) as days
+        from {stays} join founding using (resident_id)
+        where stay.id <= founding.id window past as (order by stay.id)),
+      arrival as (
+        select resident_id, min(starts_on) as in_block,
+          min(lower(daterange(starts_on, ends_before) * days * daterange({applied_on}, null))) as came
+        from {stays} left join forerunner using (household_id)
+        where resident_id = any({residents}) group by resident_id)
+    select resident_id, case when came > in_block then came else {applied_on} end as day
+    from arrival order by resident_id
+    """)
 }
 
 pub fn is_waiting(edit tx: Tx, caller: Caller, household_id: Int, kind: SpaceKind) -> Bool {

@@ -222,3 +222,17 @@ test "an application earns the same whether it's entered on the day or later" (v
       == ann.client.get("/households/1/applications/storage").body
   })
 }
+
+test "a paper application goes back through a separation, so a guest's own can still be entered" {
+  with_server(() => {
+    (ann, bo) = (new_tenant("ann"), new_tenant("bo"))
+    _ = give_priority(bo, "high", "2020-01-01")
+    _ = move_in(bo, ann)
+    move_clock(day * 2)
+
+    apart = Resident { ..bo, household_id: move_out(1, [bo.id]).int_at("id") }
+    scenes.apply_on(apart, "2027-02-11")
+    _ = move_in(apart, ann)
+    expect garage_points(ann) == (18 + 2) * 3
+  })
+}
