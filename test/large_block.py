@@ -110,6 +110,24 @@ def run():
     post(f"/circumstances/{late['id']}/correct", starts_on="1900-01-01", ends_before="1990-01-01")
     assert all_pages("/passed-over") == []
 
+    # Many rooms stand empty while everyone is suspended, and then one household can have the first.
+    # Half have a tenancy for each year too, so that their points take longer to count.
+    for household in households[::2]:
+        for year in range(1995, 2025):
+            post(f"/residents/{household['tenant']}/tenancies", flat="1A",
+                 starts_on=f"{year}-01-01", ends_before=f"{year + 1}-01-01")
+    suspensions = [
+        post(f"/residents/{household['tenant']}/suspensions", reason="works", starts_on=listed["day"])["id"]
+        for household in households
+    ]
+    rooms = [post("/spaces", name=f"S{number}", kind="storage")["id"] for number in range(3 * GARAGES)]
+    vacancies = [post("/vacancies", space_id=room)["id"] for room in rooms]
+    assert all_pages("/offers?status=open") == []
+    call("DELETE", f"/circumstances/{suspensions[-1]}")
+    post("/vacancies", space_id=rooms[-1])
+    offers = all_pages("/offers?status=open")
+    assert [(offer["vacancy_id"], offer["household_id"]) for offer in offers] == [(vacancies[0], last["id"])]
+
 
 with open("server.log", "w") as log:
     server = subprocess.Popen([os.environ["PROGRAM"]], env={**os.environ, "SECRETARY_TOKEN": SECRETARY}, stderr=log)
