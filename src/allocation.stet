@@ -47,8 +47,9 @@ pub fn offer_vacancies(edit tx: Tx) {
         candidate.has_declined = vacancy.declined_by.has(candidate.household_id)
       }
 
+      if not ranking.has_taker(candidates, day.day_number()) { continue }
       ranked = ranking.rank(candidates, day.day_number())
-      first = ranked.first else continue
+      first = ranked.first else panic("someone is eligible")
       offer_id = row.required(tx.execute_one<Int>("""
         insert into {offers} (vacancy_id, kind, household_id, made_on, list_size)
         values ({vacancy.id}, {kind}, {first.household_id}, {day}, {ranked.standings.size})

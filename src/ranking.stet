@@ -40,6 +40,13 @@ fn Candidate.bar(self, today: Day) -> Bar? {
   if @has_offer { :has_offer } else { circumstance_bar(@periods, today) }
 }
 
+// This counts nobody's points, so it's much cheaper than `rank`.
+pub fn has_taker(candidates: [Candidate], today: Day) -> Bool {
+  claim result == any candidate in candidates { candidate.is_eligible(today) }
+
+  candidates.any(candidate => candidate.bar(today) is none)
+}
+
 // All that decides the order.
 pub data Score { points: Int, applied: Applied }
 
