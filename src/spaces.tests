@@ -35,7 +35,7 @@ test "a new space can't be handed to a household that's waiting, or that doesn't
 
 // Garage 1 went to household 1, which gave it up, and then to 2. Garage 2 went to household 3,
 // which gave it up, and is under offer to 4. Garage 3 has never been let, and 4 is vacant with no
-// offer.
+// offer. Household 5 separated from 2, and left the garage behind.
 fn let_some_garages() {
   for name in ["ann", "bo", "cy", "di"] { _ = new_applicant(name, "2027-01-01") }
   _ = free_garage("G1")
@@ -47,6 +47,7 @@ fn let_some_garages() {
   expect secretary().post("/vacancies", `{"space_id":2,"given_up_by":3}`).int_at("id") == 4
   _ = scenes.add_garage("G3")
   expect free_garage("G4") == 5 and scenes.offered_to() == [4]
+  expect scenes.move_out(2, [scenes.new_resident(2, "bo's son").id]).int_at("id") == 5
 }
 
 // Each has the name of the rule that refuses it.
@@ -85,6 +86,9 @@ const bad_writes: List<(Str, Sql)> = [
   ),
   ("space_changes_hands_fairly", "update space set held_by = 1 where id = 1"),
   ("space_changes_hands_fairly", "update space set held_by = 4 where id = 3"),
+
+  // The space follows a resident who had already gone.
+  ("space_changes_hands_fairly", "update space set held_by = 5 where id = 1"),
 
   // The vacancy names the wrong holder.
   (
