@@ -22,7 +22,9 @@ data Unoffered is Row { id: Int, declined_by: List<Int> }
 // The oldest vacancy goes first. One that nobody is eligible for is left for a later call.
 pub fn offer_vacancies(edit tx: Tx) {
   // Counting everyone's points is costly, so it's only done where it leads to an offer.
-  claim before ranking.rank(listed, today) { any rival in listed { rival.is_eligible(today) } }
+  claim before ranking.rank(listed, today) {
+    any rival in listed { rival.is_eligible(today) }
+  }
 
   (block, day) = (access.whole_block(), calendar.today())
   offers = block.offers()

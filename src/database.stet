@@ -247,5 +247,30 @@ pub Migrations is db.Schema {
         and list_size = (select count(*) from offer_entry where offer_id = offer.id)
         """,
     ),
+
+    // A space only goes with a resident in the transaction in which they go. A row's `xmin` is the
+    // transaction that last wrote it.
+    db_rules.drop("space_changes_hands_fairly"),
+    db_rules.on_update(
+      "space_passes_on_fairly",
+      "space",
+      """
+        case
+          when new.held_by is not distinct from old.held_by then true
+          when new.held_by is null then exists (
+            select 1 from vacancy where space_id = new.id and is_open and given_up_by = old.held_by)
+          when old.held_by is null then exists (
+            select 1 from offer where status = 'accepted' and household_id = new.held_by
+              and vacancy_id = (select max(id) from vacancy where space_id = new.id))
+          else exists (
+            select 1 from stay where household_id = new.held_by and ends_before is null
+              and stay.xmin = (select changed.xmin from space changed where changed.id = new.id)
+              and old.held_by = (
+                select earlier.household_id from stay earlier
+                where earlier.resident_id = stay.resident_id and earlier.id < stay.id
+                order by earlier.id desc limit 1))
+        end
+        """,
+    ),
   ]
 }

@@ -84,15 +84,15 @@ const bad_writes: List<(Str, Sql)> = [
       insert into vacancy (space_id, freed_on) select space_id, freed_on from closed
       """,
   ),
-  ("space_changes_hands_fairly", "update space set held_by = 1 where id = 1"),
-  ("space_changes_hands_fairly", "update space set held_by = 4 where id = 3"),
+  ("space_passes_on_fairly", "update space set held_by = 1 where id = 1"),
+  ("space_passes_on_fairly", "update space set held_by = 4 where id = 3"),
 
   // The space follows a resident who had already gone.
-  ("space_changes_hands_fairly", "update space set held_by = 5 where id = 1"),
+  ("space_passes_on_fairly", "update space set held_by = 5 where id = 1"),
 
   // The vacancy names the wrong holder.
   (
-    "space_changes_hands_fairly",
+    "space_passes_on_fairly",
     """
       with freed as (update space set held_by = null where id = 1)
       insert into vacancy (space_id, freed_on, given_up_by) values (1, '2027-03-01', 1)
@@ -101,7 +101,7 @@ const bad_writes: List<(Str, Sql)> = [
 
   // The last holder takes it back, on the strength of its old offer.
   (
-    "space_changes_hands_fairly",
+    "space_passes_on_fairly",
     """
       with revoked as (update offer set status = 'revoked' where id = 4),
         closed as (update vacancy set is_open = false where id = 4)
