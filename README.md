@@ -2,7 +2,7 @@
 
 A tower block's waiting list for garages and storage rooms, as an HTTP service on Postgres. Residents apply, and the secretary records tenancies, priorities and suspensions. When a space comes free, the service offers it to the eligible household with the most points, and keeps that day's whole ranking as a record. If a priority is recorded late, it names anyone who was passed over.
 
-A household earns points for each day that it waits with a tenancy and no suspension: 1 normally, or 2, 3 or 5 with a `raised`, `high` or `urgent` priority. NOTES.md has the other rules, and the questions that the council should settle.
+A household earns points for each day that it waits with a tenancy and no suspension: 1 normally, or 2, 3 or 5 with a `raised`, `high` or `urgent` priority. NOTES.md has the other rules.
 
 ## Running it
 
