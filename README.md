@@ -26,6 +26,8 @@ That uses a development database. In production, set `DATABASE_URL` and run the 
 
 To take over a paper list, enter all of its applications before any vacancy, since a vacancy is offered at once, and before any households combine.
 
+When a resident leaves the block, their household keeps its wait, but their tenancy stops counting that day. So **record a survivor's tenancy before you record the departure.** The household's open offers are decided again at once, and without a tenancy it loses them to the next in line.
+
 ## Routes
 
 Bodies are JSON, and `?` marks an optional field. A `kind` is `garage` or `storage`. *Dates* means `starts_on` and `ends_before?`, which is the first day that's not included. A reply with `items` is a page: pass its `next` as `?after=`. To retry a change safely, send an `Idempotency-Key` header.
@@ -37,7 +39,7 @@ Bodies are JSON, and `?` marks an optional field. A `kind` is `garage` or `stora
 | `POST /households/:id/combine` | `joining_household_id` | Moves that household into this one |
 | `POST /households/:id/separate` | `name`, `resident_ids`, `space_ids?` | Makes those residents a new household |
 | `POST /residents/:id/token` | | Replaces their token |
-| `POST /residents/:id/leave` | | Records that they've left the block |
+| `POST /residents/:id/leave` | | Records that they've left the block, and passes their wait to someone who stays |
 | `POST /residents/:id/tenancies` | `flat`, dates | Records a circumstance, as the next two do |
 | `POST /residents/:id/priorities` | `level`, `evidence`, dates | |
 | `POST /residents/:id/suspensions` | `reason`, dates | |

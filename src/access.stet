@@ -108,6 +108,7 @@ pub fn households(_: Secretary) -> Table<Households> { Households.rows() }
 pub fn residents(_: Secretary) -> Table<Residents> { Residents.rows() }
 pub fn stays(_: Secretary) -> Table<Stays> { Stays.rows() }
 pub fn circumstances(_: Secretary) -> Table<Circumstances> { Circumstances.rows() }
+pub fn all_applications(_: Secretary) -> Table<Applications> { Applications.rows() }
 pub fn spaces(_: Secretary) -> Table<Spaces> { Spaces.rows() }
 pub fn vacancies(_: Secretary) -> Table<Vacancies> { Vacancies.rows() }
 pub fn findings(_: Secretary) -> Table<Findings> { Findings.rows() }

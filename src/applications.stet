@@ -141,20 +141,79 @@ data Wait is Row { resident_id: Int, kind: SpaceKind, applied_on: Date, shares_i
 
 // Has everyone in a household wait for whatever any of them does. A newcomer's wait starts on the
 // first day that they and someone who was waiting were both in it, so it adds no points. They go on
-// that resident's application, so the household keeps its place in a tie whoever leaves it later.
+// the earliest application that that resident carries, so the household keeps its place in a tie
+// whoever moves out later.
 pub fn share_within(edit tx: Tx, secretary: Secretary, household_id: Int) {
-  (applications, stays) =
-    (access.applications(access.as_caller(secretary)), access.stays(secretary))
+  (applications, stays) = (access.all_applications(secretary), access.stays(secretary))
   missing = tx.all<Wait>("""
-    select distinct on (newcomer.resident_id, kind) newcomer.resident_id, kind,
+    select distinct on (newcomer.resident_id, kind) newcomer.resident_id, application.kind,
       greatest(newcomer.starts_on, stay.starts_on, application.applied_on) as applied_on,
-      coalesce(shares_id, application.id) as shares_id
+      coalesce(carried.shares_id, carried.id) as shares_id
     from {applications} join {stays} using (resident_id) join {stays} newcomer using (household_id)
-    where household_id = {household_id} and outcome is null
+      join {applications} carried on coalesce(carried.passed_to_id, carried.id) = application.id
+    where household_id = {household_id} and application.outcome is null
       and stay.ends_before is null and newcomer.ends_before is null
-      and (newcomer.resident_id, kind) not in (
+      and (newcomer.resident_id, application.kind) not in (
         select own.resident_id, own.kind from {applications} own where own.outcome is null)
-    order by newcomer.resident_id, kind, applied_on, application.applied_on, shares_id
+    order by newcomer.resident_id, kind, applied_on, carried.applied_on, shares_id
     """)
   for wait in missing { tx.insert(applications, wait) }
+}
+
+// A resident who stays when another leaves the block, and their open row on one list.
+data Survivor is Row { resident_id: Int, row_id: Int, waiting_since: Date }
+
+// A wait begins on the first of the days that it carries. A paper application may be dated before
+// its resident came to the block, and they didn't wait until then.
+fn survivors(
+  edit tx: Tx,
+  secretary: Secretary,
+  household_id: Int,
+  kind: SpaceKind,
+) -> List<Survivor> {
+  (applications, stays) = (access.all_applications(secretary), access.stays(secretary))
+  residents = households.resident_ids(edit tx, access.as_caller(secretary), household_id)
+  tx.all<Survivor>("""
+    select own.resident_id, own.id as row_id,
+      min(greatest(carried.applied_on, stay.starts_on)) as waiting_since
+    from {applications} own
+      join {applications} carried on coalesce(carried.passed_to_id, carried.id) = own.id
+      join {stays} on stay.resident_id = carried.resident_id
+    where own.resident_id = any({residents}) and own.kind = {kind} and own.outcome is null
+    group by own.resident_id, own.id
+    """)
+}
+
+fn choose_heir(staying: [Survivor]) -> Survivor? {
+  // The wait is never lost while someone stays, and never goes to anyone else.
+  claim (result is none) == staying.is_empty()
+  claim if result is some(heir) { staying.has(heir) }
+
+  // Nobody has waited longer, or as long and has a lower number.
+  claim every other in staying {
+    if result is some(heir) {
+      heir.waiting_since < other.waiting_since
+        or (heir.waiting_since == other.waiting_since and heir.resident_id <= other.resident_id)
+    }
+  }
+
+  staying.min_by(survivor => (survivor.waiting_since, survivor.resident_id))
+}
+
+// Closes the rows of a resident whose stay in that household has just ended. On each list, all that
+// they carried passes to one of those who are still in it.
+pub fn pass_on(edit tx: Tx, secretary: Secretary, leaver_id: Int, household_id: Int) {
+  applications = access.all_applications(secretary)
+  for kind in SpaceKind.all {
+    closed_id = tx.execute_one<Int>("""
+      update {applications} set outcome = {Outcome.left}, closed_at = now()
+      where resident_id = {leaver_id} and kind = {kind} and outcome is null returning id
+      """)
+      else continue
+    heir = choose_heir(survivors(edit tx, secretary, household_id, kind)) else continue
+    tx.must_change("""
+      update {applications} set passed_to_id = {heir.row_id}
+      where coalesce(passed_to_id, id) = {closed_id}
+      """)
+  }
 }

@@ -272,5 +272,17 @@ pub Migrations is db.Schema {
         end
         """,
     ),
+
+    // The row of a resident who has left the block names the row that now carries its days, and
+    // counts for as long as that one is open. Any other row carries its own.
+    db.step(
+      "add_passed_waits",
+      """
+        alter table application add passed_to_id bigint references application,
+          add constraint only_leavers_pass_on
+            check (passed_to_id is null or outcome is not distinct from 'left');
+        create index application_by_carrier on application (coalesce(passed_to_id, id))
+        """,
+    ),
   ]
 }

@@ -16,14 +16,18 @@ pub data Fact { id: Int, person: Person, what: What, first: Int, last: Int? }
 pub fn Fact.covers(self, day: Int) -> Bool { @first <= day <= (@last else day) }
 pub fn Fact.is_priority(self) -> Bool { @what is :raised | :high | :urgent }
 
+// The day that someone was put on an application, its number, and their turn among all who have
+// been put on one.
+pub type Applied = (Int, Int, Int)
+
 // Each list has an item for each person, but `diary` has everyone's household for each day so far.
-// `moved_in` is the day that they came to their present one. `applied` has the day that someone's
-// wait began, the number of the household's application that they're on, and their turn among all
-// who have been put on one.
+// `moved_in` is the day that they came to their present one. `inherited` has the leavers whose
+// waits have passed to someone.
 pub data Tower {
   diary: List<List<Int>> = [everyone.map(_ => nowhere)],
   moved_in: List<Int?> = everyone.map(_ => none),
-  applied: Map<(Kind, Person), (Int, Int, Int)> = Map(),
+  applied: Map<(Kind, Person), Applied> = Map(),
+  inherited: Map<(Kind, Person), List<(Person, Applied)>> = Map(),
   applications_made: Int = 0,
   turns: Int = 0,
   facts: List<Fact> = [],
@@ -46,8 +50,18 @@ pub fn Tower.is_in_good_standing(self, household: Int, day: Int) -> Bool {
   @has(household, :tenancy, day) and not @has(household, :suspension, day)
 }
 
-fn Tower.earned(self, kind: Kind, person: Person, day: Int) -> Int {
-  (since, _, _) = @applied.get((kind, person)) else return 0
+// The waits that count as this person's own, each with who did the waiting.
+fn Tower.waits(self, kind: Kind, person: Person) -> List<(Person, Applied)> {
+  own = @applied.get((kind, person)) else return []
+  [(person, own)] + (@inherited.get((kind, person)) else [])
+}
+
+fn Tower.earliest(self, kind: Kind, person: Person) -> Applied? {
+  @waits(kind, person).map(((_, applied)) => applied).min()
+}
+
+fn Tower.earned(self, wait: (Person, Applied), day: Int) -> Int {
+  (person, (since, _, _)) = wait
   household = @diary[day][person]
   if day < since or household == nowhere or not @is_in_good_standing(household, day) { return 0 }
   if @has(household, :urgent, day) { return 5 }
@@ -57,8 +71,8 @@ fn Tower.earned(self, kind: Kind, person: Person, day: Int) -> Int {
 
 // What the household has earned on each past day.
 pub fn Tower.rates(self, kind: Kind, household: Int) -> List<Int> {
-  members = @members(household)
-  List.filled_by(@today(), day => members.map(person => @earned(kind, person, day)).max() else 0)
+  waits = @members(household).flat_map(person => @waits(kind, person))
+  List.filled_by(@today(), day => waits.map(wait => @earned(wait, day)).max() else 0)
 }
 
 pub fn Tower.points(self, kind: Kind, household: Int) -> Int { @rates(kind, household).sum() }
@@ -66,7 +80,7 @@ pub fn Tower.points(self, kind: Kind, household: Int) -> Int { @rates(kind, hous
 // The waiting households, with the first at the front.
 pub fn Tower.queue(self, kind: Kind) -> List<Int> {
   rows = everyone.filter_map(person => {
-    application = try @applied.get((kind, person))
+    application = try @earliest(kind, person)
     (-@points(kind, @home(person)), application, @home(person))
   })
 
@@ -83,12 +97,17 @@ fn Tower.put_on(edit self, kind: Kind, person: Person, day: Int, application: In
 
 // Joining makes no new application. The rest of the household go on the earliest of these people's.
 pub fn Tower.share(edit self, kind: Kind, people: [Person], household: Int, day: Int) {
-  (_, application, _) = people.filter_map(person => @applied.get((kind, person))).min() else return
+  (_, application, _) = people.filter_map(person => @earliest(kind, person)).min() else return
   for person in @members(household) { @put_on(kind, person, day, application) }
 }
 
+fn Tower.end_wait(edit self, kind: Kind, person: Person) {
+  _ = @applied.swap_remove((kind, person))
+  _ = @inherited.swap_remove((kind, person))
+}
+
 pub fn Tower.unlist(edit self, kind: Kind, household: Int) {
-  for person in @members(household) { _ = @applied.swap_remove((kind, person)) }
+  for person in @members(household) { @end_wait(kind, person) }
 }
 
 pub fn Tower.rehouse(edit self, people: [Person], household: Int) {
@@ -117,8 +136,32 @@ fn Tower.has_waited_at_home_since(self, kind: Kind, person: Person, day: Int) ->
   applied_on <= day and @moved_in[person] is some(came) and came <= day
 }
 
+fn Tower.was_waiting(self, kind: Kind, person: Person, day: Int) -> Bool {
+  @waits(kind, person)
+    .any(((waiter, (since, _, _))) => since <= day and @diary[day][waiter] != nowhere)
+}
+
+fn Tower.first_to_wait(self, kind: Kind, people: [Person]) -> Person? {
+  for day in 0..=@today() {
+    for person in people {
+      if @was_waiting(kind, person, day) { return person }
+    }
+  }
+
+  none
+}
+
 pub fn Tower.see_off(edit self, person: Person) {
-  for kind in Kind.all { _ = @applied.swap_remove((kind, person)) }
+  staying = @members(@home(person)).filter(other => other != person)
+  for kind in Kind.all {
+    if @first_to_wait(kind, staying) is some(heir) {
+      passed = @waits(kind, person)
+      @inherited.get_or_insert((kind, heir), []).append(passed)
+    }
+
+    @end_wait(kind, person)
+  }
+
   @rehouse([person], nowhere)
 }
 

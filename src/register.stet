@@ -54,13 +54,15 @@ pub fn periods(edit tx: Tx) -> Periods {
   Periods { by_household }
 }
 
-// The part of an open application that its resident spent in the household `waited_in`.
+// The part of an application that its resident spent in the household `waited_in`. It's open, or
+// has passed to one that is. Someone who left the block on the day that their wait began has waited
+// nowhere, but their application still counts in a tie.
 data WaitRow is Row {
   household_id: Int,
   application_id: Int,
   turn: Int,
   applied_on: Date,
-  waited_in: Int,
+  waited_in: Int?,
   starts_on: Date,
   ends_before: Date?,
 }
@@ -69,14 +71,15 @@ pub fn candidates(edit tx: Tx, kind: SpaceKind) -> List<Candidate> {
   block = access.whole_block()
   known = periods(edit tx)
   rows = tx.all<WaitRow>("""
-    select home.household_id, coalesce(shares_id, application.id) as application_id,
-      application.id as turn, applied_on, stay.household_id as waited_in,
-      greatest(stay.starts_on, applied_on) as starts_on, stay.ends_before
-    from {block.applications()}
+    select home.household_id, coalesce(carried.shares_id, carried.id) as application_id,
+      carried.id as turn, carried.applied_on, stay.household_id as waited_in,
+      greatest(stay.starts_on, carried.applied_on) as starts_on, stay.ends_before
+    from {block.applications()} own
       join {block.stays()} home using (resident_id)
-      join {block.stays()} using (resident_id)
-    where kind = {kind} and outcome is null and home.ends_before is null
-      and daterange(stay.starts_on, stay.ends_before) && daterange(applied_on, null)
+      join {block.applications()} carried on coalesce(carried.passed_to_id, carried.id) = own.id
+      left join {block.stays()} on stay.resident_id = carried.resident_id
+        and daterange(stay.starts_on, stay.ends_before) && daterange(carried.applied_on, null)
+    where own.kind = {kind} and own.outcome is null and home.ends_before is null
     order by applied_on, application_id, turn, stay.id
     """)
 
@@ -94,10 +97,11 @@ pub fn candidates(edit tx: Tx, kind: SpaceKind) -> List<Candidate> {
       periods: known.of(found.household_id),
     })
 
+    waited_in = found.waited_in else continue
     candidate.history.push_unique(Stretch {
-      household_id: found.waited_in,
+      household_id: waited_in,
       days: calendar.span(found.starts_on, found.ends_before),
-      periods: known.of(found.waited_in),
+      periods: known.of(waited_in),
     })
   }
 

@@ -104,18 +104,14 @@ fn separate(secretary: Secretary, edit tx: Tx, id: Int, separation: Separation) 
 
 // This doesn't wait for an offer to be answered, or someone who has gone could still answer it.
 fn leave_block(secretary: Secretary, edit tx: Tx, id: Int) {
-  caller = access.as_caller(secretary)
   household_id = error.found(
     tx.one<Int>(
       "select household_id from {access.stays(secretary)} where resident_id = {id} and ends_before is null"
     )
   )
 
-  tx.execute("""
-    update {access.applications(caller)} set outcome = {applications.Outcome.left}, closed_at = now()
-    where resident_id = {id} and outcome is null
-    """)
   tx.must_change("update {access.residents(secretary)} set token_hash = null where id = {id}")
   end_stays(edit tx, secretary, [id], calendar.today())
+  applications.pass_on(edit tx, secretary, id, household_id)
   answers.revoke_all(edit tx, secretary, household_id)
 }

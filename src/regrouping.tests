@@ -148,15 +148,16 @@ test "two households that join each other at once become one" {
 }
 
 test "an open offer is decided again when a resident leaves the block" {
-  (joined_on, next) = each(("2020-01-01", 1), ("2027-02-20", 2))
+  (joined_on, is_al_a_tenant) = (each("2020-01-01", "2027-02-20"), each(true, false))
   with_server(() => {
     (ann, _) = (new_applicant("ann", "2027-02-01"), new_applicant("bo", "2027-02-11"))
-    _ = give_tenancy(new_resident(1, "al", joined_on), joined_on)
+    al = new_resident(1, "al", joined_on)
+    if is_al_a_tenant { _ = give_tenancy(al, joined_on) }
     _ = free_garage("G1")
     expect secretary().post("/residents/{ann.id}/leave", "").status() == 204
     expect secretary().get("/offers/1").text_at("offer.status") == "revoked"
     expect ann.client.post("/offers/2/decline", "").status() == 401
-    expect scenes.offered_to() == [next]
+    expect scenes.offered_to() == [if is_al_a_tenant { 1 } else { 2 }]
   })
 }
 
