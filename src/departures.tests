@@ -1,7 +1,12 @@
 // What a household keeps when a resident leaves the block. The first eight are the council's cases.
 import keys
+import sql
+import tasks
 import time
-import server/scenarios
+import server/scenarios { day, move_clock }
+import server/test_db
+import ./database
+import ./main
 import ./scenes {
   Resident, free_garage, garage_points, give_priority, move_in, move_out, offered_to, secretary,
   with_server,
@@ -144,5 +149,131 @@ test "a leaver's days don't lengthen the wait of a resident who is recorded late
     expect garage_points(eve) == 1000
     expect move_out(1, [eve.id]).status() == 201
     expect (garage_points(eve), garage_points(bea)) == (10, 1000)
+  })
+}
+
+// ## Who the days pass to
+
+test "a leaver's days go to whoever has waited longest, whenever the paper was entered" {
+  (cys_days, points) = each((5, (5, 1000)), (10, (1000, 10)), (11, (1000, 10)))
+  is_entered_first = each(true, false)
+  with_server(() => {
+    ann = scenes.new_tenant("ann")
+    if is_entered_first { scenes.apply_on(ann, ago(1000)) }
+    (cy, bea) = (joiner(1, "cy", cys_days), joiner(1, "bea", 10))
+    if not is_entered_first { scenes.apply_on(ann, ago(1000)) }
+
+    leave(ann)
+    expect move_out(1, [cy.id]).status() == 201
+    expect (garage_points(cy), garage_points(bea)) == points
+  })
+}
+
+test "days that have passed to a resident count toward who has waited longest" {
+  with_server(() => {
+    (ann, bea, dan) = ann_bea_and_dan()
+    flo = applicant("flo", 1200)
+    leave(ann)
+    for guest in [dan, flo] { expect move_in(guest, bea).status() == 204 }
+    leave(flo)
+    expect move_out(1, [dan.id]).status() == 201
+    expect (garage_points(bea), garage_points(dan)) == (1200, 400)
+  })
+}
+
+test "each list has its own heir, who keeps days from the leaver's earlier household" {
+  with_server(() => {
+    (ann, bea, cy) = (applicant("ann", 1000), applicant("bea", 20), applicant("cy", 10))
+    for (resident, days) in [(ann, 500), (bea, 10), (cy, 20)] {
+      paper = "\{\"kind\":\"storage\",\"applied_on\":\"{ago(days)}\"}"
+      _ = secretary().post("/households/{resident.household_id}/applications", paper)
+    }
+
+    for guest in [ann, cy] { expect move_in(guest, bea).status() == 204 }
+    move_clock(day)
+    leave(ann)
+    expect move_out(2, [cy.id]).int_at("id") == 4
+    expect ranking("garage") == [(2, 1001), (4, 11)]
+    expect ranking("storage") == [(4, 501), (2, 11)]
+
+    // Those days go by Ann's household, and not by Bea's.
+    _ = give_priority(bea, "urgent", ago(300), ago(200))
+    _ = scenes.suspend(ann, ago(150), ago(100))
+    expect (ranking("garage")[0], ranking("storage")[0]) == ((2, 951), (4, 451))
+  })
+}
+
+// ## Ties
+
+test "an application that's made on the day its resident leaves still counts in a tie" {
+  with_server(() => {
+    (ann, _, bea) = (applicant("ann", 0), applicant("dan", 0), applicant("bea", 0))
+    expect move_in(bea, ann).status() == 204
+    leave(ann)
+    expect ranking() == [(1, 0), (2, 0)]
+
+    // A newcomer goes on Ann's application, since that's now Bea's earliest.
+    expect move_out(1, [joiner(1, "cy", 0).id]).int_at("id") == 4
+    expect ranking() == [(1, 0), (4, 0), (2, 0)]
+  })
+}
+
+test "a household keeps its place ahead of one that separated from it" {
+  with_server(() => {
+    (ann, al, _) = (applicant("ann", 1000), joiner(1, "al", 2000), joiner(1, "bea", 2000))
+    expect move_out(1, [al.id]).status() == 201
+    leave(ann)
+    expect ranking() == [(1, 1000), (2, 1000)]
+  })
+}
+
+// ## At the same time
+
+test "no day is lost when a leaver and their heir leave at once" {
+  first = each(0, 1)
+  with_server(() => {
+    (ann, bea, _) = ann_bea_and_dan()
+    _ = joiner(1, "cy", 5)
+    _ = tasks.map_index(2, i => leave(if i == first { ann } else { bea }))
+    expect ranking() == [(1, 1000), (2, 400)]
+  })
+}
+
+test "a withdrawal ends the days of a resident who leaves at the same time" {
+  first = each(0, 1)
+  with_server(() => {
+    (ann, bea, _) = ann_bea_and_dan()
+    _ = tasks.map_index(2, i => {
+      if i == first { return leave(ann) }
+      expect bea.client.delete("/households/1/applications/garage").status() == 204
+    })
+
+    expect ranking() == [(2, 400)]
+    expect bea.client.post("/households/1/applications", `{"kind":"garage"}`).status() == 204
+    expect ranking() == [(2, 400), (1, 0)]
+  })
+}
+
+// ## Saved data
+
+// Ann left yesterday, under a build that passed nothing on. Bea and Cy stayed.
+const earlier_departure: Sql = """
+  insert into household (name) values ('one');
+  insert into resident (name) values ('ann'), ('bea'), ('cy');
+  insert into stay (resident_id, household_id, starts_on, ends_before)
+  values (1, 1, '2020-01-01', '2027-02-28'), (2, 1, '2027-02-19', null), (3, 1, '2027-02-24', null);
+  insert into circumstance (resident_id, kind, detail, starts_on)
+  select resident_id, 'tenancy', '4A', starts_on from stay;
+  insert into application (resident_id, kind, applied_on, shares_id, outcome, closed_at)
+  values (1, 'garage', '2024-06-04', null, 'left', '2027-02-28'),
+    (2, 'garage', '2027-02-19', 1, null, null), (3, 'garage', '2027-02-24', 1, null, null)
+  """
+
+test "a departure that was recorded before waits passed on stays as it was" {
+  earlier_steps = database.Migrations.steps[..28]  // The next is add_passed_waits.
+  test_db.run(main.main, earlier_steps, inserts: [earlier_departure], () => {
+    expect ranking() == [(1, 10)]
+    expect secretary().post("/residents/2/leave", "").status() == 204
+    expect ranking() == [(1, 10)]
   })
 }
