@@ -130,13 +130,37 @@ fn join(edit world: Model, household: Int, joined_on: Int) {
   world.tower.admit(newcomer, household, joined_on)
 }
 
+data Position is Json { household_id: Int, points: Int, applied_on: Text, application_id: Int }
+
+// Both lists, apart from who is eligible, with the lines of that household's statements.
+fn waits_shown(household: Int) -> List<(Position, Text?)> {
+  Kind.all.flat_map(kind => {
+    listed = json.decode<List<Position>>(secretary().get("/lists/{kind.name}").json_at("ranking"))
+    listed.map(position => {
+      path = "/households/{household}/applications/{kind.name}"
+      lines: Text? = if position.household_id == household {
+        secretary().get(path).json_at("lines")
+      } else {
+        none
+      }
+
+      (position, lines)
+    })
+  })
+}
+
 fn leave(edit world: Model, person: Person) {
   home = world.tower.home(person)
+  before = waits_shown(home)
   if not worked(secretary().post("/residents/{person + 1}/leave", ""), home != model.nowhere) {
     return
   }
 
   world.tower.see_off(person)
+
+  // This doesn't ask the model what the household should have kept.
+  if not world.tower.members(home).is_empty() { expect waits_shown(home) == before }
+
   for i in 0..world.vacancies.size {
     if world.vacancies[i].offer_id is some(id) and world.winner(id) == home {
       world.vacancies[i].offer_id = none
@@ -439,4 +463,36 @@ test "paper applications agree with the model, however the households have chang
   days = changes.flat_map(change => [Action.pass(1), change.action()])
   papers = List.filled_by(8, i => Action.apply(:garage, i, 9))
   with_server(() => compare_with_model(priorities + days + papers))
+}
+
+// Four waits of different lengths and rates end up in one household, on both lists.
+const gathering: List<Action> = [
+  :apply(:garage, 1, none),
+  :apply(:storage, 2, none),
+  :pass(2),
+  :apply(:garage, 3, none),
+  :apply(:storage, 1, none),
+  :pass(2),
+  :apply(:garage, 2, none),
+  :apply(:storage, 0, none),
+  :pass(2),
+  :combine(0, 1),
+  :combine(2, 3),
+  :pass(1),
+  :combine(0, 2),
+  :join(0, 3),
+]
+
+type Founder = Int where 0 <= it <= 3
+
+test "a leaver's days agree with the model, however the household changes afterward" (
+  leaver: Founder,
+  changes: DailyRegroupings,
+) {
+  set_time_limit(2m)
+  days = changes.flat_map(change => [change.action(), Action.pass(1)])
+
+  // In the end they part, which shows who has which days.
+  partings = List.filled_by(6, i => Action.separate(i, 0, 0))
+  with_server(() => compare_with_model(priorities + gathering + [:leave(leaver)] + days + partings))
 }
