@@ -73,7 +73,8 @@ def add_household(number):
          starts_on="2010-01-01", ends_before="2011-01-01")
     applied_on = datetime.date(1995, 1, 1) + datetime.timedelta(days=number)
     post(f"/households/{household}/applications", kind="garage", applied_on=str(applied_on))
-    return {"id": household, "tenant": tenant, "token": post(f"/residents/{tenant}/token")["token"]}
+    token = post(f"/residents/{tenant}/token")["token"]
+    return {"id": household, "tenant": tenant, "partner": partner, "token": token}
 
 
 def run():
@@ -127,6 +128,18 @@ def run():
     post("/vacancies", space_id=rooms[-1])
     offers = all_pages("/offers?status=open")
     assert [(offer["vacancy_id"], offer["household_id"]) for offer in offers] == [(vacancies[0], last["id"])]
+
+    # Every fifth household is left to a newcomer, and keeps its points and its place.
+    def positions():
+        return [{**place, "is_eligible": None}
+                for kind in ("garage", "storage") for place in call("GET", f"/lists/{kind}")["ranking"]]
+
+    before = positions()
+    for household in households[::5]:
+        post(f"/households/{household['id']}/residents", name="heir", joined_on=listed["day"])
+        for leaver in (household["tenant"], household["partner"]):
+            post(f"/residents/{leaver}/leave")
+    assert positions() == before
 
 
 with open("server.log", "w") as log:
