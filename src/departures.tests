@@ -3,6 +3,7 @@ import keys
 import sql
 import tasks
 import time
+import server/db
 import server/scenarios { day, move_clock }
 import server/test_db
 import ./database
@@ -275,5 +276,22 @@ test "a departure that was recorded before waits passed on stays as it was" {
     expect ranking() == [(1, 10)]
     expect secretary().post("/residents/2/leave", "").status() == 204
     expect ranking() == [(1, 10)]
+  })
+}
+
+test "the database refuses to pass on a wait that's open, or that was withdrawn" {
+  is_withdrawn = each(false, true)
+  with_server(() => {
+    (_, _, dan) = ann_bea_and_dan()
+    if is_withdrawn {
+      expect dan.client.delete("/households/2/applications/garage").status() == 204
+    }
+
+    write: Sql = "update application set passed_to_id = 1 where resident_id = 2"
+    with db.Pool = db.new_pool(), db.Db = test_db.of_scene() {
+      var refusal = ""
+      db.transaction(tx => tx.execute(db.unchecked(write))) catch e { refusal = "{e.detail()}" }
+      expect refusal.contains("only_leavers_pass_on")
+    }
   })
 }
