@@ -79,15 +79,18 @@ The numbers are those of the rules in NOTES.md.
 - (1, 4, 5) A ranking has each household that it was given once, in order, with its own points, application and history. It has a bar just if the household isn't eligible, and the bar's reason is true. The rows that are made for an offer's record, and the places in today's list, are copied from it unchanged (src/ranking.stet, src/allocation.stet, src/lists.stet).
 - When vacancies are offered, the list is only ranked if someone is eligible (src/allocation.stet).
 - (2) The two tenancies that a move makes are the same resident's, and have exactly the old one's days between them. Such a split changes no day's circumstances, and the same circumstances give the same points (src/circumstances.stet, src/points.stet).
-- (3) When two histories are combined, each past day earns the better of its two rates, and never both (src/points.stet).
+- (3, 9) When two histories are combined, each past day earns the better of its two rates, and never both, whoever waited it (src/points.stet).
+- (8) Given the residents who stay and the day that each one's wait began, the one who's chosen to have a leaver's days began earliest, and among equals has the lowest number. One is chosen whenever any is given (src/applications.stet). Finding those residents and days, and passing the wait on, are only tested.
 - (4) In a review of an old offer, a household is named exactly if it was eligible then, and comes before the winner once the priorities are brought up to date. One that lost fairly isn't named if neither its priorities nor the winner's have changed for the days before the offer (src/hindsight.stet).
 
 **Checked by the database** at each commit, and not proved (src/database.stet):
 - (1, 5) An offer goes to the best eligible household in its saved ranking, and that ranking never changes.
 - (6) A space has at most one open vacancy, and a vacancy at most one open or accepted offer. An open offer's vacancy is open, and an accepted one's is closed. A space that has ever come free has either a holder or an open vacancy, and never both.
 - (6) Accepting an offer makes that household the holder. Once a space has been added, its holder changes only in that way, by a vacancy that names them, or to the household that one of their residents goes to in the same transaction.
+- Only a wait that was closed by a departure can pass to someone else.
 
 **Only tested:**
-- (1 to 5) Reading histories and today's priorities from the database, saving and showing offers, saving applications, moves and changes of household, and finding which offers to review. src/main.tests compares the whole server with a day-by-day model, on generated runs of up to 30 actions and eight residents. Those draw every kind of change to circumstances, applications, residents, spaces and offers, on both lists. It compares the lists, the offers and their saved rankings, who holds each space, who was passed over, and what each resident is shown. Shorter runs draw only changes of household, among applications that tie or before paper ones are entered. src/regrouping.tests checks that an application earns the same whether it's entered on the day or later, as guests move in and out.
+- (1 to 5) Reading histories and today's priorities from the database, saving and showing offers, saving applications, moves and changes of household, and finding which offers to review. src/main.tests compares the whole server with a day-by-day model, on generated runs of up to 30 actions and eight residents. Those draw every kind of change to circumstances, applications, residents, spaces and offers, on both lists. It compares the lists, the offers and their saved rankings, who holds each space, who was passed over, and what each resident is shown. Shorter runs draw only changes of household, among applications that tie, before paper ones are entered, or after a departure. src/regrouping.tests checks that an application earns the same whether it's entered on the day or later, as guests move in and out.
+- (8, 9) That a household keeps its wait when a resident leaves. After each generated departure where someone stays, src/main.tests expects the same order, points and applications on both lists, and the same lines in that household's statements. src/departures.tests has the council's cases, ties, and a departure that an earlier build recorded.
 - (7) Who may see and do what. src/access.tests tries routes as another household, and before and after a change of household. It also plays one scene with two different suspensions, and no reply to a neighbor or a former housemate may differ.
-- Callers who act at the same time, and the built program with 500 households, and 120 spaces that nobody is eligible for (test/large_block.py).
+- Callers who act at the same time, and the built program with 500 households, 200 departures, and 120 spaces that nobody is eligible for (test/large_block.py).
