@@ -1,5 +1,8 @@
 # Notes
 
+## Open question
+- Should refusals come back when a paper application brings back days from before a withdrawal? Refusals go with waiting days, but they also end when a wait ends. For now they stay ended, so undoing a mistaken withdrawal also ends a rest.
+
 ## Rules that must always hold
 1. A vacancy goes to the eligible household with the most points that day, and a tie goes to the earlier application.
 2. Moving within the block loses no points.
@@ -10,6 +13,25 @@
 7. Only the secretary records circumstances, and a resident can't see or act for another household, beyond seeing its place in the list, and its record for offers that were made while they were in it.
 8. While anyone stays in a household, a resident's leaving the block changes neither its points nor its place in a tie.
 9. A day that has passed to another resident still earns only once in any household.
+10. No offer is accepted after its last day, and none lapses before that day is over.
+11. A refusal or a rest never costs a household a point, or its place in a tie.
+12. A resting household gets no offer from that list, and no separation, combination or departure parts a resident's waiting days from their refusals.
+
+## An offer's deadline
+- `answer_by` is the last day on which an offer can be answered. It starts as 14 days after `made_on`, also for an offer that replaces a revoked one.
+- From the block's next midnight the offer is `lapsed`, even if the service was stopped then. It can't be accepted, declined, revoked or extended, and it holds nothing up. Nobody closed it, so it has no `closed_at` or `closed_by_secretary`.
+- For that vacancy, a lapse counts as a decline. The vacancy is offered afresh within about a minute.
+- The secretary may extend an open offer, any number of times, to a later day that's at most 60 days from today.
+- An offer that was open when the service first had deadlines has until 14 days after that day. Those that were already closed have no `answer_by`, and don't count toward a rest.
+
+## Refusals and rests
+- A decline is a refusal on its day, whoever enters it. A lapse is one on the day after `answer_by`, even if the household was suspended. A revoked offer is none.
+- A refusal counts on its day and the 364 after it, on that list alone.
+- A household rests on any day when it has refusals of three or more different spaces. It keeps its place and goes on earning, but isn't eligible. Its `bar` is `resting`, unless another bar applies.
+- Today's statement shows `refusals`, the number of those different spaces. During a rest it also shows `rest_ends_before`, whatever the bar. A statement for an offer shows neither.
+- Everyone who's recorded in a household when it refuses carries that refusal. Someone who is recorded afterward doesn't, even if they joined earlier. A household has all that its present residents carry.
+- Refusals follow a resident through a separation or a combination, pass with a leaver's days to the same resident, and end when that wait ends.
+- The secretary may excuse a declined or lapsed offer, for good. It then shows `is_excused` as true, to neighbors too, and no longer counts toward a rest. That gives no other chance at its vacancy, and changes no other offer, record or finding of who was passed over.
 
 ## When a resident leaves the block
 - If someone stays, the household keeps its points, its statement, its application date and its place in a tie, on both lists. That includes days that the leaver waited in earlier households. If nobody stays, the wait ends.
@@ -28,19 +50,18 @@
 - When a household separates, both parts keep points. Each resident takes just their own days, so joining a household and moving out again copies none of its earlier points.
 - If the parts of a separated household tie, the one with the resident who was put on the application first wins. A leaver's turn in that passes on with their days.
 - A household can't wait for a second garage, or a second storage room. So combining with a household that holds one ends the wait, and its points. Two that each hold one keep both.
-- A household is eligible if it has a tenancy that day, isn't suspended, has no open offer of that kind, and hasn't declined that vacancy. So while it considers one garage, another goes to the next household.
-- A household can't accept while it's suspended or has no tenancy. Its offer stays open.
+- A household is eligible if it has a tenancy that day, isn't suspended, isn't resting, has no open offer of that kind, and hasn't declined that vacancy or let its offer lapse. So while it considers one garage, another goes to the next household.
+- A household can't accept while it's suspended or has no tenancy. Its offer stays open until its deadline.
 - A suspension, or a gap between tenancies, earns nothing and takes nothing away. A pause is recorded as a suspension, with its reason.
 - Accepting or withdrawing ends a household's points on that list.
 - A circumstance names a resident, and counts for whichever household they're in on the day. So a household that loses its named tenant needs a new tenancy, which can be backdated.
 - A resident who joins a waiting household waits with it from that day. If they're recorded late, that goes back no further than one of its present residents has waited there in person without a break.
 - A paper application is that of the household that it's entered for. Someone who has come from another household since its date waits from the day that they came. A household that was formed by a separation is traced back through whichever of its first residents was recorded first. So to enter the paper of a household that has since joined another, separate its residents, enter it, and combine them again.
-- Only the secretary can date a paper application. To undo a mistake, it may be dated before a withdrawal, or before a space that has been given up, and the household's present residents then earn those days again. It doesn't bring back days that only a leaver had waited.
+- Only the secretary can date a paper application. To undo a mistake, it may be dated before a withdrawal, or before a space that has been given up, and the household's present residents then earn those days again. Days that passed from a leaver end for good with a withdrawal, even a mistaken one.
 - A vacancy, a combination, a separation or a departure takes effect on the day that it's recorded, and can't be backdated. Until then the old households go on earning, each at its own rate.
 - The list is ranked afresh for each offer, so after a decline it's the points on the day of the next offer that count.
-- Declining costs nothing, and an offer doesn't expire. The secretary can decline for a household that doesn't answer.
-- A household has to answer its offer before it combines, separates or withdraws from that list.
-- A decline belongs to the household's number, and doesn't follow residents into another household.
+- A household has to answer its open offer before it combines, separates or withdraws from that list.
+- The bar on a vacancy that was declined belongs to the household's number. Unlike the refusal, it doesn't follow residents into another household.
 - A vacancy that nobody is eligible for is offered within about a minute of someone becoming so. Recording it again gives those who declined it another chance.
 - A household was passed over if it was eligible for an offer, and today's record of priorities puts it ahead of that offer's winner, whatever the winner answered. That includes when the winner's priority has been shortened or struck out. Tenancies, suspensions and applications that are recorded late change today's points, but aren't reviewed.
 - A household that was passed over is named, and has its points for the next vacancy. The secretary may revoke an offer that's still open, but nobody loses a space that they've accepted.
