@@ -8,13 +8,25 @@ import server/row
 import ./access
 import ./applications { SpaceKind }
 import ./calendar
+import ./deadlines
 import ./points { Stretch }
 import ./ranking { Applied, Bar, Score, Standing }
 import ./register
 
 // A household can become eligible with no request, as when its suspension runs out.
 pub fn run() {
-  jobs_sql.every("offer vacancies", 1m, tx => offer_vacancies(edit tx))
+  jobs_sql.every("offer vacancies", 1m, tx => {
+    date_earlier_offers(edit tx)  // During an upgrade, an older copy may still have been serving.
+    offer_vacancies(edit tx)
+  })
+}
+
+// An open offer that was made by a build without deadlines has as long as one that's made today.
+pub fn date_earlier_offers(edit tx: Tx) {
+  tx.execute("""
+    update {access.whole_block().offers()} set answer_by = {deadlines.answer_by(calendar.today())}
+    where status = 'open' and answer_by is null
+    """)
 }
 
 data Unoffered is Row { id: Int, declined_by: List<Int> }
@@ -53,8 +65,9 @@ pub fn offer_vacancies(edit tx: Tx) {
       ranked = ranking.rank(candidates, day.day_number())
       first = ranked.first else panic("someone is eligible")
       offer_id = row.required(tx.execute_one<Int>("""
-        insert into {offers} (vacancy_id, kind, household_id, made_on, list_size)
-        values ({vacancy.id}, {kind}, {first.household_id}, {day}, {ranked.standings.size})
+        insert into {offers} (vacancy_id, kind, household_id, made_on, answer_by, list_size)
+        values ({vacancy.id}, {kind}, {first.household_id}, {day}, {deadlines.answer_by(day)},
+          {ranked.standings.size})
         returning id
         """))
       _ = tx.insert_all(block.entries(), entries_for(offer_id, ranked.standings))

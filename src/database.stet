@@ -284,5 +284,9 @@ pub Migrations is db.Schema {
         create index application_by_carrier on application (coalesce(passed_to_id, id))
         """,
     ),
+
+    // The server dates the offers that are already open, since only it knows the block's time zone.
+    // An older build would ignore deadlines, so it mustn't start.
+    db.step("add_deadlines", "alter table offer add answer_by date").block_rollback(),
   ]
 }

@@ -2,7 +2,6 @@
 import keys
 import sql
 import tasks
-import time
 import server/db
 import server/scenarios { day, move_clock }
 import server/test_db
@@ -16,9 +15,7 @@ import ./scenes {
 with scenarios
 with Keys, keys.KeyChecks = scenes.test_keys()
 
-fn ago(days: Int) -> Text {
-  "{time.Date { year: 2027, month: 3, day: 1 }.plus_days(-days) else panic("it's a few years")}"
-}
+fn ago(days: Int) -> Text { scenes.date_of(-days) }
 
 // They've had a tenancy of their own since they came.
 fn joiner(household_id: Int, name: Str, days: Int) -> Resident {

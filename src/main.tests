@@ -1,10 +1,9 @@
 // Takes the same actions on the whole server and on a model, and compares them.
 import json { Json }
 import keys
-import time
 import server/scenarios { Reply, TestClient, becomes_true, day, move_clock }
 import ./model { Fact, Finding, Kind, Model, Person, Space, Tower, Vacancy, What }
-import ./scenes { secretary, with_server }
+import ./scenes { date_of, secretary, with_server }
 
 with scenarios
 with Keys, keys.KeyChecks = scenes.test_keys()
@@ -55,10 +54,6 @@ fn Model.pick_household(self, pick: Pick) -> Int {
   homes = model.everyone.map(person => @tower.home(person)).filter(home => home != model.nowhere)
   choices = homes + @households.filter(id => not homes.has(id)).last_items(1)
   choices[pick % choices.size]
-}
-
-fn date_of(scene_day: Int) -> Text {
-  "{time.Date { year: 2027, month: 3, day: 1 }.plus_days(scene_day) else panic("it's in 2027")}"
 }
 
 fn period(first: Int, last: Int?) -> json.Writer {

@@ -28,6 +28,7 @@ pub data Offer is Json, Row {
   kind: SpaceKind,
   household_id: Int,
   made_on: Date,
+  answer_by: Date?,  // It's none if the offer was closed before there were deadlines.
   status: Status,
   closed_at: Moment?,
   closed_by_secretary: Bool?,

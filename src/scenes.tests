@@ -2,6 +2,7 @@
 // and clock. Every scene starts on 2027-03-01.
 import json
 import keys { FakeKeys }
+import time
 import server/db { Schema }
 import server/scenarios { Reply, TestClient, as_user }
 import server/test_db
@@ -20,6 +21,11 @@ pub fn with_settings(settings: [Str], scene: fn()) {
 }
 
 pub fn with_server(scene: fn()) { with_settings([], scene) }
+
+// The date that's so many days into a scene.
+pub fn date_of(scene_day: Int) -> Text {
+  "{time.Date { year: 2027, month: 3, day: 1 }.plus_days(scene_day) else panic("it's a few years")}"
+}
 
 pub fn with_token(name: Str, token: Str) -> TestClient {
   as_user(name).with_header("authorization", "Bearer {token}")

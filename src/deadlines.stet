@@ -1,0 +1,11 @@
+// How long a household has to answer an offer.
+import time { Date }
+
+const days_to_answer = 14
+
+// The last day to answer an offer that's made on `made_on`, unless it's extended.
+pub fn answer_by(made_on: Date) -> Date {
+  claim result.day_number() == made_on.day_number() + 14
+
+  Date.from_day_number(made_on.day_number() + days_to_answer)
+}
