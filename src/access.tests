@@ -178,7 +178,7 @@ test "passing through a household doesn't show that it was once suspended" {
     _ = scenes.suspend(bo, "2027-02-20", "2027-03-10")
     _ = scenes.free_garage("G1")
 
-    move_clock(day * 31)
+    move_clock(day * 14)
     expect scenes.move_in(ann, bo).status() == 204
     expect scenes.move_out(bo.household_id, [ann.id]).status() == 201
     move_clock(day * 5)
@@ -188,7 +188,7 @@ test "passing through a household doesn't show that it was once suspended" {
 }
 
 test "an offer's private record stays with those who were in the household for it" {
-  (days_before, days_together, does_ann_go) = (each(0, 31), each(0, 5), each(true, false))
+  (days_before, days_together, does_ann_go) = (each(0, 14), each(0, 5), each(true, false))
   with_server(() => {
     (ann, bo) = pass_over_bo()
     move_clock(day * days_before)
@@ -258,7 +258,7 @@ test "no neighbor or former housemate can tell when or why a household was suspe
     )
 
     _ = scenes.free_garage("G1")
-    move_clock(day * 31)
+    move_clock(day * 14)
     expect scenes.move_in(guest, bo).status() == 204
     expect scenes.move_out(1, [guest.id]).status() == 201
     for id in 1..=5 {

@@ -6,6 +6,7 @@ import server/db { Tx }
 import server/jobs_sql
 import server/row
 import ./access
+import ./answers
 import ./applications { SpaceKind }
 import ./calendar
 import ./deadlines
@@ -13,7 +14,8 @@ import ./points { Stretch }
 import ./ranking { Applied, Bar, Score, Standing }
 import ./register
 
-// A household can become eligible with no request, as when its suspension runs out.
+// A household can become eligible with no request, as when its suspension runs out, and an offer
+// can lapse.
 pub fn run() {
   jobs_sql.every("offer vacancies", 1m, tx => {
     date_earlier_offers(edit tx)  // During an upgrade, an older copy may still have been serving.
@@ -39,11 +41,13 @@ pub fn offer_vacancies(edit tx: Tx) {
   }
 
   (block, day) = (access.whole_block(), calendar.today())
+  answers.lapse_overdue(edit tx, day)
   offers = block.offers()
   for kind in SpaceKind.all {
     vacancies = tx.all<Unoffered>("""
       select vacancy.id, array(
-        select household_id from {offers} where vacancy_id = vacancy.id and status = 'declined'
+        select household_id from {offers}
+        where vacancy_id = vacancy.id and status in ('declined', 'lapsed')
       ) as declined_by
       from {block.vacancies()} join {block.spaces()} on space.id = space_id
       where is_open and space.kind = {kind}

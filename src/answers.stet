@@ -1,5 +1,6 @@
-// A household accepts or declines its offer, or the secretary does that for it.
+// A household accepts or declines its offer, or the secretary does that for it, or it lapses.
 import error
+import time { Date }
 import server/db { Tx }
 import server/http
 import server/row
@@ -8,6 +9,7 @@ import ./access { Caller, Secretary }
 import ./allocation
 import ./applications { SpaceKind }
 import ./calendar
+import ./deadlines
 import ./offers { Offer, Status }
 import ./ranking
 import ./register
@@ -18,21 +20,32 @@ pub fn add_routes(edit router: http.Router<Text>) {
   router.change("POST /offers/:id/revoke", revoke)
 }
 
-fn close(edit tx: Tx, caller: Caller, id: Int, status: Status) -> Offer {
+// Saves each lapse that has happened by today. A change calls this before it looks at open offers.
+pub fn lapse_overdue(edit tx: Tx, today: Date) {
+  tx.execute("""
+    update {access.whole_block().offers()} set status = 'lapsed', closed_on = answer_by + 1
+    where {deadlines.is_overdue(today)}
+    """)
+}
+
+fn close(edit tx: Tx, caller: Caller, id: Int, status: Status, today: Date) -> Offer {
+  lapse_overdue(edit tx, today)
   own_offers = access.own_offers(caller)
   _ = error.found(tx.find<Offer>(own_offers, id))
   tx.execute_one<Offer>("""
     update {own_offers}
-    set status = {status}, closed_at = now(), closed_by_secretary = {caller.person is :secretary}
+    set status = {status}, closed_on = {today}, closed_at = now(),
+      closed_by_secretary = {caller.person is :secretary}
     where id = {id} and status = 'open' returning *
     """)
     else fail error.conflict("that offer is no longer open", code: "offer_closed")
 }
 
 fn accept(caller: Caller, edit tx: Tx, id: Int) -> Offer {
-  offer = close(edit tx, caller, id, :accepted)
+  today = calendar.today()
+  offer = close(edit tx, caller, id, :accepted, today)
   periods = register.periods(edit tx).of(offer.household_id)
-  if ranking.circumstance_bar(periods, calendar.today().day_number()) is not none {
+  if ranking.circumstance_bar(periods, today.day_number()) is not none {
     fail error.conflict("that household is suspended, or has no tenancy", code: "not_eligible")
   }
 
@@ -48,28 +61,27 @@ fn accept(caller: Caller, edit tx: Tx, id: Int) -> Offer {
 }
 
 fn decline(caller: Caller, edit tx: Tx, id: Int) -> Offer {
-  offer = close(edit tx, caller, id, :declined)
+  offer = close(edit tx, caller, id, :declined, calendar.today())
   allocation.offer_vacancies(edit tx)
   offer
 }
 
 // Has the vacancy decided again, as after a correction. The same household may still be first.
 fn revoke(secretary: Secretary, edit tx: Tx, id: Int) -> Offer {
-  offer = close(edit tx, access.as_caller(secretary), id, :revoked)
+  offer = close(edit tx, access.as_caller(secretary), id, :revoked, calendar.today())
   allocation.offer_vacancies(edit tx)
   offer
 }
 
 pub fn revoke_all(edit tx: Tx, secretary: Secretary, household_id: Int) {
-  caller = access.as_caller(secretary)
-  for offer in open_offers(edit tx, caller, household_id) {
-    _ = close(edit tx, caller, offer.id, :revoked)
+  (caller, today) = (access.as_caller(secretary), calendar.today())
+  for offer in open_offers(edit tx, caller, household_id, today) {
+    _ = close(edit tx, caller, offer.id, :revoked, today)
   }
-
-  allocation.offer_vacancies(edit tx)
 }
 
-fn open_offers(edit tx: Tx, caller: Caller, household_id: Int) -> List<Offer> {
+fn open_offers(edit tx: Tx, caller: Caller, household_id: Int, today: Date) -> List<Offer> {
+  lapse_overdue(edit tx, today)
   tx.all<Offer>("""
     select * from {access.own_offers(caller)}
     where household_id = {household_id} and status = 'open' order by id
@@ -79,7 +91,8 @@ fn open_offers(edit tx: Tx, caller: Caller, household_id: Int) -> List<Offer> {
 // An offer is made to a household as it stands on a list, so it has to be answered before that
 // household combines, separates or withdraws.
 pub fn check_none_due(edit tx: Tx, caller: Caller, household_id: Int, kinds: [SpaceKind]) {
-  if open_offers(edit tx, caller, household_id).any(offer => kinds.has(offer.kind)) {
+  open = open_offers(edit tx, caller, household_id, calendar.today())
+  if open.any(offer => kinds.has(offer.kind)) {
     fail error.conflict("that household has to answer its offer first", code: "has_offer")
   }
 }

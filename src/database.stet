@@ -288,5 +288,19 @@ pub Migrations is db.Schema {
     // The server dates the offers that are already open, since only it knows the block's time zone.
     // An older build would ignore deadlines, so it mustn't start.
     db.step("add_deadlines", "alter table offer add answer_by date").block_rollback(),
+
+    // `closed_on` is the block's date, which `closed_at` doesn't give without a time zone.
+    db.step(
+      "add_closing_days",
+      """
+        alter table offer add closed_on date, add constraint closes_in_time check (
+          case
+            when answer_by is null then status <> 'lapsed'
+            when status = 'open' then closed_on is null
+            when status = 'lapsed' then closed_on is not distinct from answer_by + 1
+            else (closed_on <= answer_by) is true
+          end)
+        """,
+    ),
   ]
 }

@@ -1,5 +1,7 @@
 // How long a household has to answer an offer.
+import sql
 import time { Date }
+import ./access { Offers }
 
 const days_to_answer = 14
 
@@ -8,4 +10,10 @@ pub fn answer_by(made_on: Date) -> Date {
   claim result.day_number() == made_on.day_number() + 14
 
   Date.from_day_number(made_on.day_number() + days_to_answer)
+}
+
+// True of an offer that has lapsed, but is still saved as open. A read allows for those, and a
+// change first calls `answers.lapse_overdue`.
+pub fn is_overdue(today: Date) -> sql.Fragment<Offers> {
+  "(offer.status = 'open' and offer.answer_by < {today})"
 }

@@ -1,11 +1,12 @@
 import keys
 import sql
+import tasks
 import server/db
-import server/scenarios { becomes_true, day, kill, move_clock, start }
+import server/scenarios { Reply, becomes_true, day, kill, move_clock, start, wait }
 import server/test_db
 import ./database
 import ./main
-import ./scenes { date_of, free_garage, new_applicant, secretary, with_server }
+import ./scenes { date_of, free_garage, new_applicant, offered_to, secretary, with_server }
 
 with scenarios
 with Keys, keys.KeyChecks = scenes.test_keys()
@@ -14,14 +15,127 @@ fn offer_field(id: Int, field: Str) -> Text {
   secretary().get("/offers/{id}").text_at("offer.{field}")
 }
 
+fn answer(id: Int, given: Str) -> Reply { secretary().post("/offers/{id}/{given}", "") }
+
+// Ann, in household 1, is offered a garage on day 0. Bo, in household 2, is next.
+fn offer_to_ann() -> scenes.Resident {
+  (ann, _) = (new_applicant("ann", date_of(-1000)), new_applicant("bo", date_of(-400)))
+  _ = free_garage("G1")
+  ann
+}
+
 test "each offer has 14 days of its own" {
   with_server(() => {
-    ann = new_applicant("ann", date_of(-1000))
-    _ = free_garage("G1")
+    ann = offer_to_ann()
     expect ann.client.get("/offers").text_at("items.0.answer_by") == date_of(14)
     move_clock(day * 10)
     expect secretary().post("/offers/1/revoke", "").text_at("answer_by") == date_of(14)
     expect offer_field(2, "answer_by") == date_of(24)
+  })
+}
+
+// ## Lapsing
+
+// The scene starts at 09:00 UTC, which is 18:00 in Japan.
+test "an offer can be accepted until its last day ends at the block's own midnight" {
+  (is_late, is_stopped) = (each(false, true), each(false, true))
+  scenes.with_settings(["TZ=JST-9"], () => {
+    ann = offer_to_ann()
+    if is_stopped { kill() }
+    move_clock(day * 14 + 6h - 5m)
+    if is_late { move_clock(5m) }
+    if is_stopped { start([]) }
+    if not is_late { wait(2m) }
+
+    expect offer_field(1, "status") == if is_late { "lapsed" } else { "open" }
+    expect ann.client.post("/offers/1/accept", "").status() == if is_late { 409 } else { 200 }
+  })
+}
+
+test "a lapse passes the vacancy on with no request, for 14 days from then" {
+  (days, is_stopped) = each((15, false), (15, true), (40, true))
+  with_server(() => {
+    ann = offer_to_ann()
+    if is_stopped { kill() }
+    move_clock(day * days)
+    if is_stopped { start([]) }
+    wait(75s)
+
+    expect test_db.rows("select status from offer order by id") == [["lapsed"], ["open"]]
+    expect offered_to() == [2] and offer_field(2, "made_on") == date_of(days)
+    expect offer_field(2, "answer_by") == date_of(days + 14)
+    expect ann.client.get("/offers/2/households/1").text_at("bar") == "declined"
+    expect scenes.garage_points(ann) == 1000 + days
+  })
+}
+
+// The background job takes a moment to notice that the clock has moved.
+fn saved_status() -> Text? {
+  copy test_db.rows("select status from offer where id = 1")[0][0]
+}
+
+test "a lapsed offer is closed, and reads the same before and after that's saved" {
+  with_server(() => {
+    _ = offer_to_ann()
+    move_clock(day * 15)
+    lapsed = secretary().get("/offers?status=lapsed")
+    expect lapsed.int_at("items.size") == 1 and offered_to() == []
+    expect offer_field(1, "status") == "lapsed"
+    for given in ["accept", "decline", "revoke"] {
+      expect answer(1, given).text_at("code") == "offer_closed"
+    }
+
+    expect saved_status() == "open"
+    expect becomes_true(2m, () => saved_status() == "lapsed")
+    expect secretary().get("/offers?status=lapsed").body == lapsed.body
+    expect answer(1, "accept").text_at("code") == "offer_closed"
+  })
+}
+
+test "a lapsed offer holds nothing up, and isn't revoked by a departure" {
+  (method, path, body) = each(
+    ("POST", "/households/2/combine", `{"joining_household_id":1}`),
+    ("POST", "/households/1/separate", `{"name":"new","resident_ids":[3]}`),
+    ("DELETE", "/households/1/applications/garage", ""),
+    ("POST", "/vacancies", `{"space_id":1}`),
+    ("POST", "/residents/1/leave", ""),
+  )
+  with_server(() => {
+    _ = (offer_to_ann(), scenes.new_resident(1, "al"))
+    move_clock(day * 15)
+    expect saved_status() == "open"
+    reply = if method == "POST" { secretary().post(path, body) } else { secretary().delete(path) }
+    expect reply.status() / 100 == 2 and saved_status() == "lapsed"
+  })
+}
+
+test "callers who all find an offer overdue pass its vacancy on once" {
+  with_server(() => {
+    _ = offer_to_ann()
+    move_clock(day * 15)
+    statuses = tasks.map_index(3, i => {
+      if i == 0 { return answer(1, "accept").status() }
+      secretary().post("/households/{i}/applications", `{"kind":"storage"}`).status()
+    })
+
+    expect statuses == [409, 204, 204]
+    expect offered_to() == [2] and secretary().get("/offers").int_at("items.size") == 2
+  })
+}
+
+test "the database refuses an answer that's dated too late, or a lapse that's dated too early" {
+  write: Sql = each(
+    "update offer set status = 'accepted', closed_on = answer_by + 1",
+    "update offer set status = 'accepted'",
+    "update offer set status = 'lapsed', closed_on = answer_by",
+  )
+  with_server(() => {
+    _ = offer_to_ann()
+    with db.Pool = db.new_pool(), db.Db = test_db.of_scene() {
+      var refusal = ""
+      db.transaction(tx => tx.execute(db.unchecked(write))) catch e { refusal = "{e.detail()}" }
+      expect refusal.contains("closes_in_time")
+    }
   })
 }
 
@@ -72,7 +186,7 @@ test "an offer that's already open has 14 days from the first start" {
 
 test "an offer that an older copy makes during the upgrade gets a deadline too" {
   after_upgrade("UTC0", () => {
-    revoke: Sql = "update offer set status = 'revoked', closed_at = now() where id = 4"
+    expect answer(4, "decline").status() == 200
     offer_again: Sql = """
       with made as (
         insert into offer (vacancy_id, kind, household_id, made_on, list_size)
@@ -80,9 +194,7 @@ test "an offer that an older copy makes during the upgrade gets a deadline too" 
       insert into offer_entry select id, 1, 1, 1000, '2024-06-04', 1, null, '[]' from made
       """
     with db.Pool = db.new_pool(), db.Db = test_db.of_scene() {
-      db.transaction(tx => {
-        for write in [revoke, offer_again] { tx.execute(db.unchecked(write)) }
-      })
+      db.transaction(tx => tx.execute(db.unchecked(offer_again)))
     }
 
     expect becomes_true(2m, () => secretary().get("/offers/5").contains(date_of(14)))

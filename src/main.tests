@@ -224,8 +224,7 @@ fn answer(edit world: Model, pick: Pick, given: Answer) {
   household = world.winner(id)
   if given != :accept {
     expect secretary().post("/offers/{id}/{given.name}", "").status() == 200
-    if given == :decline { world.vacancies[at].declined_by.push(household) }
-    world.vacancies[at].offer_id = none
+    if given == :decline { world.refuse(at) } else { world.vacancies[at].offer_id = none }
     return
   }
 
@@ -241,7 +240,7 @@ fn act(edit world: Model, action: Action) {
   match action {
     :pass(days) => {
       move_clock(day * days)
-      world.tower.diary.grow_by(days, copy world.tower.diary[today])
+      for _ in 0..days { world.start_next_day() }
     }
     :record(pick, what, ago, length) => {
       record(

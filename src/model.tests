@@ -166,7 +166,7 @@ pub fn Tower.see_off(edit self, person: Person) {
 }
 
 // `eligible` is in order, so the offer went to its first.
-pub data Offer { kind: Kind, then: Tower, eligible: List<Int> }
+pub data Offer { kind: Kind, then: Tower, eligible: List<Int>, last_day: Int }
 pub data Space is Json { id: Int, kind: Kind, held_by: Int? }
 pub data Vacancy { space_id: Int, declined_by: List<Int> = [], offer_id: Int? = none }
 
@@ -221,6 +221,21 @@ pub fn Model.offered_to(self, kinds: [Kind] = Kind.all) -> List<Int> {
   open.filter(id => kinds.has(@offers[id - 1].kind)).map(id => @winner(id))
 }
 
+// The household that has this vacancy's offer declines it, or lets it lapse.
+pub fn Model.refuse(edit self, at: Int) {
+  id = @vacancies[at].offer_id else panic("only an offer can be refused")
+  @vacancies[at].declined_by.push(@winner(id))
+  @vacancies[at].offer_id = none
+}
+
+pub fn Model.start_next_day(edit self) {
+  yesterday = @tower.today()
+  @tower.diary.push(copy @tower.diary[yesterday])
+  for at in 0..@vacancies.size {
+    if @vacancies[at].offer_id is some(id) and @offers[id - 1].last_day == yesterday { @refuse(at) }
+  }
+}
+
 pub fn Model.make_offers(edit self, kind: Kind) {
   for i in 0..@vacancies.size {
     vacancy = @vacancies[i]
@@ -232,7 +247,7 @@ pub fn Model.make_offers(edit self, kind: Kind) {
     })
 
     if eligible.is_empty() { continue }
-    @offers.push(Offer { kind, then: @tower, eligible })
+    @offers.push(Offer { kind, then: @tower, eligible, last_day: @tower.today() + 14 })
     @vacancies[i].offer_id = @offers.size
   }
 }

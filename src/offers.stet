@@ -9,6 +9,8 @@ import server/verbs { Verbs }
 import ./access { Caller }
 import ./allocation { Entry }
 import ./applications { SpaceKind }
+import ./calendar
+import ./deadlines
 import ./households { Paging }
 import ./lists { Place, Statement }
 
@@ -18,7 +20,7 @@ pub fn add_routes(edit router: http.Router<Text>) {
   router.query("GET /offers/:id/households/:household_id", show_statement)
 }
 
-pub type Status = open | accepted | declined | revoked
+pub type Status = open | accepted | declined | revoked | lapsed
 pub Status is Json
 pub Status is Row
 
@@ -34,6 +36,15 @@ pub data Offer is Json, Row {
   closed_by_secretary: Bool?,
 }
 
+// An offer is shown as lapsed from midnight, whether or not that has been saved yet.
+fn current_offers(caller: Caller) -> sql.Rows<Offer> {
+  """
+    select id, vacancy_id, kind, household_id, made_on, answer_by, closed_at, closed_by_secretary,
+      case when {deadlines.is_overdue(calendar.today())} then 'lapsed' else status end as status
+    from {access.visible_offers(caller)}
+    """
+}
+
 data Filter is http.Query {
   household_id: Int? = none,
   vacancy_id: Int? = none,
@@ -41,7 +52,7 @@ data Filter is http.Query {
 }
 
 fn list_offers(caller: Caller, edit tx: Tx, filter: Filter, paging: Paging) -> Page<Offer> {
-  var rows = access.visible_offers(caller)
+  var rows = current_offers(caller)
   if filter.household_id is some(id) { rows = rows.where("household_id = {id}") }
   if filter.vacancy_id is some(id) { rows = rows.where("vacancy_id = {id}") }
   if filter.status is some(status) { rows = rows.where("status = {status}") }
@@ -51,7 +62,7 @@ fn list_offers(caller: Caller, edit tx: Tx, filter: Filter, paging: Paging) -> P
 data Decision is Json { offer: Offer, ranking: List<Place> }
 
 fn show_offer(caller: Caller, edit tx: Tx, id: Int) -> Decision {
-  offer = error.found(tx.find<Offer>(access.visible_offers(caller), id))
+  offer = error.found(tx.find<Offer>(current_offers(caller), id))
   ranking = tx.all<Place>("select * from {access.visible_places(caller, id)} places order by place")
   Decision { offer, ranking }
 }

@@ -54,7 +54,10 @@ fn let_some_garages() {
 const bad_writes: List<(Str, Sql)> = [
   ("space_is_held_or_vacant", "insert into vacancy (space_id, freed_on) values (1, '2027-03-01')"),
   ("space_is_held_or_vacant", "update vacancy set is_open = false where id = 5"),
-  ("offer_fits_its_vacancy", "update offer set status = 'accepted' where id = 4"),
+  (
+    "offer_fits_its_vacancy",
+    "update offer set status = 'accepted', closed_on = made_on where id = 4",
+  ),
   ("offer_fits_its_vacancy", "update space set kind = 'storage' where id = 2"),
   (
     "offer_fits_its_vacancy",
@@ -79,7 +82,7 @@ const bad_writes: List<(Str, Sql)> = [
   (
     "accepting_gives_the_space",
     """
-      with accepted as (update offer set status = 'accepted' where id = 4),
+      with accepted as (update offer set status = 'accepted', closed_on = made_on where id = 4),
         closed as (update vacancy set is_open = false where id = 4 returning *)
       insert into vacancy (space_id, freed_on) select space_id, freed_on from closed
       """,
@@ -103,7 +106,7 @@ const bad_writes: List<(Str, Sql)> = [
   (
     "space_passes_on_fairly",
     """
-      with revoked as (update offer set status = 'revoked' where id = 4),
+      with revoked as (update offer set status = 'revoked', closed_on = made_on where id = 4),
         closed as (update vacancy set is_open = false where id = 4)
       update space set held_by = 3 where id = 2
       """,
