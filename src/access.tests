@@ -47,6 +47,7 @@ fn set_up_household(name: Str) -> Customer {
     .put("evidence", "{name}'s diagnosis")
     .put("starts_on", "2027-02-01")
   _ = secretary().post("/residents/{resident.id}/priorities", priority.finish())
+  _ = scenes.extend_offer(offer, 30)
   _ = secretary().post("/offers/{offer}/revoke", "")
   answer_all(resident, "decline")
   answer_all(rival, "accept")
@@ -80,6 +81,7 @@ fn set_up_household(name: Str) -> Customer {
       "POST /spaces",
       "POST /vacancies",
       "POST /offers/:id/revoke",
+      "POST /offers/:id/extend",
     ],
     never_changes: [
       ([resident.client], "select * from circumstance"),

@@ -1,5 +1,6 @@
 // A household accepts or declines its offer, or the secretary does that for it, or it lapses.
 import error
+import json { Json }
 import time { Date }
 import server/db { Tx }
 import server/http
@@ -18,6 +19,7 @@ pub fn add_routes(edit router: http.Router<Text>) {
   router.change("POST /offers/:id/accept", accept)
   router.change("POST /offers/:id/decline", decline)
   router.change("POST /offers/:id/revoke", revoke)
+  router.change("POST /offers/:id/extend", extend)
 }
 
 // Saves each lapse that has happened by today. A change calls this before it looks at open offers.
@@ -28,17 +30,24 @@ pub fn lapse_overdue(edit tx: Tx, today: Date) {
     """)
 }
 
-fn close(edit tx: Tx, caller: Caller, id: Int, status: Status, today: Date) -> Offer {
+fn find_open(edit tx: Tx, caller: Caller, id: Int, today: Date) -> Offer {
   lapse_overdue(edit tx, today)
-  own_offers = access.own_offers(caller)
-  _ = error.found(tx.find<Offer>(own_offers, id))
-  tx.execute_one<Offer>("""
-    update {own_offers}
+  offer = error.found(tx.find<Offer>(access.own_offers(caller), id))
+  if offer.status != :open {
+    fail error.conflict("that offer is no longer open", code: "offer_closed")
+  }
+
+  offer
+}
+
+fn close(edit tx: Tx, caller: Caller, id: Int, status: Status, today: Date) -> Offer {
+  _ = find_open(edit tx, caller, id, today)
+  row.required(tx.execute_one<Offer>("""
+    update {access.own_offers(caller)}
     set status = {status}, closed_on = {today}, closed_at = now(),
       closed_by_secretary = {caller.person is :secretary}
-    where id = {id} and status = 'open' returning *
-    """)
-    else fail error.conflict("that offer is no longer open", code: "offer_closed")
+    where id = {id} returning *
+    """))
 }
 
 fn accept(caller: Caller, edit tx: Tx, id: Int) -> Offer {
@@ -71,6 +80,26 @@ fn revoke(secretary: Secretary, edit tx: Tx, id: Int) -> Offer {
   offer = close(edit tx, access.as_caller(secretary), id, :revoked, calendar.today())
   allocation.offer_vacancies(edit tx)
   offer
+}
+
+data Extension is Json { answer_by: Date }
+
+fn extend(secretary: Secretary, edit tx: Tx, id: Int, extension: Extension) -> Offer {
+  (caller, today) = (access.as_caller(secretary), calendar.today())
+  allocation.date_earlier_offers(edit tx)
+  offer = find_open(edit tx, caller, id, today)
+  present = offer.answer_by else panic("every open offer has just been dated")
+  if not deadlines.may_extend(present, extension.answer_by, today) {
+    fail error.with_field(
+      error.bad_request("it has to be later than the present one, and at most 60 days from today"),
+      "answer_by",
+    )
+  }
+
+  row.required(tx.execute_one<Offer>("""
+    update {access.own_offers(caller)} set answer_by = {extension.answer_by}
+    where id = {id} returning *
+    """))
 }
 
 pub fn revoke_all(edit tx: Tx, secretary: Secretary, household_id: Int) {

@@ -4,12 +4,19 @@ import time { Date }
 import ./access { Offers }
 
 const days_to_answer = 14
+const max_days_ahead = 60
 
 // The last day to answer an offer that's made on `made_on`, unless it's extended.
 pub fn answer_by(made_on: Date) -> Date {
   claim result.day_number() == made_on.day_number() + 14
 
   Date.from_day_number(made_on.day_number() + days_to_answer)
+}
+
+pub fn may_extend(present: Date, wanted: Date, today: Date) -> Bool {
+  claim result == (present.day_number() < wanted.day_number() <= today.day_number() + 60)
+
+  present < wanted and wanted.day_number() - today.day_number() <= max_days_ahead
 }
 
 // True of an offer that has lapsed, but is still saved as open. A read allows for those, and a

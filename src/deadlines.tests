@@ -6,7 +6,9 @@ import server/scenarios { Reply, becomes_true, day, kill, move_clock, start, wai
 import server/test_db
 import ./database
 import ./main
-import ./scenes { date_of, free_garage, new_applicant, offered_to, secretary, with_server }
+import ./scenes {
+  date_of, extend_offer, free_garage, new_applicant, offered_to, secretary, with_server,
+}
 
 with scenarios
 with Keys, keys.KeyChecks = scenes.test_keys()
@@ -85,6 +87,7 @@ test "a lapsed offer is closed, and reads the same before and after that's saved
       expect answer(1, given).text_at("code") == "offer_closed"
     }
 
+    expect extend_offer(1, 30).text_at("code") == "offer_closed"
     expect saved_status() == "open"
     expect becomes_true(2m, () => saved_status() == "lapsed")
     expect secretary().get("/offers?status=lapsed").body == lapsed.body
@@ -136,6 +139,46 @@ test "the database refuses an answer that's dated too late, or a lapse that's da
       db.transaction(tx => tx.execute(db.unchecked(write))) catch e { refusal = "{e.detail()}" }
       expect refusal.contains("closes_in_time")
     }
+  })
+}
+
+// ## Extending
+
+test "the secretary alone may extend an offer, to a later day that's at most 60 days away" {
+  (days, status) = each((60, 200), (61, 409))
+  with_server(() => {
+    ann = offer_to_ann()
+    for too_far_or_near in [-1, 13, 14, 61, 36_500] {
+      expect extend_offer(1, too_far_or_near).status() == 400
+    }
+
+    expect ann.client.post("/offers/1/extend", `{"answer_by":"2027-03-31"}`).status() == 403
+    expect extend_offer(2, 30).status() == 404
+    expect extend_offer(1, 60).text_at("answer_by") == date_of(60)
+    expect extend_offer(1, 59).status() == 400
+
+    move_clock(day * days)
+    wait(2m)
+    expect ann.client.post("/offers/1/accept", "").status() == status
+    expect extend_offer(1, 90).text_at("code") == "offer_closed"
+  })
+}
+
+test "an offer can be extended on its last day, and the 60 days count from then" {
+  with_server(() => {
+    _ = offer_to_ann()
+    move_clock(day * 14)
+    expect extend_offer(1, 75).status() == 400
+    expect extend_offer(1, 74).status() == 200
+  })
+}
+
+test "of two extensions at once, the later day stands" {
+  days = each([20, 30], [30, 20])
+  with_server(() => {
+    _ = offer_to_ann()
+    _ = tasks.map_index(2, i => extend_offer(1, days[i]).status())
+    expect offer_field(1, "answer_by") == date_of(30)
   })
 }
 

@@ -11,6 +11,7 @@ with Keys, keys.KeyChecks = scenes.test_keys()
 // ## Actions
 
 type Days = Int where 1 <= it <= 9
+type DaysAhead = Int where 0 <= it <= 70
 
 // Chooses one of a list, however long it is by then.
 type Pick = Int where 0 <= it <= 59
@@ -33,6 +34,7 @@ type Action =
   | accept(Pick)
   | decline(Pick)
   | revoke(Pick)
+  | extend(Pick, DaysAhead)
 
 type Actions = List<Action> where 15 <= it.size <= 30
 
@@ -235,6 +237,17 @@ fn answer(edit world: Model, pick: Pick, given: Answer) {
   world.tower.unlist(world.offers[id - 1].kind, household)
 }
 
+// The offer may be closed.
+fn extend(edit world: Model, pick: Pick, last_day: Int) {
+  if world.offers.is_empty() { return }
+  at = world.offers.size - 1 - pick % world.offers.size
+  is_allowed = world.vacancies.any(vacancy => vacancy.offer_id == at + 1)
+    and world.offers[at].last_day < last_day <= world.tower.today() + 60
+  if worked(scenes.extend_offer(at + 1, last_day), is_allowed) {
+    world.offers[at].last_day = last_day
+  }
+}
+
 fn act(edit world: Model, action: Action) {
   today = world.tower.today()
   match action {
@@ -281,6 +294,7 @@ fn act(edit world: Model, action: Action) {
     :accept(pick) => answer(edit world, pick, :accept)
     :decline(pick) => answer(edit world, pick, :decline)
     :revoke(pick) => answer(edit world, pick, :revoke)
+    :extend(pick, days) => extend(edit world, pick, today + days)
   }
 }
 

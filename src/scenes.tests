@@ -122,6 +122,11 @@ pub fn offered_to() -> List<Int> {
   List.filled_by(listed.int_at("items.size"), i => listed.int_at("items.{i}.household_id"))
 }
 
+pub fn extend_offer(id: Int, scene_day: Int) -> Reply {
+  secretary()
+    .post("/offers/{id}/extend", json.object().put("answer_by", date_of(scene_day)).finish())
+}
+
 // Combines the guest's household into the host's.
 pub fn move_in(guest: Resident, host: Resident) -> Reply {
   body = json.object().put("joining_household_id", guest.household_id).finish()
