@@ -99,6 +99,9 @@ Offers is tables.Shared { name = "offer" }
 pub type Entries {}
 Entries is tables.Shared { name = "offer_entry" }
 
+pub type Refusals {}
+Refusals is tables.Shared { name = "refusal" }
+
 pub type Findings {}
 Findings is tables.Shared { name = "passed_over" }
 
@@ -206,3 +209,4 @@ pub fn Block.spaces(self) -> Table<Spaces> { Spaces.rows() }
 pub fn Block.vacancies(self) -> Table<Vacancies> { Vacancies.rows() }
 pub fn Block.offers(self) -> Table<Offers> { Offers.rows() }
 pub fn Block.entries(self) -> Table<Entries> { Entries.rows() }
+pub fn Block.refusals(self) -> Table<Refusals> { Refusals.rows() }

@@ -56,7 +56,7 @@ pub fn offer_vacancies(edit tx: Tx) {
       """)
     if vacancies.is_empty() { continue }
 
-    var candidates = register.candidates(edit tx, kind)
+    var candidates = register.candidates(edit tx, kind, day)
     var offered =
       tx.all<Int>("select household_id from {offers} where kind = {kind} and status = 'open'")
     for vacancy in vacancies {

@@ -22,11 +22,24 @@ pub fn add_routes(edit router: http.Router<Text>) {
   router.change("POST /offers/:id/extend", extend)
 }
 
-// Saves each lapse that has happened by today. A change calls this before it looks at open offers.
+// Saves each lapse that has happened by today. A change calls this before it looks at open offers,
+// or alters who is waiting in a household, so that a lapse falls on those who were there for it.
 pub fn lapse_overdue(edit tx: Tx, today: Date) {
-  tx.execute("""
+  lapsed = tx.execute_all<Offer>("""
     update {access.whole_block().offers()} set status = 'lapsed', closed_on = answer_by + 1
-    where {deadlines.is_overdue(today)}
+    where {deadlines.is_overdue(today)} returning *
+    """)
+  for offer in lapsed { record_refusal(edit tx, offer) }
+}
+
+fn record_refusal(edit tx: Tx, offer: Offer) {
+  block = access.whole_block()
+  tx.execute("""
+    insert into {block.refusals()} (application_id, offer_id)
+    select application.id, {offer.id}::bigint
+    from {block.applications()} join {block.stays()} using (resident_id)
+    where household_id = {offer.household_id} and ends_before is null
+      and kind = {offer.kind} and outcome is null
     """)
 }
 
@@ -71,6 +84,7 @@ fn accept(caller: Caller, edit tx: Tx, id: Int) -> Offer {
 
 fn decline(caller: Caller, edit tx: Tx, id: Int) -> Offer {
   offer = close(edit tx, caller, id, :declined, calendar.today())
+  record_refusal(edit tx, offer)
   allocation.offer_vacancies(edit tx)
   offer
 }

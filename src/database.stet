@@ -302,5 +302,17 @@ pub Migrations is db.Schema {
           end)
         """,
     ),
+
+    // A refused offer names the application row of each resident who was in the household. So it
+    // goes wherever that row's days go, and ends with them. Its day is the offer's `closed_on`.
+    db.step(
+      "create_refusal",
+      """
+        create table refusal (
+          application_id bigint not null references application,
+          offer_id bigint not null references offer,
+          primary key (application_id, offer_id))
+        """,
+    ),
   ]
 }

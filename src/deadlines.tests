@@ -218,12 +218,15 @@ test "an offer that's already open has 14 days from the first start" {
   (time_zone, last_day) = each(("UTC0", 14), ("HST10", 13))
   after_upgrade(time_zone, () => {
     expect offer_field(4, "answer_by") == date_of(last_day)
+    expect secretary().get("/households/1/applications/garage").int_at("refusals") == 0
     expect not secretary().get("/offers?status=declined").contains("answer_by")
 
     kill()
     move_clock(day * 5)
     start([])
     expect offer_field(4, "answer_by") == date_of(last_day)
+    expect answer(4, "decline").status() == 200
+    expect secretary().get("/households/1/applications/garage").int_at("refusals") == 1
   })
 }
 

@@ -12,6 +12,7 @@ import ./calendar
 import ./households
 import ./points
 import ./ranking { Bar, Standing }
+import ./refusals
 import ./register
 
 pub fn add_routes(edit router: http.Router<Text>) {
@@ -59,12 +60,22 @@ data WaitingList is Json { day: Date, ranking: List<Place> }
 
 fn show_list(_: Caller, edit tx: Tx, kind: SpaceKind) -> WaitingList {
   day = calendar.today()
-  ranked = ranking.rank(register.candidates(edit tx, kind), day.day_number())
+  ranked = ranking.rank(register.candidates(edit tx, kind, day), day.day_number())
   WaitingList { day, ranking: places(ranked.standings) }
 }
 
 pub data Line { starts_on: Date, ends_before: Date, rate: Int, points: Int }
-pub data Statement { day: Date, applied_on: Date, points: Int, bar: Bar?, lines: List<Line> }
+
+// Only today's statement has `refusals`.
+pub data Statement {
+  day: Date,
+  applied_on: Date,
+  points: Int,
+  bar: Bar?,
+  refusals: Int? = none,
+  lines: List<Line>,
+}
+
 pub Statement is Json
 
 pub fn statement(standing: Standing, day: Date) -> Statement {
@@ -98,7 +109,10 @@ pub fn statement(standing: Standing, day: Date) -> Statement {
 fn show_statement(caller: Caller, edit tx: Tx, id: Int, kind: SpaceKind) -> Statement {
   households.check_visible(edit tx, caller, id)
   day = calendar.today()
-  candidates = register.candidates(edit tx, kind)
+  candidates = register.candidates(edit tx, kind, day)
   candidate = candidates.first_where(each => each.household_id == id) else fail error.not_found()
-  statement(candidate.standing(day.day_number()), day)
+  Statement {
+    ..statement(candidate.standing(day.day_number()), day),
+    refusals: refusals.spaces_refused(candidate.refusals, day.day_number()).size,
+  }
 }

@@ -357,7 +357,9 @@ fn expect_residents_view(world: Model, person: Person) {
   for kind in Kind.all {
     for household in world.tower.queue(kind) {
       reply = client.get("/households/{household}/applications/{kind.name}")
-      if worked(reply, household == home) { expect_statement(reply, world.tower.rates(kind, home)) }
+      if not worked(reply, household == home) { continue }
+      expect_statement(reply, world.tower.rates(kind, home))
+      expect reply.int_at("refusals") == world.tower.refusals(kind, home, world.tower.today())
     }
   }
 

@@ -20,6 +20,8 @@ pub fn Fact.is_priority(self) -> Bool { @what is :raised | :high | :urgent }
 // been put on one.
 pub type Applied = (Int, Int, Int)
 
+pub data Refused { space_id: Int, day: Int }
+
 // Each list has an item for each person, but `diary` has everyone's household for each day so far.
 // `moved_in` is the day that they came to their present one. `inherited` has the leavers whose
 // waits have passed to someone.
@@ -28,6 +30,7 @@ pub data Tower {
   moved_in: List<Int?> = everyone.map(_ => none),
   applied: Map<(Kind, Person), Applied> = Map(),
   inherited: Map<(Kind, Person), List<(Person, Applied)>> = Map(),
+  refused: Map<(Kind, Person), List<Refused>> = Map(),
   applications_made: Int = 0,
   turns: Int = 0,
   facts: List<Fact> = [],
@@ -77,6 +80,12 @@ pub fn Tower.rates(self, kind: Kind, household: Int) -> List<Int> {
 
 pub fn Tower.points(self, kind: Kind, household: Int) -> Int { @rates(kind, household).sum() }
 
+pub fn Tower.refusals(self, kind: Kind, household: Int, day: Int) -> Int {
+  carried = @members(household).flat_map(person => copy @refused.get((kind, person)) else [])
+  counted = carried.filter(refused => 0 <= day - refused.day <= 364)
+  Set.of(counted.map(refused => refused.space_id)).size
+}
+
 // The waiting households, with the first at the front.
 pub fn Tower.queue(self, kind: Kind) -> List<Int> {
   rows = everyone.filter_map(person => {
@@ -104,6 +113,7 @@ pub fn Tower.share(edit self, kind: Kind, people: [Person], household: Int, day:
 fn Tower.end_wait(edit self, kind: Kind, person: Person) {
   _ = @applied.swap_remove((kind, person))
   _ = @inherited.swap_remove((kind, person))
+  _ = @refused.swap_remove((kind, person))
 }
 
 pub fn Tower.unlist(edit self, kind: Kind, household: Int) {
@@ -157,6 +167,8 @@ pub fn Tower.see_off(edit self, person: Person) {
     if @first_to_wait(kind, staying) is some(heir) {
       passed = @waits(kind, person)
       @inherited.get_or_insert((kind, heir), []).append(passed)
+      refused = copy @refused.get((kind, person)) else []
+      @refused.get_or_insert((kind, heir), []).append(refused)
     }
 
     @end_wait(kind, person)
@@ -224,7 +236,13 @@ pub fn Model.offered_to(self, kinds: [Kind] = Kind.all) -> List<Int> {
 // The household that has this vacancy's offer declines it, or lets it lapse.
 pub fn Model.refuse(edit self, at: Int) {
   id = @vacancies[at].offer_id else panic("only an offer can be refused")
-  @vacancies[at].declined_by.push(@winner(id))
+  (kind, household) = (@offers[id - 1].kind, @winner(id))
+  refused = Refused { space_id: @vacancies[at].space_id, day: @tower.today() }
+  for person in @tower.members(household) {
+    @tower.refused.get_or_insert((kind, person), []).push(refused)
+  }
+
+  @vacancies[at].declined_by.push(household)
   @vacancies[at].offer_id = none
 }
 

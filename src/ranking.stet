@@ -2,6 +2,7 @@
 import json { Json }
 import sql { Row }
 import ./points { Day, Period, Stretch }
+import ./refusals { Refusal }
 
 // A household's earliest open application. The id orders those that were made on the same day. The
 // parts of a separated household share one, and `turn` says whose resident was put on it first.
@@ -13,6 +14,7 @@ pub data Candidate {
   applied: Applied,
   history: List<Stretch>,
   periods: List<Period>,
+  refusals: List<Refusal> = [],
   has_offer: Bool = false,
   has_declined: Bool = false,
 }

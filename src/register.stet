@@ -6,8 +6,10 @@ import ./access
 import ./applications { SpaceKind }
 import ./calendar
 import ./circumstances
+import ./deadlines
 import ./points { Effect, Level, Period, Stretch }
 import ./ranking { Applied, Candidate }
+import ./refusals { Refusal }
 
 // Each household's circumstances: those of its residents, for as long as they were in it.
 pub type Periods { by_household: Map<Int, List<Period>> }
@@ -54,6 +56,37 @@ pub fn periods(edit tx: Tx) -> Periods {
   Periods { by_household }
 }
 
+data RefusalRow is Row { household_id: Int, space_id: Int, refused_on: Date? }
+
+// The refusals that each household's present residents carry. A lapse that isn't saved yet is that
+// of the offer's household, since any change to the household would have saved it.
+fn refusals_by_household(edit tx: Tx, kind: SpaceKind, today: Date) -> Map<Int, List<Refusal>> {
+  block = access.whole_block()
+  rows = tx.all<RefusalRow>("""
+    select home.household_id, space_id, closed_on as refused_on
+    from {block.applications()} own
+      join {block.stays()} home using (resident_id)
+      join {block.applications()} carried on coalesce(carried.passed_to_id, carried.id) = own.id
+      join {block.refusals()} on application_id = carried.id
+      join {block.offers()} on offer.id = offer_id
+      join {block.vacancies()} on vacancy.id = vacancy_id
+    where own.kind = {kind} and own.outcome is null and home.ends_before is null
+    union
+    select household_id, space_id, answer_by + 1
+    from {block.offers()} join {block.vacancies()} on vacancy.id = vacancy_id
+    where kind = {kind} and {deadlines.is_overdue(today)}
+    """)
+
+  var by_household = Map<Int, List<Refusal>>()
+  for found in rows {
+    refused_on = found.refused_on else panic("closes_in_time requires a day")
+    refusal = Refusal { space_id: found.space_id, day: refused_on.day_number() }
+    by_household.get_or_insert(found.household_id, []).push(refusal)
+  }
+
+  by_household
+}
+
 // The part of an application that its resident spent in the household `waited_in`. It's open, or
 // has passed to one that is. Someone who left the block on the day that their wait began has waited
 // nowhere, but their application still counts in a tie.
@@ -67,9 +100,10 @@ data WaitRow is Row {
   ends_before: Date?,
 }
 
-pub fn candidates(edit tx: Tx, kind: SpaceKind) -> List<Candidate> {
+pub fn candidates(edit tx: Tx, kind: SpaceKind, today: Date) -> List<Candidate> {
   block = access.whole_block()
   known = periods(edit tx)
+  refused = refusals_by_household(edit tx, kind, today)
   rows = tx.all<WaitRow>("""
     select home.household_id, coalesce(carried.shares_id, carried.id) as application_id,
       carried.id as turn, carried.applied_on, stay.household_id as waited_in,
@@ -95,6 +129,7 @@ pub fn candidates(edit tx: Tx, kind: SpaceKind) -> List<Candidate> {
       },
       history: [],
       periods: known.of(found.household_id),
+      refusals: copy refused.get(found.household_id) else [],
     })
 
     waited_in = found.waited_in else continue
