@@ -68,6 +68,7 @@ test "a lapse passes the vacancy on with no request, for 14 days from then" {
     expect offer_field(2, "answer_by") == date_of(days + 14)
     expect ann.client.get("/offers/2/households/1").text_at("bar") == "declined"
     expect scenes.garage_points(ann) == 1000 + days
+    expect ann.client.get("/households/1/applications/garage").int_at("refusals") == 1
   })
 }
 

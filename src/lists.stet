@@ -66,13 +66,14 @@ fn show_list(_: Caller, edit tx: Tx, kind: SpaceKind) -> WaitingList {
 
 pub data Line { starts_on: Date, ends_before: Date, rate: Int, points: Int }
 
-// Only today's statement has `refusals`.
+// Only today's statement has `refusals` and `rest_ends_before`.
 pub data Statement {
   day: Date,
   applied_on: Date,
   points: Int,
   bar: Bar?,
   refusals: Int? = none,
+  rest_ends_before: Date? = none,
   lines: List<Line>,
 }
 
@@ -111,8 +112,10 @@ fn show_statement(caller: Caller, edit tx: Tx, id: Int, kind: SpaceKind) -> Stat
   day = calendar.today()
   candidates = register.candidates(edit tx, kind, day)
   candidate = candidates.first_where(each => each.household_id == id) else fail error.not_found()
+  rest_end = refusals.rest_ends_before(candidate.refusals, day.day_number())
   Statement {
     ..statement(candidate.standing(day.day_number()), day),
     refusals: refusals.spaces_refused(candidate.refusals, day.day_number()).size,
+    rest_ends_before: rest_end.map(end => Date.from_day_number(end)),
   }
 }

@@ -326,6 +326,17 @@ fn expect_statement(reply: Reply, rates: [Int]) {
   expect json.decode<List<Line>>(reply.json_at("lines")) == expected
 }
 
+data Rest is Json { refusals: Int, rest_ends_before: Text? }
+
+fn expect_rest(reply: Reply, tower: Tower, kind: Kind, household: Int) {
+  var end = tower.today()
+  while tower.refusals(kind, household, end) >= 3 { end += 1 }
+  expect json.decode<Rest>(reply.body) == Rest {
+    refusals: tower.refusals(kind, household, tower.today()),
+    rest_ends_before: if end > tower.today() { date_of(end) } else { none },
+  }
+}
+
 fn findings_shown(client: TestClient) -> List<Finding> {
   json.decode<List<Finding>>(client.get("/passed-over").json_at("items"))
 }
@@ -334,12 +345,7 @@ fn expect_present(world: Model) {
   tower = world.tower
   expect becomes_true(2m, () => scenes.offered_to() == world.offered_to())
   for kind in Kind.all {
-    expect_ranking(
-      "/lists/{kind.name}",
-      tower,
-      kind,
-      id => tower.is_in_good_standing(id, tower.today()),
-    )
+    expect_ranking("/lists/{kind.name}", tower, kind, id => tower.is_eligible(kind, id))
   }
 
   expect findings_shown(secretary()) == world.passed_over()
@@ -359,7 +365,7 @@ fn expect_residents_view(world: Model, person: Person) {
       reply = client.get("/households/{household}/applications/{kind.name}")
       if not worked(reply, household == home) { continue }
       expect_statement(reply, world.tower.rates(kind, home))
-      expect reply.int_at("refusals") == world.tower.refusals(kind, home, world.tower.today())
+      expect_rest(reply, world.tower, kind, home)
     }
   }
 
@@ -505,4 +511,57 @@ test "a leaver's days agree with the model, however the household changes afterw
   // In the end they part, which shows who has which days.
   partings = List.filled_by(6, i => Action.separate(i, 0, 0))
   with_server(() => compare_with_model(priorities + gathering + [:leave(leaver)] + days + partings))
+}
+
+// The first household ends up resting, with a newcomer who carries no refusal. The second and the
+// fourth have each refused two garages, and the third holds one.
+const refusing: List<Action> = [
+  :apply(:garage, 0, none),
+  :apply(:garage, 2, none),
+  :join(0, 1),
+  :add_vacant(:garage),
+  :decline(0),
+  :accept(0),
+  :pass(1),
+  :apply(:garage, 1, none),
+  :apply(:garage, 3, none),
+  :join(1, 1),
+  :add_vacant(:garage),
+  :decline(0),
+  :decline(0),
+  :decline(0),
+  :pass(1),
+  :add_vacant(:garage),
+  :decline(0),
+  :decline(0),
+  :decline(0),
+  :join(0, 1),
+]
+
+test "the runs about refusals start with one household resting, and two that are close to it" {
+  with_server(() => {
+    compare_with_model(refusing)
+    statements = [1, 2, 4].map(id => secretary().get("/households/{id}/applications/garage"))
+    expect statements.map(statement => statement.int_at("refusals")) == [3, 2, 2]
+  })
+}
+
+type Turn = regroup(Regrouping) | free_garage | decline_all | lapse | start_again(Pick)
+type Turns = List<Turn> where 5 <= it.size <= 10
+
+fn Turn.actions(self) -> List<Action> {
+  match self {
+    :regroup(change) => [change.action()]
+    :free_garage => [:add_vacant(:garage)]
+    :decline_all => List.filled(3, Action.decline(0))
+    :lapse => [:pass(9), :pass(6)]
+    :start_again(pick) => [:withdraw(:garage, pick), :apply(:garage, pick, none)]
+  }
+}
+
+test "refusals and rests agree with the model, however the households change" (turns: Turns) {
+  set_time_limit(3m)
+  partings = List.filled_by(4, i => Action.separate(i, 0, 0))
+  actions = refusing + turns.flat_map(turn => turn.actions()) + partings
+  with_server(() => compare_with_model(actions))
 }

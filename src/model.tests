@@ -86,6 +86,10 @@ pub fn Tower.refusals(self, kind: Kind, household: Int, day: Int) -> Int {
   Set.of(counted.map(refused => refused.space_id)).size
 }
 
+pub fn Tower.is_eligible(self, kind: Kind, household: Int) -> Bool {
+  @is_in_good_standing(household, @today()) and @refusals(kind, household, @today()) < 3
+}
+
 // The waiting households, with the first at the front.
 pub fn Tower.queue(self, kind: Kind) -> List<Int> {
   rows = everyone.filter_map(person => {
@@ -259,7 +263,7 @@ pub fn Model.make_offers(edit self, kind: Kind) {
     vacancy = @vacancies[i]
     if vacancy.offer_id is not none or @spaces[vacancy.space_id - 1].kind != kind { continue }
     eligible = @tower.queue(kind).filter(household => {
-      @tower.is_in_good_standing(household, @tower.today())
+      @tower.is_eligible(kind, household)
         and not @offered_to([kind]).has(household)
         and not vacancy.declined_by.has(household)
     })

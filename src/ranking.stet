@@ -20,7 +20,7 @@ pub data Candidate {
 }
 
 // Why a household can't be offered a vacancy.
-pub type Bar = no_tenancy | suspended | has_offer | declined
+pub type Bar = no_tenancy | suspended | has_offer | declined | resting
 pub Bar is Json
 pub Bar is Row
 
@@ -29,6 +29,7 @@ pub spec fn Candidate.is_eligible(self, today: Day) -> Bool {
     and not points.applies(@periods, :suspension, today)
     and not @has_offer
     and not @has_declined
+    and not refusals.is_resting(@refusals, today)
 }
 
 // The bars that also stop a household from accepting an offer that it already has.
@@ -39,7 +40,9 @@ pub fn circumstance_bar(periods: [Period], today: Day) -> Bar? {
 
 fn Candidate.bar(self, today: Day) -> Bar? {
   if @has_declined { return :declined }
-  if @has_offer { :has_offer } else { circumstance_bar(@periods, today) }
+  if @has_offer { return :has_offer }
+  if circumstance_bar(@periods, today) is some(bar) { return bar }
+  if refusals.is_resting(@refusals, today) { :resting } else { none }
 }
 
 // This counts nobody's points, so it's much cheaper than `rank`.
@@ -74,6 +77,10 @@ spec fn Candidate.is_barred_by(self, bar: Bar, today: Day) -> Bool {
     :suspended => points.applies(@periods, :suspension, today)
     :has_offer => @has_offer
     :declined => @has_declined
+
+    // It's only given if no other bar applies.
+    :resting => refusals.is_resting(@refusals, today)
+      and Candidate { ..self, refusals: [] }.is_eligible(today)
   }
 }
 

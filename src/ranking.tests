@@ -30,12 +30,19 @@ test "of two applications on one day, the first wins" {
   expect first_on(each(5, 50), [applicant(2, 5), applicant(1, 5)]) == 1
 }
 
+const three_refusals = List.filled_by(3, space_id => Refusal { space_id, day: 20 })
+
 test "a barred household keeps its place, but isn't first" {
   (barred, bar) = each(
     (applicant(1, 0, [during(20, 21, :suspension)]), Bar.suspended),
     (Candidate { ..applicant(1, 0), periods: [during(0, 20, :tenancy)] }, Bar.no_tenancy),
     (Candidate { ..applicant(1, 0), has_offer: true }, Bar.has_offer),
     (Candidate { ..applicant(1, 0), has_declined: true }, Bar.declined),
+    (Candidate { ..applicant(1, 0), refusals: three_refusals }, Bar.resting),
+    (
+      Candidate { ..applicant(1, 0, [during(20, 21, :suspension)]), refusals: three_refusals },
+      Bar.suspended,
+    ),
   )
   ranked = rank([applicant(2, 10), barred], 20)
   expect ranked.standings[0].bar == bar and ranked.first?.household_id == 2

@@ -1,7 +1,8 @@
-// Which of a household's refusals count on a day.
+// Which of a household's refusals count on a day, and whether it rests.
 import ./points { Day }
 
 const days_counted = 365
+const spaces_to_rest = 3
 
 // A decline or a lapse.
 pub data Refusal { space_id: Int, day: Day }
@@ -24,4 +25,24 @@ pub fn spaces_refused(refusals: [Refusal], day: Int) -> Set<Int> {
   }
 
   spaces
+}
+
+pub fn is_resting(refusals: [Refusal], day: Int) -> Bool {
+  claim result == (spaces_refused(refusals, day).size >= 3)
+
+  spaces_refused(refusals, day).size >= spaces_to_rest
+}
+
+// The first day on which the household will no longer rest, if it does today.
+pub fn rest_ends_before(refusals: [Refusal], today: Day) -> Day? {
+  claim (result is not none) == is_resting(refusals, today)
+  claim if result is some(end) {
+    today < end
+      and not is_resting(refusals, end)
+      and every day in today..end { is_resting(refusals, day) }
+  }
+
+  var end = today
+  while is_resting(refusals, end) { end += 1 }
+  if end == today { none } else { end }
 }

@@ -1,4 +1,5 @@
 import keys
+import tasks
 import server/scenarios { Reply, day, kill, move_clock, start, wait }
 import server/test_db
 import ./scenes {
@@ -87,7 +88,163 @@ test "a revoked offer is no refusal, and a decline counts on its own list alone"
   })
 }
 
+// ## Resting
+
+fn rest_of(resident: Resident) -> (Int, Text, Text) {
+  statement = statement_of(resident)
+  (statement.int_at("refusals"), statement.text_at("bar"), statement.text_at("rest_ends_before"))
+}
+
+// Ann declines G1 on day 0, G2 on day 10 and G3 on day 20. Households 2 to 5 accept those and G4,
+// which comes free on day 30. So her offers are 1, 3 and 5, and G4's is 7.
+fn rest_ann() -> Resident {
+  ann = applicant("ann", 1000)
+  for number in 2..=9 { _ = applicant("neighbor {number}", 400) }
+  for number in 1..=3 {
+    _ = free_garage("G{number}")
+    _ = (answer_as(1, "decline"), answer_as(number + 1, "accept"))
+    move_clock(day * 10)
+  }
+
+  _ = free_garage("G4")
+  expect answer_as(5, "accept") == 7
+  ann
+}
+
+test "a household that has refused three garages rests, and keeps its place" {
+  with_server(() => {
+    ann = rest_ann()
+    record = ann.client.get("/offers/7")
+    expect record.int_at("ranking.0.household_id") == 1
+    expect record.int_at("ranking.0.points") == 1030
+    expect record.json_at("ranking.0.is_eligible") == "false"
+    expect rest_of(ann) == (3, "resting", date_of(365))
+
+    expect ann.client.post("/households/1/applications", `{"kind":"storage"}`).status() == 204
+    room = secretary().post("/spaces", `{"name":"S1","kind":"storage"}`).int_at("id")
+    _ = secretary().post("/vacancies", "\{\"space_id\":{room}}")
+    _ = answer_as(1, "accept")
+
+    move_clock(day * 334)
+    _ = free_garage("G5")
+    _ = answer_as(6, "accept")
+    move_clock(day)
+    expect not statement_of(ann).contains("rest")
+    _ = free_garage("G6")
+    expect offered_to() == [1]
+  })
+}
+
+test "another bar is shown before a rest, whose end is still given" {
+  with_server(() => {
+    ann = rest_ann()
+    expect ann.client.get("/offers/6/households/1").text_at("bar") == "declined"
+    _ = scenes.suspend(ann, date_of(30))
+    expect rest_of(ann) == (3, "suspended", date_of(365))
+  })
+}
+
+test "a vacancy that waits for a rest to end is offered with no request" {
+  with_server(() => {
+    _ = applicant("ann", 1000)
+    for number in 1..=4 { _ = free_garage("G{number}") }
+    for _ in 0..3 { _ = answer_as(1, "decline") }
+    expect offered_to() == []
+    move_clock(day * 365)
+    wait(75s)
+    expect secretary().get("/offers?status=open").int_at("items.0.vacancy_id") == 4
+  })
+}
+
+// Combined households can have refused more than three spaces.
+test "a rest ends when the third latest of its spaces stops counting" {
+  refused = [(4, 30), (1, 0), (2, 10), (1, 40), (3, 20), (4, 5)].map(((space_id, on)) => Refusal {
+    space_id,
+    day: on,
+  })
+
+  expect rest_ends_before(refused, each(40, 384)) == 385
+  expect rest_ends_before(refused, 385) is none
+}
+
+expect rest_ends_before([], 0) is none
+
 // ## Who carries one
+
+test "a combined household has each space's refusals once" {
+  with_server(() => {
+    (ann, bo) = (applicant("ann", 1000), applicant("bo", 400))
+    for (name, days_later) in [("G1", 0), ("G2", 5)] {
+      move_clock(day * days_later)
+      _ = free_garage(name)
+      _ = (answer_as(1, "decline"), answer_as(2, "decline"))
+    }
+
+    expect scenes.move_in(bo, ann).status() == 204
+    expect refusals_of(ann) == 2
+    move_clock(day * 5)
+    _ = free_garage("G3")
+    expect offered_to() == [1]
+    move_clock(day * 15)
+    expect rest_of(ann) == (3, "resting", date_of(365))
+    expect ann.client.get("/lists/garage").json_at("ranking.0.is_eligible") == "false"
+  })
+}
+
+// Household 1 declines three garages on day 0, and Eve joins it on day 1. Returns her on day 2.
+// Neighbors take the garages.
+fn join_after_refusals() -> Resident {
+  for number in 1..=3 {
+    neighbor = applicant("neighbor {number}", 400)
+    _ = free_garage("G{number}")
+    _ = (answer_as(1, "decline"), answer_as(neighbor.household_id, "accept"))
+  }
+
+  move_clock(day)
+  eve = joiner("eve", 1)
+  move_clock(day)
+  eve
+}
+
+test "refusals follow those who were there for them through a separation" {
+  with_server(() => {
+    (ann, bea) = (applicant("ann", 1000), joiner("bea", -10))
+    eve = join_after_refusals()
+    for resident in [bea, eve] { expect move_out(1, [resident.id]).status() == 201 }
+    for resident in [ann, bea] { expect rest_of(resident) == (3, "resting", date_of(365)) }
+    expect [ann, bea, eve].map(resident => garage_points(resident)) == [1002, 12, 1]
+    expect refusals_of(eve) == 0
+  })
+}
+
+test "a leaver's refusals pass with their days, and end with that wait" {
+  with_server(() => {
+    ann = applicant("ann", 1000)
+    eve = join_after_refusals()
+    expect secretary().post("/residents/{ann.id}/leave", "").status() == 204
+    expect garage_points(eve) == 1002 and rest_of(eve) == (3, "resting", date_of(365))
+
+    expect eve.client.delete("/households/1/applications/garage").status() == 204
+    expect eve.client.post("/households/1/applications", `{"kind":"garage"}`).status() == 204
+    expect (garage_points(eve), refusals_of(eve)) == (0, 0)
+  })
+}
+
+test "a household that declines a third garage as a fourth comes free isn't offered it" {
+  declining_task = each(0, 1)
+  with_server(() => {
+    _ = applicant("ann", 1000)
+    for number in 1..=3 { _ = free_garage("G{number}") }
+    for _ in 0..2 { _ = answer_as(1, "decline") }
+    _ = scenes.add_garage("G4")
+    statuses = tasks.map_index(2, i => {
+      if i == declining_task { return secretary().post("/offers/3/decline", "").status() }
+      secretary().post("/vacancies", `{"space_id":4}`).status()
+    })
+
+    expect statuses.sorted() == [200, 201] and offered_to() == []
+  })
+}
 
 type Change = join | separate | leave | withdraw
 
