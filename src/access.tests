@@ -51,6 +51,8 @@ fn set_up_household(name: Str) -> Customer {
   _ = secretary().post("/offers/{offer}/revoke", "")
   answer_all(resident, "decline")
   answer_all(rival, "accept")
+  declined = secretary().get("/offers?vacancy_id={vacancy}&status=declined").int_at("items.0.id")
+  _ = secretary().post("/offers/{declined}/excuse", "")
 
   applications = "/households/{resident.household_id}/applications"
   _ = resident.client.post(applications, `{"kind":"storage"}`)
@@ -82,6 +84,7 @@ fn set_up_household(name: Str) -> Customer {
       "POST /vacancies",
       "POST /offers/:id/revoke",
       "POST /offers/:id/extend",
+      "POST /offers/:id/excuse",
     ],
     never_changes: [
       ([resident.client], "select * from circumstance"),

@@ -20,6 +20,7 @@ pub fn add_routes(edit router: http.Router<Text>) {
   router.change("POST /offers/:id/decline", decline)
   router.change("POST /offers/:id/revoke", revoke)
   router.change("POST /offers/:id/extend", extend)
+  router.change("POST /offers/:id/excuse", excuse)
 }
 
 // Saves each lapse that has happened by today. A change calls this before it looks at open offers,
@@ -114,6 +115,19 @@ fn extend(secretary: Secretary, edit tx: Tx, id: Int, extension: Extension) -> O
     update {access.own_offers(caller)} set answer_by = {extension.answer_by}
     where id = {id} returning *
     """))
+}
+
+fn excuse(secretary: Secretary, edit tx: Tx, id: Int) -> Offer {
+  lapse_overdue(edit tx, calendar.today())
+  offers = access.own_offers(access.as_caller(secretary))
+  _ = error.found(tx.find<Offer>(offers, id))
+  excused = tx.execute_one<Offer>("""
+    update {offers} set is_excused = true
+    where id = {id} and status in ('declined', 'lapsed') returning *
+    """)
+    else fail error.conflict("that offer wasn't declined, and didn't lapse", code: "not_refused")
+  allocation.offer_vacancies(edit tx)
+  excused
 }
 
 pub fn revoke_all(edit tx: Tx, secretary: Secretary, household_id: Int) {

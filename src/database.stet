@@ -314,5 +314,31 @@ pub Migrations is db.Schema {
           primary key (application_id, offer_id))
         """,
     ),
+
+    // Excusing a refusal is the only change to a closed offer, and a deadline only moves later.
+    db.step(
+      "add_excuses",
+      """
+        alter table offer add is_excused boolean not null default false,
+          add constraint only_refusals_are_excused
+            check (not is_excused or status in ('declined', 'lapsed'))
+        """,
+    ),
+    db_rules.drop("offer_is_final"),
+    db_rules.on_update(
+      "offer_closes_once",
+      "offer",
+      """
+        (new.vacancy_id, new.kind, new.household_id, new.made_on, new.list_size)
+          = (old.vacancy_id, old.kind, old.household_id, old.made_on, old.list_size)
+        and case
+          when old.status = 'open' then old.answer_by is null or new.answer_by >= old.answer_by
+          else new.is_excused
+            and (new.status, new.answer_by, new.closed_on, new.closed_at, new.closed_by_secretary)
+              is not distinct from
+              (old.status, old.answer_by, old.closed_on, old.closed_at, old.closed_by_secretary)
+        end
+        """,
+    ),
   ]
 }

@@ -226,6 +226,7 @@ test "an offer that's already open has 14 days from the first start" {
     move_clock(day * 5)
     start([])
     expect offer_field(4, "answer_by") == date_of(last_day)
+    expect answer(1, "excuse").json_at("is_excused") == "true"
     expect answer(4, "decline").status() == 200
     expect secretary().get("/households/1/applications/garage").int_at("refusals") == 1
   })

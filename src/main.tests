@@ -35,6 +35,7 @@ type Action =
   | decline(Pick)
   | revoke(Pick)
   | extend(Pick, DaysAhead)
+  | excuse(Pick)
 
 type Actions = List<Action> where 15 <= it.size <= 30
 
@@ -248,6 +249,14 @@ fn extend(edit world: Model, pick: Pick, last_day: Int) {
   }
 }
 
+fn excuse(edit world: Model, pick: Pick) {
+  if world.offers.is_empty() { return }
+  id = pick % world.offers.size + 1
+  if worked(secretary().post("/offers/{id}/excuse", ""), world.offers[id - 1].was_refused) {
+    world.tower.excuse(id)
+  }
+}
+
 fn act(edit world: Model, action: Action) {
   today = world.tower.today()
   match action {
@@ -295,6 +304,7 @@ fn act(edit world: Model, action: Action) {
     :decline(pick) => answer(edit world, pick, :decline)
     :revoke(pick) => answer(edit world, pick, :revoke)
     :extend(pick, days) => extend(edit world, pick, today + days)
+    :excuse(pick) => excuse(edit world, pick)
   }
 }
 
@@ -546,7 +556,14 @@ test "the runs about refusals start with one household resting, and two that are
   })
 }
 
-type Turn = regroup(Regrouping) | free_garage | decline_all | lapse | start_again(Pick)
+type Turn =
+  | regroup(Regrouping)
+  | free_garage
+  | decline_all
+  | lapse
+  | start_again(Pick)
+  | excuse(Pick)
+
 type Turns = List<Turn> where 5 <= it.size <= 10
 
 fn Turn.actions(self) -> List<Action> {
@@ -556,6 +573,7 @@ fn Turn.actions(self) -> List<Action> {
     :decline_all => List.filled(3, Action.decline(0))
     :lapse => [:pass(9), :pass(6)]
     :start_again(pick) => [:withdraw(:garage, pick), :apply(:garage, pick, none)]
+    :excuse(pick) => [:excuse(pick)]
   }
 }
 

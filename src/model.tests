@@ -20,7 +20,7 @@ pub fn Fact.is_priority(self) -> Bool { @what is :raised | :high | :urgent }
 // been put on one.
 pub type Applied = (Int, Int, Int)
 
-pub data Refused { space_id: Int, day: Int }
+pub data Refused { offer_id: Int, space_id: Int, day: Int }
 
 // Each list has an item for each person, but `diary` has everyone's household for each day so far.
 // `moved_in` is the day that they came to their present one. `inherited` has the leavers whose
@@ -88,6 +88,10 @@ pub fn Tower.refusals(self, kind: Kind, household: Int, day: Int) -> Int {
 
 pub fn Tower.is_eligible(self, kind: Kind, household: Int) -> Bool {
   @is_in_good_standing(household, @today()) and @refusals(kind, household, @today()) < 3
+}
+
+pub fn Tower.excuse(edit self, offer_id: Int) {
+  for _, edit carried in @refused { carried.retain(refused => refused.offer_id != offer_id) }
 }
 
 // The waiting households, with the first at the front.
@@ -182,7 +186,14 @@ pub fn Tower.see_off(edit self, person: Person) {
 }
 
 // `eligible` is in order, so the offer went to its first.
-pub data Offer { kind: Kind, then: Tower, eligible: List<Int>, last_day: Int }
+pub data Offer {
+  kind: Kind,
+  then: Tower,
+  eligible: List<Int>,
+  last_day: Int,
+  was_refused: Bool = false,
+}
+
 pub data Space is Json { id: Int, kind: Kind, held_by: Int? }
 pub data Vacancy { space_id: Int, declined_by: List<Int> = [], offer_id: Int? = none }
 
@@ -241,11 +252,12 @@ pub fn Model.offered_to(self, kinds: [Kind] = Kind.all) -> List<Int> {
 pub fn Model.refuse(edit self, at: Int) {
   id = @vacancies[at].offer_id else panic("only an offer can be refused")
   (kind, household) = (@offers[id - 1].kind, @winner(id))
-  refused = Refused { space_id: @vacancies[at].space_id, day: @tower.today() }
+  refused = Refused { offer_id: id, space_id: @vacancies[at].space_id, day: @tower.today() }
   for person in @tower.members(household) {
     @tower.refused.get_or_insert((kind, person), []).push(refused)
   }
 
+  @offers[id - 1].was_refused = true
   @vacancies[at].declined_by.push(household)
   @vacancies[at].offer_id = none
 }

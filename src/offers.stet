@@ -34,12 +34,14 @@ pub data Offer is Json, Row {
   status: Status,
   closed_at: Moment?,
   closed_by_secretary: Bool?,
+  is_excused: Bool,
 }
 
 // An offer is shown as lapsed from midnight, whether or not that has been saved yet.
 fn current_offers(caller: Caller) -> sql.Rows<Offer> {
   """
     select id, vacancy_id, kind, household_id, made_on, answer_by, closed_at, closed_by_secretary,
+      is_excused,
       case when {deadlines.is_overdue(calendar.today())} then 'lapsed' else status end as status
     from {access.visible_offers(caller)}
     """

@@ -1,5 +1,7 @@
 import keys
+import sql
 import tasks
+import server/db
 import server/scenarios { Reply, day, kill, move_clock, start, wait }
 import server/test_db
 import ./scenes {
@@ -276,5 +278,89 @@ test "a lapse falls on those who were recorded in the household at midnight" {
 
     wait(2m)
     expect refusals_of(bea) == if change == :withdraw { 0 } else { 1 }
+  })
+}
+
+// ## Excusing
+
+fn excuse(id: Int) -> Reply { secretary().post("/offers/{id}/excuse", "") }
+
+test "excusing a refusal ends a rest, and leaves the record as it was" {
+  with_server(() => {
+    ann = rest_ann()
+    (record, before) = (ann.client.get("/offers/7"), ann.client.get("/offers/3"))
+    expect before.json_at("offer.is_excused") == "false"
+    expect ann.client.post("/offers/3/excuse", "").status() == 403
+
+    excused = excuse(3)
+    expect excused.body == before.json_at("offer").replace(`excused":false`, `excused":true`)
+    expect excuse(3).body == excused.body
+    expect ann.client.get("/offers/3").json_at("offer") == excused.body
+    expect refusals_of(ann) == 2 and not statement_of(ann).contains("rest")
+    expect ann.client.get("/offers/7").body == record.body
+    expect ann.client.get("/offers/7/households/1").text_at("bar") == "resting"
+
+    _ = scenes.give_priority(ann, "urgent", date_of(-100), date_of(0))
+    expect secretary().get("/passed-over").int_at("items.size") == 0
+    _ = free_garage("G5")
+    expect offered_to() == [1]
+
+    _ = answer_as(1, "revoke")
+    for accepted_revoked_or_open in [7, 8, 9] {
+      expect excuse(accepted_revoked_or_open).text_at("code") == "not_refused"
+    }
+
+    expect excuse(10).status() == 404
+  })
+}
+
+test "a lapse can be excused from midnight, which gives no other chance at that vacancy" {
+  with_server(() => {
+    ann = applicant("ann", 1000)
+    _ = free_garage("G1")
+    move_clock(day * 15)
+    expect excuse(1).text_at("status") == "lapsed"
+    wait(2m)
+    expect refusals_of(ann) == 0 and offered_to() == []
+  })
+}
+
+test "a space still counts while another refusal of it isn't excused" {
+  with_server(() => {
+    ann = applicant("ann", 1000)
+    _ = free_garage("G1")
+    _ = answer_as(1, "decline")
+    expect secretary().post("/vacancies", `{"space_id":1}`).status() == 201
+    expect excuse(answer_as(1, "decline")).status() == 200 and refusals_of(ann) == 1
+    expect excuse(1).status() == 200 and refusals_of(ann) == 0
+  })
+}
+
+// Offer 1 is declined and excused, 2 is revoked, 3 is declined and 4 is open. Each write has the
+// name of the rule that refuses it.
+const bad_writes: List<(Str, Sql)> = [
+  ("offer_closes_once", "update offer set is_excused = false where id = 1"),
+  ("offer_closes_once", "update offer set closed_on = closed_on - 365 where id = 1"),
+  ("offer_closes_once", "update offer set status = 'declined', is_excused = true where id = 2"),
+  ("offer_closes_once", "update offer set status = 'revoked' where id = 3"),
+  ("offer_closes_once", "update offer set answer_by = answer_by - 1 where id = 4"),
+  ("offer_closes_once", "update offer set answer_by = null where id = 4"),
+  ("only_refusals_are_excused", "update offer set is_excused = true where id = 2"),
+  ("only_refusals_are_excused", "update offer set is_excused = true where id = 4"),
+]
+
+test "the database lets a closed offer only be excused, and a deadline only move later" {
+  with_server(() => {
+    for name in ["ann", "bo", "cy"] { _ = applicant(name, 1000) }
+    _ = free_garage("G1")
+    expect excuse(answer_as(1, "decline")).status() == 200
+    _ = (answer_as(2, "revoke"), answer_as(2, "decline"))
+    with db.Pool = db.new_pool(), db.Db = test_db.of_scene() {
+      for (rule, write) in bad_writes {
+        var refusal = ""
+        db.transaction(tx => tx.execute(db.unchecked(write))) catch e { refusal = "{e.detail()}" }
+        expect refusal.contains(rule)
+      }
+    }
   })
 }

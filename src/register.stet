@@ -58,8 +58,8 @@ pub fn periods(edit tx: Tx) -> Periods {
 
 data RefusalRow is Row { household_id: Int, space_id: Int, refused_on: Date? }
 
-// The refusals that each household's present residents carry. A lapse that isn't saved yet is that
-// of the offer's household, since any change to the household would have saved it.
+// The unexcused refusals that each household's present residents carry. A lapse that isn't saved
+// yet is that of the offer's household, since any change to the household would have saved it.
 fn refusals_by_household(edit tx: Tx, kind: SpaceKind, today: Date) -> Map<Int, List<Refusal>> {
   block = access.whole_block()
   rows = tx.all<RefusalRow>("""
@@ -71,6 +71,7 @@ fn refusals_by_household(edit tx: Tx, kind: SpaceKind, today: Date) -> Map<Int, 
       join {block.offers()} on offer.id = offer_id
       join {block.vacancies()} on vacancy.id = vacancy_id
     where own.kind = {kind} and own.outcome is null and home.ends_before is null
+      and not is_excused
     union
     select household_id, space_id, answer_by + 1
     from {block.offers()} join {block.vacancies()} on vacancy.id = vacancy_id
