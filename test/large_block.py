@@ -111,6 +111,26 @@ def run():
     post(f"/circumstances/{late['id']}/correct", starts_on="1900-01-01", ends_before="1990-01-01")
     assert all_pages("/passed-over") == []
 
+    # The first five on the garage list refuse garages until they rest. One may have declined a
+    # garage already, and so rest sooner.
+    resting = [place["household_id"] for place in call("GET", "/lists/garage")["ranking"][:5]]
+    refused = {}
+    for number in range(3):
+        post("/vacancies", space_id=post("/spaces", name=f"H{number}", kind="garage")["id"])
+        while (offer := all_pages("/offers?status=open")[0])["household_id"] in resting:
+            refused[offer["household_id"]] = post(f"/offers/{offer['id']}/decline")
+        latest = str(datetime.date.fromisoformat(offer["made_on"]) + datetime.timedelta(days=60))
+        assert post(f"/offers/{offer['id']}/extend", answer_by=latest)["answer_by"] == latest
+        post(f"/offers/{offer['id']}/accept")
+
+    def bars():
+        return [call("GET", f"/households/{id}/applications/garage").get("bar") for id in resting]
+
+    assert bars() == ["resting"] * 5
+    for offer in refused.values():
+        post(f"/offers/{offer['id']}/excuse")
+    assert bars() == [None] * 5
+
     # Many rooms stand empty while everyone is suspended, and then one household can have the first.
     # Half have a tenancy for each year too, so that their points take longer to count.
     for household in households[::2]:
