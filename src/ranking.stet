@@ -29,7 +29,7 @@ pub spec fn Candidate.is_eligible(self, today: Day) -> Bool {
     and not points.applies(@periods, :suspension, today)
     and not @has_offer
     and not @has_declined
-    and not refusals.is_resting(@refusals, today)
+    and not refusals.has_three_spaces(@refusals, today)
 }
 
 // The bars that also stop a household from accepting an offer that it already has.
@@ -79,7 +79,7 @@ spec fn Candidate.is_barred_by(self, bar: Bar, today: Day) -> Bool {
     :declined => @has_declined
 
     // It's only given if no other bar applies.
-    :resting => refusals.is_resting(@refusals, today)
+    :resting => refusals.has_three_spaces(@refusals, today)
       and Candidate { ..self, refusals: [] }.is_eligible(today)
   }
 }
@@ -104,6 +104,12 @@ pub fn Candidate.standing(self, today: Day) -> Standing {
 
   score = Score { points: points.total(@history, today), applied: @applied }
   Standing { household_id: @household_id, score, bar: @bar(today), history: @history }
+}
+
+// Whatever a household has refused, it has the same points and the same place in a tie.
+pub proof fn refusals_cost_no_place(one: Candidate, other: Candidate, today: Day) {
+  require one.history == other.history and one.applied == other.applied
+  claim one.standing(today).score == other.standing(today).score
 }
 
 // A barred household keeps its place in `standings`. `first` is the best of the others.

@@ -27,10 +27,41 @@ pub fn spaces_refused(refusals: [Refusal], day: Int) -> Set<Int> {
   spaces
 }
 
-pub fn is_resting(refusals: [Refusal], day: Int) -> Bool {
-  claim result == (spaces_refused(refusals, day).size >= 3)
+// Says who has to rest, without the code's constants or its way of counting.
+pub spec fn has_three_spaces(refusals: [Refusal], day: Int) -> Bool {
+  any a in refusals {
+    any b in refusals {
+      any c in refusals {
+        a.space_id != b.space_id
+          and a.space_id != c.space_id
+          and b.space_id != c.space_id
+          and a.day <= day <= a.day + 364
+          and b.day <= day <= b.day + 364
+          and c.day <= day <= c.day + 364
+      }
+    }
+  }
+}
 
-  spaces_refused(refusals, day).size >= spaces_to_rest
+pub fn is_resting(refusals: [Refusal], day: Int) -> Bool {
+  claim result == has_three_spaces(refusals, day)
+
+  spaces = spaces_refused(refusals, day)
+  spec ids = spaces.keys()
+  prove if ids.size >= 3 {
+    spaces.has(ids[0])
+      and spaces.has(ids[1])
+      and spaces.has(ids[2])
+      and ids[0] != ids[1]
+      and ids[0] != ids[2]
+      and ids[1] != ids[2]
+  }
+
+  prove every refusal in refusals {
+    if refusal.counts_on(day) { ids.has(refusal.space_id) }
+  }
+
+  spaces.size >= spaces_to_rest
 }
 
 // The first day on which the household will no longer rest, if it does today.
