@@ -2,7 +2,7 @@
 
 A tower block's waiting list for garages and storage rooms, as an HTTP service on Postgres. Residents apply, and the secretary records tenancies, priorities and suspensions. When a space comes free, the service offers it to the eligible household with the most points, and keeps that day's whole ranking as a record. If a priority is recorded late, it names anyone who was passed over.
 
-A household earns points for each day that it waits with a tenancy and no suspension: 1 normally, or 2, 3 or 5 with a `raised`, `high` or `urgent` priority. NOTES.md has the other rules.
+A household earns points for each day that it waits with a tenancy and no suspension: 1 normally, or 2, 3 or 5 with a `raised`, `high` or `urgent` priority. It has 14 days to answer an offer, which then lapses. While it has declined three different spaces in the last 365 days, or let their offers lapse, it rests: it keeps its place, but gets no offers from that list. NOTES.md has the other rules.
 
 ## Running it
 
@@ -28,6 +28,8 @@ To take over a paper list, enter all of its applications before any vacancy, sin
 
 When a resident leaves the block, their household keeps its wait, but their tenancy stops counting that day. So **record a survivor's tenancy before you record the departure.** The household's open offers are decided again at once, and without a tenancy it loses them to the next in line.
 
+When you upgrade from a build without deadlines, each open offer has until 14 days after that day. Stop the older copies first, since they can't close an offer that has a deadline, and won't start again.
+
 ## Routes
 
 Bodies are JSON, and `?` marks an optional field. A `kind` is `garage` or `storage`. *Dates* means `starts_on` and `ends_before?`, which is the first day that's not included. A reply with `items` is a page: pass its `next` as `?after=`. To retry a change safely, send an `Idempotency-Key` header.
@@ -49,13 +51,15 @@ Bodies are JSON, and `?` marks an optional field. A `kind` is `garage` or `stora
 | `POST /spaces` | `name`, `kind`, `held_by?` | Adds a space, which a household may already hold |
 | `POST /vacancies` | `space_id`, `given_up_by` if it's held | Frees a space, and offers it |
 | `POST /offers/:id/revoke` | | Has an open offer decided again |
+| `POST /offers/:id/extend` | `answer_by` | Gives an open offer a later last day, up to 60 days from today |
+| `POST /offers/:id/excuse` | | Stops a declined or lapsed offer from counting toward a rest |
 
 | For a household, or the secretary | What it does |
 |-|-|
 | `POST /households/:id/applications` | Applies for a `kind`. The secretary may add `applied_on` |
-| `GET /households/:id/applications/:kind` | Shows how its points add up |
+| `GET /households/:id/applications/:kind` | Shows how its points add up, its `refusals`, and during a rest, `rest_ends_before` |
 | `DELETE /households/:id/applications/:kind` | Withdraws |
-| `POST /offers/:id/accept`, `POST /offers/:id/decline` | Answers its offer |
+| `POST /offers/:id/accept`, `POST /offers/:id/decline` | Answers its offer, up to and including its `answer_by` |
 | `GET /offers/:id/households/:household_id` | Shows how its points added up for that offer, to those who were in it then |
 | `GET /passed-over` | Lists the offers that it was passed over for, to those who were in it then |
 | `GET /households`, `GET /households/:id/stays` | Shows it, and who has lived in it |
@@ -65,7 +69,7 @@ Bodies are JSON, and `?` marks an optional field. A `kind` is `garage` or `stora
 |-|-|
 | `GET /lists/:kind` | Today's ranking, by household number |
 | `GET /offers/:id` | An offer, with the ranking that decided it |
-| `GET /offers` | Offers. Filter by `household_id`, `vacancy_id` or `status` |
+| `GET /offers` | Offers. Filter by `household_id`, `vacancy_id` or `status`, which is `open`, `accepted`, `declined`, `revoked` or `lapsed` |
 | `GET /spaces`, `GET /vacancies` | Who holds each space, and when each came free |
 
 ## How sure it is
@@ -82,15 +86,23 @@ The numbers are those of the rules in NOTES.md.
 - (3, 9) When two histories are combined, each past day earns the better of its two rates, and never both, whoever waited it (src/points.stet).
 - (8) Given the residents who stay and the day that each one's wait began, the one who's chosen to have a leaver's days began earliest, and among equals has the lowest number. One is chosen whenever any is given (src/applications.stet). Finding those residents and days, and passing the wait on, are only tested.
 - (4) In a review of an old offer, a household is named exactly if it was eligible then, and comes before the winner once the priorities are brought up to date. One that lost fairly isn't named if neither its priorities nor the winner's have changed for the days before the offer (src/hindsight.stet).
+- The deadline that's worked out for an offer is 14 days on, and the test for an extension passes exactly the later days that are at most 60 from today (src/deadlines.stet). Saving those dates, and finding which offers have lapsed, are only tested.
+- (12) Given a household's refusals, it rests exactly when they include three different spaces on that day or the 364 before it. It's then never chosen, and its bar is `resting` only if no other applies. The day that's worked out for the end of a rest is the first on which it doesn't rest (src/refusals.stet, src/ranking.stet). Finding the refusals that it carries is only tested.
+- (11) A household's points and its place in a tie are worked out the same, whatever refusals it's given (src/ranking.stet).
+- A request only moves a resident, adds one to a wait, or ends or passes on a wait, after the call that saves overdue offers as lapsed, in the same transaction (src/main.stet).
 
 **Checked by the database** at each commit, and not proved (src/database.stet):
 - (1, 5) An offer goes to the best eligible household in its saved ranking, and that ranking never changes.
 - (6) A space has at most one open vacancy, and a vacancy at most one open or accepted offer. An open offer's vacancy is open, and an accepted one's is closed. A space that has ever come free has either a holder or an open vacancy, and never both.
 - (6) Accepting an offer makes that household the holder. Once a space has been added, its holder changes only in that way, by a vacancy that names them, or to the household that one of their residents goes to in the same transaction.
 - Only a wait that was closed by a departure can pass to someone else.
+- (10) An offer that has a deadline is only accepted, declined or revoked under a date up to its `answer_by`, and only lapses under the day after. The server supplies those dates. A deadline never moves earlier.
+- The only change to a closed offer is to excuse it, and only if it was declined or lapsed.
 
 **Only tested:**
-- (1 to 5) Reading histories and today's priorities from the database, saving and showing offers, saving applications, moves and changes of household, and finding which offers to review. src/main.tests compares the whole server with a day-by-day model, on generated runs of up to 30 actions and eight residents. Those draw every kind of change to circumstances, applications, residents, spaces and offers, on both lists. It compares the lists, the offers and their saved rankings, who holds each space, who was passed over, and what each resident is shown. Shorter runs draw only changes of household, among applications that tie, before paper ones are entered, or after a departure. src/regrouping.tests checks that an application earns the same whether it's entered on the day or later, as guests move in and out.
+- (1 to 5) Reading histories and today's priorities from the database, saving and showing offers, saving applications, moves and changes of household, and finding which offers to review. src/main.tests compares the whole server with a day-by-day model, on generated runs of up to 30 actions and eight residents. Those draw every kind of change to circumstances, applications, residents, spaces and offers, on both lists. It compares the lists, the offers and their saved rankings, who holds each space, who was passed over, and what each resident is shown. Shorter runs draw only changes of household, among applications that tie, before paper ones are entered, or after a departure. Others draw refusals, lapses and excuses among households that are resting or close to it. src/regrouping.tests checks that an application earns the same whether it's entered on the day or later, as guests move in and out.
 - (8, 9) That a household keeps its wait when a resident leaves. After each generated departure where someone stays, src/main.tests expects the same order, points and applications on both lists, and the same lines in that household's statements. src/departures.tests has the council's cases, ties, and a departure that an earlier build recorded.
+- (10) That an offer lapses at the block's midnight, even while the service is stopped, and is passed on with no request. src/deadlines.tests also has extensions, and offers that an earlier build made.
+- (11, 12) That refusals are saved, go with waiting days, and cost no points. src/refusals.tests has the council's cases, excuses, and changes of household just after a lapse. The model's runs compare each household's refusals and rest, but are too short for a refusal to stop counting.
 - (7) Who may see and do what. src/access.tests tries routes as another household, and before and after a change of household. It also plays one scene with two different suspensions, and no reply to a neighbor or a former housemate may differ.
-- Callers who act at the same time, and the built program with 500 households, 200 departures, and 120 spaces that nobody is eligible for (test/large_block.py).
+- Callers who act at the same time, and the built program with 500 households, 200 departures, five rests, and 120 spaces that nobody is eligible for (test/large_block.py).
