@@ -105,4 +105,4 @@ The numbers are those of the rules in NOTES.md.
 - (10) That an offer lapses at the block's midnight, even while the service is stopped, and is passed on with no request. src/deadlines.tests also has extensions, and offers that an earlier build made.
 - (11, 12) That refusals are saved, go with waiting days, and cost no points. src/refusals.tests has the council's cases, excuses, and changes of household just after a lapse. The model's runs compare each household's refusals and rest, but are too short for a refusal to stop counting.
 - (7) Who may see and do what. src/access.tests tries routes as another household, and before and after a change of household. It also plays one scene with two different suspensions, and no reply to a neighbor or a former housemate may differ.
-- Callers who act at the same time, and the built program with 500 households, 200 departures, five rests, and 120 spaces that nobody is eligible for (test/large_block.py).
+- Callers who act at the same time, and the built program with 300 households, 120 departures, five rests, and 90 spaces that nobody is eligible for (test/large_block.py). slow/largest_block.sh, which the gate leaves out, does the same with 500 households.

@@ -13,8 +13,8 @@ import urllib.error
 import urllib.request
 from concurrent.futures import ThreadPoolExecutor
 
-HOUSEHOLDS = int(sys.argv[1]) if len(sys.argv) > 1 else 500
-GARAGES = int(sys.argv[2]) if len(sys.argv) > 2 else 40
+HOUSEHOLDS = int(sys.argv[1]) if len(sys.argv) > 1 else 300
+GARAGES = int(sys.argv[2]) if len(sys.argv) > 2 else 30
 SECRETARY = "the-secretary-token-for-this-script"
 slowest = {}
 
