@@ -1,7 +1,7 @@
 # Notes
 
 ## Open question
-- Should refusals come back when a paper application brings back days from before a withdrawal? Refusals go with waiting days, but they also end when a wait ends. For now they stay ended, so undoing a mistaken withdrawal also ends a rest.
+- May the dates and priority levels of an erased resident's circumstances stay in the database? The ticket says that their circumstances go, but their household's points are counted from them, and so is who was passed over (rules 1, 3, 4 and 8). For now those days stay with the household, with no resident's number and no text.
 
 ## Rules that must always hold
 1. A vacancy goes to the eligible household with the most points that day, and a tie goes to the earlier application.
@@ -16,6 +16,8 @@
 10. No offer is accepted after its last day, and none lapses before that day is over.
 11. A refusal or a rest never costs a household a point, or its place in a tie.
 12. A resting household gets no offer from that list, and no separation, combination or departure parts a resident's waiting days from their refusals.
+13. Once someone is erased, no reply shows their name, or any flat, evidence or reason that was recorded for them.
+14. Nobody who still lives in the block can be erased, and erasing one person erases nobody else's details.
 
 ## An offer's deadline
 - `answer_by` is the last day on which an offer can be answered. It starts as 14 days after `made_on`, also for an offer that replaces a revoked one.
@@ -30,16 +32,23 @@
 - A household rests on any day when it has refusals of three or more different spaces. It keeps its place and goes on earning, but isn't eligible. Its `bar` is `resting`, unless another bar applies.
 - Today's statement shows `refusals`, the number of those different spaces. During a rest it also shows `rest_ends_before`, whatever the bar. A statement for an offer shows neither.
 - Everyone who's recorded in a household when it refuses carries that refusal. Someone who is recorded afterward doesn't, even if they joined earlier. A household has all that its present residents carry.
-- Refusals follow a resident through a separation or a combination, pass with a leaver's days to the same resident, and end when that wait ends.
+- Refusals follow a resident through a separation or a combination, pass with a leaver's days to the same resident, and end when that wait ends. A paper application that brings back days from before a withdrawal doesn't bring back refusals.
 - The secretary may excuse a declined or lapsed offer, for good. It then shows `is_excused` as true, to neighbors too, and no longer counts toward a rest. That gives no other chance at its vacancy, and changes no other offer, record or finding of who was passed over.
 
 ## When a resident leaves the block
 - If someone stays, the household keeps its points, its statement, its application date and its place in a tie, on both lists. That includes days that the leaver waited in earlier households. If nobody stays, the wait ends.
 - On each list, the leaver's days and application pass to one resident: of those who stay, the one whose wait on that list began on the earliest day, and among equals the one with the lowest number. Days that have already passed to a resident count toward that. Days before they came to the block don't, even if a paper application is dated then.
 - From then on they count as that resident's own. They follow that resident through a separation or a combination, pass on again if that resident leaves the block, and end whenever that resident's wait ends. But they don't lengthen the wait of a resident who is recorded late.
-- Those days still earn by the circumstances of the household that they were waited in. So a circumstance that's recorded or corrected later changes them, even one that names the leaver, and a late priority can show that the household was passed over.
+- Those days still earn by the circumstances of the household that they were waited in. So a circumstance that's recorded or corrected later changes them, even one that names a leaver who hasn't been erased, and a late priority can show that the household was passed over.
 - The leaver's tenancy, priorities and suspensions stop counting on the day that they go, and the household's open offers are decided again.
 - A departure that was recorded before the service had these rules passed nothing on, and stays that way.
+
+## Erasing a resident
+- The secretary may erase someone who has left the block, from the day that they leave. It can't be undone, and doing it again changes nothing.
+- Each of their stays then has the name `(erased)`, and keeps its numbers and dates. Any token of theirs stops working.
+- All of their circumstances are deleted, including those that were corrected, moved or struck out. No new one can be recorded for them, and they can't be given a token.
+- Erasing changes no household's points, statement or place, no offer, and no finding of who was passed over. The days on which their circumstances counted for a household go on counting for it, also for a resident or a paper application that's recorded later. Those days can no longer be corrected.
+- Someone who came back to the block has a second number, and each number is erased by itself.
 
 ## Other rules
 - A waiting day earns 1 point, or 2, 3 or 5 with a raised, high or urgent priority. These rates are for good. Priorities don't add up: the best one counts.
