@@ -26,6 +26,8 @@ That uses a development database. In production, set `DATABASE_URL` and run the 
 
 To take over a paper list, enter all of its applications before any vacancy, since a vacancy is offered at once, and before any households combine.
 
+A paper application can also undo a mistaken withdrawal. It brings back the household's days but not its refusals, so **a rest that the withdrawal ended stays ended.** Only the secretary can enter one.
+
 When a resident leaves the block, their household keeps its wait, but their tenancy stops counting that day. So **record a survivor's tenancy before you record the departure.** The household's open offers are decided again at once, and without a tenancy it loses them to the next in line.
 
 When you upgrade from a build without deadlines, each open offer has until 14 days after that day. Stop the older copies first, since they can't close an offer that has a deadline, and won't start again.

@@ -232,6 +232,17 @@ test "a leaver's refusals pass with their days, and end with that wait" {
   })
 }
 
+test "a paper application that undoes a withdrawal brings back the days, and not the rest" {
+  with_server(() => {
+    ann = rest_ann()
+    expect ann.client.delete("/households/1/applications/garage").status() == 204
+    scenes.apply_on(ann, date_of(-1000))
+    expect (garage_points(ann), refusals_of(ann)) == (1030, 0)
+    _ = free_garage("G5")
+    expect offered_to() == [1]
+  })
+}
+
 test "a household that declines a third garage as a fourth comes free isn't offered it" {
   declining_task = each(0, 1)
   with_server(() => {
