@@ -26,6 +26,7 @@ fn regroup_neighbors() {
   _ = secretary().post("/circumstances/{suspension}/correct", `{"starts_on":"2027-02-10"}`)
   _ = scenes.move_in(guest, host)
   _ = scenes.move_out(host.household_id, [guest.id])
+  for step in ["leave", "erase"] { _ = secretary().post("/residents/{guest.id}/{step}", "") }
 }
 
 // A household that was passed over for one offer, and has another open.
@@ -89,6 +90,7 @@ fn set_up_household(name: Str) -> Customer {
     never_changes: [
       ([resident.client], "select * from circumstance"),
       ([resident.client], "select * from stay"),
+      ([resident.client], "select id, name, is_erased from resident order by id"),
       (
         [resident.client],
         "select * from offer where household_id <> {resident.household_id} and status <> 'open' order by id",
@@ -140,6 +142,7 @@ const secretarys_requests: List<(Str, Str)> = [
   ("/residents/1/tenancies", `{"flat":"9C","starts_on":"2027-01-01"}`),
   ("/residents/2/suspensions", `{"reason":"noise","starts_on":"2027-01-01"}`),
   ("/residents/2/leave", ""),
+  ("/residents/2/erase", ""),
 ]
 
 test "a resident is refused requests that work for the secretary" {

@@ -11,6 +11,7 @@ import server/row
 import server/verbs { Verbs }
 import ./access { Caller, Secretary }
 import ./calendar { GivenDate }
+import ./erasure
 import ./households { Added, Name, Paging }
 import ./passed_over
 import ./points { Level, Span }
@@ -53,7 +54,7 @@ fn record(edit tx: Tx, secretary: Secretary, fact: Fact) -> Added {
     fail error.with_field(error.bad_request("a period has to end after it starts"), "ends_before")
   }
 
-  _ = error.found(tx.find<Added>(access.residents(secretary), fact.resident_id))
+  erasure.check_not_erased(edit tx, secretary, fact.resident_id)
   added = row.required(tx.execute_one<Added>("""
     insert into {access.circumstances(secretary)}
       (resident_id, kind, level, detail, starts_on, ends_before, replaces)

@@ -340,5 +340,25 @@ pub Migrations is db.Schema {
         end
         """,
     ),
+
+    // An erased resident's row stays, since their stays and applications name it. An older build
+    // would record new details for them, so it mustn't start.
+    db.step(
+      "add_erasure",
+      """
+        alter table resident add is_erased boolean not null default false,
+          add constraint erased_has_no_name_or_token
+            check (not is_erased or (name = '(erased)' and token_hash is null))
+        """,
+    ).block_rollback(),
+    db_rules.on_update("erasure_is_final", "resident", "new.is_erased or not old.is_erased"),
+    db_rules.always(
+      "only_leavers_are_erased",
+      "resident",
+      """
+        not is_erased
+        or not exists (select 1 from stay where resident_id = resident.id and ends_before is null)
+        """,
+    ),
   ]
 }

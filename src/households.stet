@@ -13,6 +13,7 @@ import ./access { Caller, Secretary }
 import ./answers
 import ./applications
 import ./calendar { GivenDate }
+import ./erasure
 
 pub fn add_routes(edit router: http.Router<Text>) {
   router.query("GET /households", list_households)
@@ -104,6 +105,7 @@ fn add_resident(secretary: Secretary, edit tx: Tx, id: Int, new: NewResident) ->
 
 // The resident's last token stops working.
 fn replace_token(secretary: Secretary, edit tx: Tx, id: Int) -> http.Response {
+  erasure.check_not_erased(edit tx, secretary, id)
   token = auth.new_token()
   residents = access.residents(secretary)
   tx.must_change("update {residents} set token_hash = {token.hash} where id = {id}")

@@ -15,6 +15,7 @@ import ./answers
 import ./applications
 import ./circumstances
 import ./database
+import ./erasure
 import ./households
 import ./lists
 import ./offers
@@ -42,6 +43,7 @@ fn add_routes(edit router: http.Router<Text>) {
   offers.add_routes(edit router)
   answers.add_routes(edit router)
   regrouping.add_routes(edit router)
+  erasure.add_routes(edit router)
   passed_over.add_routes(edit router)
   router.background(allocation.run)
   router.health("/healthz", () => true)

@@ -1,0 +1,36 @@
+// The secretary erases the details of someone who has left the block.
+import error
+import server/db { Tx }
+import server/http
+import server/verbs { Verbs }
+import ./access { Secretary }
+
+pub fn add_routes(edit router: http.Router<Text>) {
+  router.change("POST /residents/:id/erase", erase)
+}
+
+// An unknown resident gets 404.
+fn is_erased(edit tx: Tx, secretary: Secretary, id: Int) -> Bool {
+  error.found(tx.one<Bool>("select is_erased from {access.residents(secretary)} where id = {id}"))
+}
+
+pub fn check_not_erased(edit tx: Tx, secretary: Secretary, id: Int) {
+  if is_erased(edit tx, secretary, id) {
+    fail error.conflict("that resident has been erased", code: "erased")
+  }
+}
+
+fn erase(secretary: Secretary, edit tx: Tx, id: Int) {
+  if is_erased(edit tx, secretary, id) { return }
+  present_stay = tx.one<Int>(
+    "select id from {access.stays(secretary)} where resident_id = {id} and ends_before is null"
+  )
+  if present_stay is not none {
+    fail error.conflict("that resident still lives in the block", code: "still_resident")
+  }
+
+  tx.must_change("""
+    update {access.residents(secretary)} set is_erased = true, name = '(erased)', token_hash = null
+    where id = {id}
+    """)
+}
