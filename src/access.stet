@@ -80,6 +80,9 @@ Circumstances is tables.Shared {
   fixed = ["resident_id", "kind", "level", "detail", "starts_on", "ends_before", "recorded_at"]
 }
 
+pub type KeptPeriods {}
+KeptPeriods is tables.Shared { name = "kept_period" }
+
 pub type Applications {}
 
 Applications is tables.Shared {
@@ -111,6 +114,7 @@ pub fn households(_: Secretary) -> Table<Households> { Households.rows() }
 pub fn residents(_: Secretary) -> Table<Residents> { Residents.rows() }
 pub fn stays(_: Secretary) -> Table<Stays> { Stays.rows() }
 pub fn circumstances(_: Secretary) -> Table<Circumstances> { Circumstances.rows() }
+pub fn kept_periods(_: Secretary) -> Table<KeptPeriods> { KeptPeriods.rows() }
 pub fn all_applications(_: Secretary) -> Table<Applications> { Applications.rows() }
 pub fn spaces(_: Secretary) -> Table<Spaces> { Spaces.rows() }
 pub fn vacancies(_: Secretary) -> Table<Vacancies> { Vacancies.rows() }
@@ -204,6 +208,7 @@ pub fn whole_block() -> Block { Block {} }
 
 pub fn Block.stays(self) -> Rows<Stays> { Stays.rows().read_only() }
 pub fn Block.circumstances(self) -> Rows<Circumstances> { Circumstances.rows().read_only() }
+pub fn Block.kept_periods(self) -> Rows<KeptPeriods> { KeptPeriods.rows().read_only() }
 pub fn Block.applications(self) -> Rows<Applications> { Applications.rows().read_only() }
 pub fn Block.spaces(self) -> Table<Spaces> { Spaces.rows() }
 pub fn Block.vacancies(self) -> Table<Vacancies> { Vacancies.rows() }

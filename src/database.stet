@@ -360,5 +360,30 @@ pub Migrations is db.Schema {
         or not exists (select 1 from stay where resident_id = resident.id and ends_before is null)
         """,
     ),
+
+    // An erased resident's circumstances are deleted. The days that they counted for a household
+    // are kept as its own, since its points are worked out from them.
+    db.step(
+      "create_kept_period",
+      """
+        create table kept_period (
+          household_id bigint not null references household,
+          kind text not null,
+          level text check ((level is not null) = (kind = 'priority')),
+          starts_on date not null,
+          ends_before date not null check (ends_before > starts_on));
+        create index circumstance_by_replaced on circumstance (replaces) where replaces is not null
+        """,
+    ).block_rollback(),
+    db_rules.always(
+      "erased_has_no_circumstances",
+      "resident",
+      "not is_erased or not exists (select 1 from circumstance where resident_id = resident.id)",
+    ),
+    db_rules.on_delete(
+      "only_erasure_deletes",
+      "circumstance",
+      "exists (select 1 from resident where id = old.resident_id and is_erased)",
+    ),
   ]
 }

@@ -1,9 +1,11 @@
-// The secretary erases the details of someone who has left the block.
+// The secretary erases the details of someone who has left the block. That changes nobody's
+// points, since each household keeps the days that their circumstances counted for it.
 import error
 import server/db { Tx }
 import server/http
 import server/verbs { Verbs }
 import ./access { Secretary }
+import ./register
 
 pub fn add_routes(edit router: http.Router<Text>) {
   router.change("POST /residents/:id/erase", erase)
@@ -29,6 +31,8 @@ fn erase(secretary: Secretary, edit tx: Tx, id: Int) {
     fail error.conflict("that resident still lives in the block", code: "still_resident")
   }
 
+  register.keep_periods(edit tx, secretary, id)
+  tx.execute("delete from {access.circumstances(secretary)} where resident_id = {id}")
   tx.must_change("""
     update {access.residents(secretary)} set is_erased = true, name = '(erased)', token_hash = null
     where id = {id}

@@ -1,8 +1,8 @@
 // Reads the waiting households out of the database, as the rules in points and ranking need them.
-import sql { Row }
+import sql { Row, Rows }
 import time { Date }
 import server/db { Tx }
-import ./access
+import ./access { Circumstances, Secretary }
 import ./applications { SpaceKind }
 import ./calendar
 import ./circumstances
@@ -36,16 +36,35 @@ fn PeriodRow.period(self) -> Period {
   Period { days: calendar.span(@starts_on, @ends_before), effect }
 }
 
-pub fn periods(edit tx: Tx) -> Periods {
-  block = access.whole_block()
-  rows = tx.all<PeriodRow>("""
+// The days on which each of these circumstances counts, and for which household.
+fn periods_from(recorded: Rows<Circumstances>) -> Rows<PeriodRow> {
+  """
     select household_id, kind, level,
       greatest(stay.starts_on, circumstance.starts_on) as starts_on,
       least(stay.ends_before, circumstance.ends_before) as ends_before
-    from {block.circumstances()} join {block.stays()} using (resident_id)
+    from {recorded} join {access.whole_block().stays()} using (resident_id)
     where voided_at is null and daterange(stay.starts_on, stay.ends_before)
       && daterange(circumstance.starts_on, circumstance.ends_before)
-    order by circumstance.id, stay.id
+    """
+}
+
+// Saves a leaver's periods as their households' own, so that their circumstances can be deleted.
+// Their stays are over, so those periods can't change.
+pub fn keep_periods(edit tx: Tx, secretary: Secretary, leaver_id: Int) {
+  theirs = access.circumstances(secretary).where("resident_id = {leaver_id}").read_only()
+  tx.execute("""
+    insert into {access.kept_periods(secretary)} (household_id, kind, level, starts_on, ends_before)
+    select * from {periods_from(theirs)} counted
+    """)
+}
+
+pub fn periods(edit tx: Tx) -> Periods {
+  block = access.whole_block()
+  rows = tx.all<PeriodRow>("""
+    select * from {periods_from(block.circumstances())} counted
+    union all
+    select household_id, kind, level, starts_on, ends_before from {block.kept_periods()}
+    order by starts_on, ends_before, kind, level
     """)
 
   var by_household = Map<Int, List<Period>>()
