@@ -26,6 +26,7 @@ type Action =
   | withdraw(Kind, Pick)
   | join(Pick, Days)
   | leave(Pick)
+  | erase(Pick)
   | combine(Pick, Pick)
   | separate(Pick, Pick, Pick)
   | add_vacant(Kind)
@@ -73,8 +74,9 @@ fn record(edit world: Model, person: Person, what: What, first: Int, last: Int?)
     else => ("priorities", dates.put("level", what.name).put("evidence", "a letter"))
   }
 
-  id = secretary().post("/residents/{person + 1}/{path}", body.finish()).int_at("id")
-  world.tower.facts.push(Fact { id, person, what, first, last })
+  reply = secretary().post("/residents/{person + 1}/{path}", body.finish())
+  if not worked(reply, not world.erased.has(person)) { return }
+  world.tower.facts.push(Fact { id: reply.int_at("id"), person, what, first, last })
 }
 
 // Expects the request to have worked just if the model allows it.
@@ -85,9 +87,22 @@ fn worked(reply: Reply, is_allowed: Bool) -> Bool {
 
 fn correct(edit world: Model, pick: Pick, first: Int, last: Int?) {
   if world.tower.facts.is_empty() { return }
-  fact = world.tower.facts.remove(pick % world.tower.facts.size)
+  at = pick % world.tower.facts.size
+  fact = world.tower.facts[at]
   reply = secretary().post("/circumstances/{fact.id}/correct", period(first, last).finish())
+  if not worked(reply, not world.erased.has(fact.person)) { return }
+  _ = world.tower.facts.remove(at)
   world.tower.facts.push(Fact { ..fact, id: reply.int_at("id"), first, last })
+}
+
+fn strike_out(edit world: Model, pick: Pick) {
+  if world.tower.facts.is_empty() { return }
+  at = pick % world.tower.facts.size
+  fact = world.tower.facts[at]
+  is_erased = world.erased.has(fact.person)
+  expect secretary().delete("/circumstances/{fact.id}").status()
+    == if is_erased { 404 } else { 204 }
+  if not is_erased { _ = world.tower.facts.remove(at) }
 }
 
 fn both_lists() -> List<Text> {
@@ -104,7 +119,7 @@ fn move_flat(edit world: Model, pick: Pick, moved_on: Int) {
   expect both_lists() == listed
 
   is_allowed = fact.what == :tenancy and fact.covers(moved_on - 1) and fact.covers(moved_on)
-  if not worked(reply, is_allowed) { return }
+  if not worked(reply, is_allowed and not world.erased.has(fact.person)) { return }
   id = reply.int_at("id")
   world.tower.facts[at] = Fact { ..fact, id: id - 1, last: moved_on - 1 }
   world.tower.facts.push(Fact { ..fact, id, first: moved_on })
@@ -164,6 +179,13 @@ fn leave(edit world: Model, person: Person) {
       world.vacancies[i].offer_id = none
     }
   }
+}
+
+fn erase(edit world: Model, person: Person) {
+  before = both_lists()
+  reply = secretary().post("/residents/{person + 1}/erase", "")
+  expect both_lists() == before
+  if worked(reply, world.tower.home(person) == model.nowhere) { world.erased.add(person) }
 }
 
 fn Model.can_regroup(self, household: Int) -> Bool {
@@ -277,10 +299,7 @@ fn act(edit world: Model, action: Action) {
       correct(edit world, pick, today + 1 - ago, length.map(days => today - ago + days))
     }
     :move(pick, ago) => move_flat(edit world, pick, today + 2 - ago)
-    :strike_out(pick) => if not world.tower.facts.is_empty() {
-      fact = world.tower.facts.remove(pick % world.tower.facts.size)
-      expect secretary().delete("/circumstances/{fact.id}").status() == 204
-    }
+    :strike_out(pick) => strike_out(edit world, pick)
     :apply(kind, pick, ago) =>
       apply(edit world, kind, world.pick_household(pick), ago.map(days => max(today - days, 0)))
     :withdraw(kind, pick) => {
@@ -291,6 +310,7 @@ fn act(edit world: Model, action: Action) {
     }
     :join(pick, ago) => join(edit world, world.pick_household(pick), max(today + 1 - ago, 0))
     :leave(pick) => leave(edit world, world.pick_person(pick))
+    :erase(pick) => erase(edit world, world.pick_person(pick))
     :combine(host, guest) =>
       combine(edit world, world.pick_household(host), world.pick_household(guest))
     :separate(pick, who, spaces) => separate(edit world, world.pick_household(pick), who, spaces)
@@ -362,8 +382,35 @@ fn expect_present(world: Model) {
   expect json.decode<List<Space>>(secretary().get("/spaces").json_at("items")) == world.spaces
 }
 
+data Named is Json { resident_id: Int, name: Text }
+data Recorded is Json { id: Int, voided_at: Text? }
+
+fn expect_details(world: Model) {
+  for household in world.households {
+    stays = secretary().get("/households/{household}/stays").json_at("items")
+    for stay in json.decode<List<Named>>(stays) {
+      person = model.everyone[stay.resident_id - 1]
+      expect stay.name == if world.erased.has(person) { "(erased)" } else { "resident {person}" }
+    }
+  }
+
+  for person in model.everyone[..world.arrivals.size] {
+    reply = secretary().get("/circumstances?resident_id={person + 1}&limit=100")
+    listed = json.decode<List<Recorded>>(reply.json_at("items"))
+    if world.erased.has(person) {
+      expect listed == []
+      continue
+    }
+
+    own = world.tower.facts.filter(fact => fact.person == person).map(fact => fact.id)
+    expect listed.filter(item => item.voided_at is none).map(item => item.id) == own.sorted()
+  }
+}
+
 fn expect_residents_view(world: Model, person: Person) {
-  token = secretary().post("/residents/{person + 1}/token", "").text_at("token")
+  issued = secretary().post("/residents/{person + 1}/token", "")
+  if not worked(issued, not world.erased.has(person)) { return }
+  token = issued.text_at("token")
   (client, home) = (scenes.with_token("resident {person}", token), world.tower.home(person))
   if home == model.nowhere {
     expect client.get("/passed-over").status() == 403
@@ -434,6 +481,7 @@ fn compare_with_model(actions: [Action]) {
     expect_ranking("/offers/{i + 1}", offer.then, offer.kind, id => offer.eligible.has(id))
   }
 
+  expect_details(world)
   for person in model.everyone[..world.arrivals.size] { expect_residents_view(world, person) }
 }
 
@@ -521,6 +569,27 @@ test "a leaver's days agree with the model, however the household changes afterw
   // In the end they part, which shows who has which days.
   partings = List.filled_by(6, i => Action.separate(i, 0, 0))
   with_server(() => compare_with_model(priorities + gathering + [:leave(leaver)] + days + partings))
+}
+
+type LaterActions = List<Action> where 6 <= it.size <= 12
+
+// The household parts before the offer, so that there's a rival to review.
+test "an erased resident's days agree with the model, whatever is recorded afterward" (
+  leaver: Founder,
+  actions: LaterActions,
+) {
+  set_time_limit(3m)
+  erasure: List<Action> = [
+    :record(leaver, :suspension, 5, 1),
+    :separate(0, 1, 0),
+    :pass(1),
+    :add_vacant(:garage),
+    :record(leaver, :urgent, 4, 2),
+    :leave(leaver),
+    :erase(leaver),
+  ]
+
+  with_server(() => compare_with_model(priorities + gathering + erasure + actions))
 }
 
 // The first household ends up resting, with a newcomer who carries no refusal. The second and the

@@ -198,7 +198,8 @@ pub data Space is Json { id: Int, kind: Kind, held_by: Int? }
 pub data Vacancy { space_id: Int, declined_by: List<Int> = [], offer_id: Int? = none }
 
 // `arrivals` has each person's first household, and the day that they joined it. `founders` has the
-// first resident of each household that was formed by a separation, and the day of that.
+// first resident of each household that was formed by a separation, and the day of that. The facts
+// of those who are `erased` still count, but nobody can see or change them.
 pub data Model {
   tower: Tower = Tower {},
   households: List<Int> = [],
@@ -207,6 +208,7 @@ pub data Model {
   spaces: List<Space> = [],
   vacancies: List<Vacancy> = [],
   offers: List<Offer> = [],
+  erased: Set<Person> = Set(),
 }
 
 // The household that this one was, or was part of, on that day.
