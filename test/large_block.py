@@ -161,6 +161,17 @@ def run():
             post(f"/residents/{leaver}/leave")
     assert positions() == before
 
+    # Erasing them all at once takes their details and nobody else's, and costs no points.
+    leavers = {household[who] for household in households[::5] for who in ("tenant", "partner")}
+    others = [record for record in all_pages("/circumstances") if record["resident_id"] not in leavers]
+    with ThreadPoolExecutor(8) as pool:
+        list(pool.map(lambda leaver: post(f"/residents/{leaver}/erase"), leavers))
+    assert all_pages("/circumstances") == others
+    for household in households[::5]:
+        names = [stay["name"] for stay in all_pages(f"/households/{household['id']}/stays")]
+        assert names == ["(erased)", "(erased)", "heir"]
+    assert positions() == before
+
 
 with open("server.log", "w") as log:
     server = subprocess.Popen([os.environ["PROGRAM"]], env={**os.environ, "SECRETARY_TOKEN": SECRETARY}, stderr=log)
