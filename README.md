@@ -30,7 +30,15 @@ A paper application can also undo a mistaken withdrawal. It brings back the hous
 
 When a resident leaves the block, their household keeps its wait, but their tenancy stops counting that day. So **record a survivor's tenancy before you record the departure.** The household's open offers are decided again at once, and without a tenancy it loses them to the next in line.
 
-When you upgrade from a build without deadlines, each open offer has until 14 days after that day. Stop the older copies first, since they can't close an offer that has a deadline, and won't start again.
+When you upgrade from a build without deadlines, each open offer has until 14 days after that day. Stop the older copies first, since they can't close an offer that has a deadline, and won't start again. Stop any copy of a build without erasure too, since it would count points without an erased resident's days.
+
+## Erasing someone who has left
+
+When the council is asked to, the secretary can erase a resident who has left the block. Their stays then have the name `(erased)`, and their tenancies, priorities and suspensions are deleted, with every flat, evidence and reason. **It can't be undone,** so make any correction to their circumstances first.
+
+- **A household's name isn't theirs, and stays,** even if it's their surname. So does anything that was recorded for someone else, such as a housemate's tenancy of the same flat.
+- **No household loses a point or its place.** The dates on which their circumstances counted for a household, and a priority's level, stay in the database as that household's. They have no text and no resident's number, though the dates of the stays may show whose they were. Statements still show those days' rates.
+- **Backups aren't touched.** If you restore one, erase again anyone who has been erased since it was taken. Postgres also keeps deleted text in its own files and statistics until it overwrites them. A request that had an `Idempotency-Key` leaves a hash, which expires after a day.
 
 ## Routes
 
@@ -44,6 +52,7 @@ Bodies are JSON, and `?` marks an optional field. A `kind` is `garage` or `stora
 | `POST /households/:id/separate` | `name`, `resident_ids`, `space_ids?` | Makes those residents a new household |
 | `POST /residents/:id/token` | | Replaces their token |
 | `POST /residents/:id/leave` | | Records that they've left the block, and passes their wait to someone who stays |
+| `POST /residents/:id/erase` | | Erases a leaver's name and circumstances. Anyone else gives 409 `still_resident`. A new circumstance or token for them then gives 409 `erased` |
 | `POST /residents/:id/tenancies` | `flat`, dates | Records a circumstance, as the next two do |
 | `POST /residents/:id/priorities` | `level`, `evidence`, dates | |
 | `POST /residents/:id/suspensions` | `reason`, dates | |
@@ -100,11 +109,14 @@ The numbers are those of the rules in NOTES.md.
 - Only a wait that was closed by a departure can pass to someone else.
 - (10) An offer that has a deadline is only accepted, declined or revoked under a date up to its `answer_by`, and only lapses under the day after. The server supplies those dates. A deadline never moves earlier.
 - The only change to a closed offer is to excuse it, and only if it was declined or lapsed.
+- (13) An erased resident has the name `(erased)`, no token and no circumstances, and stays erased.
+- (14) An erased resident is in no household, and only an erased resident's circumstances can be deleted.
 
 **Only tested:**
-- (1 to 5) Reading histories and today's priorities from the database, saving and showing offers, saving applications, moves and changes of household, and finding which offers to review. src/main.tests compares the whole server with a day-by-day model, on generated runs of up to 30 actions and eight residents. Those draw every kind of change to circumstances, applications, residents, spaces and offers, on both lists. It compares the lists, the offers and their saved rankings, who holds each space, who was passed over, and what each resident is shown. Shorter runs draw only changes of household, among applications that tie, before paper ones are entered, or after a departure. Others draw refusals, lapses and excuses among households that are resting or close to it. src/regrouping.tests checks that an application earns the same whether it's entered on the day or later, as guests move in and out.
+- (1 to 5) Reading histories and today's priorities from the database, saving and showing offers, saving applications, moves and changes of household, and finding which offers to review. src/main.tests compares the whole server with a day-by-day model, on generated runs of up to 30 actions and eight residents. Those draw every kind of change to circumstances, applications, residents, spaces and offers, on both lists. It compares the lists, the offers and their saved rankings, who holds each space, who was passed over, and what each resident is shown. Shorter runs draw only changes of household, among applications that tie, before paper ones are entered, or after a departure. Others draw refusals, lapses and excuses among households that are resting or close to it, or any action after an erasure. src/regrouping.tests checks that an application earns the same whether it's entered on the day or later, as guests move in and out.
 - (8, 9) That a household keeps its wait when a resident leaves. After each generated departure where someone stays, src/main.tests expects the same order, points and applications on both lists, and the same lines in that household's statements. src/departures.tests has the council's cases, ties, and a departure that an earlier build recorded.
 - (10) That an offer lapses at the block's midnight, even while the service is stopped, and is passed on with no request. src/deadlines.tests also has extensions, and offers that an earlier build made.
 - (11, 12) That refusals are saved, go with waiting days, and cost no points. src/refusals.tests has the council's cases, excuses, and changes of household just after a lapse. The model's runs compare each household's refusals and rest, but are too short for a refusal to stop counting.
+- (13, 14) That an erasure leaves no name, flat, evidence or reason in any table, takes nobody else's, and changes no points, offers or findings. src/erasure.tests has the council's cases, requests that race with an erasure, and someone who left under an earlier build. The model's runs compare everyone's name and which of their circumstances are listed.
 - (7) Who may see and do what. src/access.tests tries routes as another household, and before and after a change of household. It also plays one scene with two different suspensions, and no reply to a neighbor or a former housemate may differ.
-- Callers who act at the same time, and the built program with 300 households, 120 departures, five rests, and 90 spaces that nobody is eligible for (test/large_block.py). slow/largest_block.sh, which the gate leaves out, does the same with 500 households.
+- Callers who act at the same time, and the built program with 300 households, 120 departures and erasures, five rests, and 90 spaces that nobody is eligible for (test/large_block.py). slow/largest_block.sh, which the gate leaves out, does the same with 500 households.
