@@ -85,22 +85,22 @@ Bodies are JSON, and `?` marks an optional field. A `kind` is `garage` or `stora
 
 ## How sure it is
 
-The numbers are those of the rules in NOTES.md.
+A number says which rule in NOTES.md a line supports. A rule may be partly proved and partly tested.
 
-**Proved,** for any history that the rules are given. No proof sees into SQL, so each stops where rows are read or saved.
-- A household's points are the sum of its past days' rates. A day earns only with a tenancy and no suspension: 1 point, or the best priority's 2, 3 or 5. A period includes its first day, and not the one that it ends before (src/points.stet).
+**Proved.** The proofs cover what's worked out from a household's facts. Gathering those facts and saving the answers aren't proved. So it's only tested that a household gets the right waiting days, circumstances, application date and refusals, and that its open and declined offers are noticed.
+- A household's points are the sum of what its past waiting days earned. A day earns only with a tenancy and no suspension: 1 point, or the best priority's 2, 3 or 5. A period includes its first day, and not the one that it ends before (src/points.stet).
 - A statement's lines show each past day that earned something, once, in order and at its own rate, and add up to those points. A line starts and ends only where the rate changes, or ends on the statement's day (src/points.stet, src/lists.stet).
-- (1) The household that's chosen is eligible, and no eligible one has more points, or as many and an earlier application. One is chosen whenever any is eligible (src/ranking.stet).
-- (1, 4, 5) A ranking has each household that it was given once, in order, with its own points, application and history. It has a bar just if the household isn't eligible, and the bar's reason is true. The rows that are made for an offer's record, and the places in today's list, are copied from it unchanged (src/ranking.stet, src/allocation.stet, src/lists.stet).
-- When vacancies are offered, the list is only ranked if someone is eligible (src/allocation.stet).
-- (2) The two tenancies that a move makes are the same resident's, and have exactly the old one's days between them. Such a split changes no day's circumstances, and the same circumstances give the same points (src/circumstances.stet, src/points.stet).
-- (3, 9) When two histories are combined, each past day earns the better of its two rates, and never both, whoever waited it (src/points.stet).
-- (8) Given the residents who stay and the day that each one's wait began, the one who's chosen to have a leaver's days began earliest, and among equals has the lowest number. One is chosen whenever any is given (src/applications.stet). Finding those residents and days, and passing the wait on, are only tested.
-- (4) In a review of an old offer, a household is named exactly if it was eligible then, and comes before the winner once the priorities are brought up to date. One that lost fairly isn't named if neither its priorities nor the winner's have changed for the days before the offer (src/hindsight.stet).
-- The deadline that's worked out for an offer is 14 days on, and the test for an extension passes exactly the later days that are at most 60 from today (src/deadlines.stet). Saving those dates, and finding which offers have lapsed, are only tested.
-- (12) Given a household's refusals, it rests exactly when they include three different spaces on that day or the 364 before it. It's then never chosen, and its bar is `resting` only if no other applies. The day that's worked out for the end of a rest is the first on which it doesn't rest (src/refusals.stet, src/ranking.stet). Finding the refusals that it carries is only tested.
-- (11) A household's points and its place in a tie are worked out the same, whatever refusals it's given (src/ranking.stet).
-- A request only moves a resident, adds one to a wait, or ends or passes on a wait, after the call that saves overdue offers as lapsed, in the same transaction (src/main.stet).
+- (1) The household that's chosen is eligible, and no eligible one has more points, or as many and an earlier application. One is chosen whenever any is eligible (src/ranking.stet). After a separation, the application date that it goes by can be wrong (REVIEWS.md).
+- (1, 4, 5) A ranking lists each household once, in order, with its own points, application and history. It gives a true reason, or `bar`, for each one that isn't eligible, and none for the others. An offer's record and today's list are copied from it unchanged (src/ranking.stet, src/allocation.stet, src/lists.stet).
+- No time is spent counting points for a vacancy that nobody is eligible for (src/allocation.stet).
+- (2) A move splits a tenancy into two for the same resident, which together have exactly its days. Splitting a tenancy changes no points (src/circumstances.stet, src/points.stet).
+- (3, 9) When two households' waiting days are put together, each past day earns the better of its two rates, and never both (src/points.stet). That a combination or a departure brings along all of those days is only tested.
+- (8) Of the residents who stay, the one who's chosen to have a leaver's days began waiting earliest, and among equals has the lowest number. One is always chosen, if there are any (src/applications.stet). Finding those residents and when each began, and passing the wait on, are only tested.
+- (4) When a household is reviewed for an old offer, it's named as passed over exactly if it was eligible then, and is ahead of the winner by today's record of priorities. One that lost fairly isn't named unless its priorities or the winner's have changed for days before the offer (src/hindsight.stet). Looking up those priorities, and choosing which offers and households to review, are only tested.
+- An offer's deadline is 14 days after it's made. It may be extended to any later day that's at most 60 from today, and to no other (src/deadlines.stet). Finding which offers have lapsed is only tested.
+- (12) A household rests exactly when it carries refusals of three or more different spaces, from that day or the 364 before it. It's then never chosen, and its bar is `resting` only if no other applies. The day that's given for the end of a rest is the first on which it doesn't rest (src/refusals.stet, src/ranking.stet). That refusals follow their residents is only tested.
+- (11) Refusals play no part in working out a household's points, or its place in a tie (src/ranking.stet).
+- A request runs the step that saves overdue offers as lapsed before it takes a resident out of a household, adds a newcomer to a wait, or ends or passes on a wait. Both are in one transaction (src/main.stet).
 
 **Checked by the database** at each commit, and not proved (src/database.stet):
 - (1, 5) An offer goes to the best eligible household in its saved ranking, and that ranking never changes.
