@@ -46,3 +46,62 @@ Each was seen, and none breaks a written rule, but each could hurt someone.
 - **Erasure:** the list was unchanged, and a `pg_dump` had no name, evidence or reason of theirs.
 - **On a simulated clock:** a lapse while the service was stopped, a rest that passed to a survivor and ended on day 365, and the expiry of a request's hash.
 - **Size,** with 500 households: with 30 tenancies and eight residents each, the list took 0.1 s and a vacancy 0.6 s. With 30 tenancies and two residents each, 200 vacancies that could all be offered at once took 40 s. Correcting a late priority after 1,000 offers took 2.4 s.
+
+## 2027-01-08, of 1ba7366
+
+A second review of the same code, which looked where the first didn't. It found two more bugs, and the one above is still open. Days were made to pass by moving every date in the database back.
+
+### Bug: many lapsed offers aren't passed on for as long as the secretary keeps working
+
+**Input,** on an empty database:
+1. 500 households wait for a garage. Each has two residents, and either one tenancy or 30 yearly ones.
+2. Some garages come free on one day, and each is offered at once. Nobody answers, so those offers all lapse 15 days later.
+3. From just after the lapse, the secretary records residents at a steady pace, with `POST /households/:id/residents`.
+
+**Right answer:** each vacancy "is offered afresh within about a minute" (NOTES.md), since hundreds of households are eligible.
+
+**What it did:**
+
+| Tenancies each | Offers that lapsed | A resident is recorded | Offered afresh |
+|-|-|-|-|
+| 1 | 30 | every 2 s | all, after 14 s |
+| 1 | 100 | every 2 s | **none in 250 s** |
+| 30 | 30 | every 10 s | all, after 55 s |
+| 30 | 30 | every 2 s | **none in 250 s** |
+| 30 | 100 | never | all, after 39 s |
+| 30 | 100 | every 10 s | **none in 250 s** |
+
+Each of the secretary's requests succeeded, and the only warning was in the log: `"offer vacancies" is stuck`. All were offered within 7 s once the requests stopped, so nothing was lost. It takes a large block, and a lapse that isn't passed on before the secretary starts, as after the service has been stopped overnight.
+
+### Bug: today's list calls a household eligible while it has an open offer
+
+**Input,** on an empty database:
+1. Households 1 and 2 have tenancies, and applied for a garage on days -1,000 and -500.
+2. G1 comes free, and is offered to household 1.
+3. Read `GET /lists/garage` and `GET /households/1/applications/garage`.
+4. G2 comes free.
+
+**Right answer:** in step 3, household 1 has `is_eligible` false, and the `bar` `has_offer`. A household is eligible only if it "has no open offer of that kind" (NOTES.md), and README.md says that today's list is copied from a ranking with a bar for each one that isn't.
+
+**What it did:** the list had household 1 first with `is_eligible` true, and its statement had no `bar`. G2 then went, rightly, to household 2, and that offer's record has household 1 as not eligible, with `has_offer`. So to anyone who read the list, the first eligible household seems to have been skipped. The model in src/model.tests expects the same list. If the owner wants that, NOTES.md should say that today's list leaves offers out.
+
+### More gaps for the owner to decide
+
+Each was seen. They're numbered on from the first review's.
+
+10. **A vacancy that's recorded by mistake takes the holder's space, and can't be undone.** Revoking the offer only made it again, to the same neighbor. No route cancels a vacancy, or gives the space back.
+11. **A suspended household can get a garage.** Its tenant was suspended, and a housemate with a tenancy of their own separated, accepted a garage, and combined again, all on one day.
+12. **After a combination, a resident who is recorded late may bring none of their priority.** Household 1 had waited 1,000 days, and joined household 2. Someone with an urgent priority for all of those days left it at 1,000 points when recorded in household 2, where they'd now live. Recorded in the empty household 1, they gave it 5,000. README.md doesn't say to do that.
+13. **Any resident can end the whole household's wait.** Someone who had joined that day, with no tenancy, withdrew 1,000 points. A paper application can bring them back, but by NOTES.md not those that passed from a leaver.
+14. **Combining with a household that holds a garage ends the wait with no warning.** The answer was 204, and separating again that day didn't bring back the 1,000 points. A paper application did.
+15. **A neighbor can learn that the winner's priority was taken away.** `GET /passed-over` showed them `winners_priority_corrected`, with the winner's number and corrected points. NOTES.md doesn't list that among what neighbors see.
+16. **A new tenant who is put in an emptied household takes over its past.** They held its garage without waiting, and could read the name and dates of the stranger who had left.
+
+### Tried, with nothing wrong
+
+- **Years at a time:** 32 random runs of 150 actions, over about eight years each, matched a separate model that was written from NOTES.md. It compared points, refusals, rests and their ends, and each offer's ranking, through 600 offers, 212 lapses, 123 departures and 45 erasures. It left out paper applications and the dates that settle ties.
+- **A real midnight:** 16 answers raced their deadline. Each was either saved under the last day, or refused and lapsed, with one refusal for each decline or lapse.
+- **Eight changes at once,** 25 times: opposite combinations, two departures, an erasure, a newcomer, a priority and a vacancy. No points were lost or doubled.
+- **The database:** an upgrade from the real build of 600eb66 with an offer open, a dump and restore after an erasure, and all connections cut just before a lapse.
+- **Pages and retries:** 120 findings for one offer, seven to a page, and a combination and a separation that moved a space, each repeated with its `Idempotency-Key`.
+- **Size,** with 500 households of 30 tenancies: correcting the priority of one that had won 60 offers took 4 s. An application that came just after 100 lapses took 13 s.
