@@ -330,11 +330,16 @@ fn act(edit world: Model, action: Action) {
 
 // ## What the server has to show
 
-data Place is Json { household_id: Int, points: Int, is_eligible: Bool }
+data Place is Json { household_id: Int, points: Int, applied_on: Text, is_eligible: Bool }
 
 fn expect_ranking(path: Str, tower: Tower, kind: Kind, is_eligible: fn(Int) -> Bool) {
   expected = tower.queue(kind).map(id => {
-    Place { household_id: id, points: tower.points(kind, id), is_eligible: is_eligible(id) }
+    Place {
+      household_id: id,
+      points: tower.points(kind, id),
+      applied_on: date_of(tower.applied_on(kind, id)),
+      is_eligible: is_eligible(id),
+    }
   })
 
   expect json.decode<List<Place>>(secretary().get(path).json_at("ranking")) == expected

@@ -16,22 +16,23 @@ pub data Fact { id: Int, person: Person, what: What, first: Int, last: Int? }
 pub fn Fact.covers(self, day: Int) -> Bool { @first <= day <= (@last else day) }
 pub fn Fact.is_priority(self) -> Bool { @what is :raised | :high | :urgent }
 
-// The day that someone was put on an application, its number, and their turn among all who have
+// The day that someone's wait began, their application's number, and their turn among all who have
 // been put on one.
 pub type Applied = (Int, Int, Int)
 
 pub data Refused { offer_id: Int, space_id: Int, day: Int }
 
-// Each list has an item for each person, but `diary` has everyone's household for each day so far.
-// `moved_in` is the day that they came to their present one. `inherited` has the leavers whose
-// waits have passed to someone.
+// `diary` has everyone's household for each day so far, and `moved_in` the day that each came to
+// their present one. `register` has the order in which they were recorded there. `inherited` has
+// the leavers whose waits have passed to someone.
 pub data Tower {
   diary: List<List<Int>> = [everyone.map(_ => nowhere)],
   moved_in: List<Int?> = everyone.map(_ => none),
+  register: List<Person> = [],
   applied: Map<(Kind, Person), Applied> = Map(),
   inherited: Map<(Kind, Person), List<(Person, Applied)>> = Map(),
   refused: Map<(Kind, Person), List<Refused>> = Map(),
-  applications_made: Int = 0,
+  application_dates: List<Int> = [],
   turns: Int = 0,
   facts: List<Fact> = [],
 }
@@ -59,8 +60,15 @@ fn Tower.waits(self, kind: Kind, person: Person) -> List<(Person, Applied)> {
   [(person, own)] + (@inherited.get((kind, person)) else [])
 }
 
-fn Tower.earliest(self, kind: Kind, person: Person) -> Applied? {
-  @waits(kind, person).map(((_, applied)) => applied).min()
+// The date and number of the earliest application that this person carries, and their turn on it.
+fn Tower.earliest(self, kind: Kind, person: Person) -> (Int, Int, Int)? {
+  @waits(kind, person).map(((_, (_, number, turn))) => (@application_dates[number], number, turn)).min()
+}
+
+pub fn Tower.applied_on(self, kind: Kind, household: Int) -> Int {
+  (day, _, _) = @members(household).filter_map(person => @earliest(kind, person)).min()
+    else panic("the household is waiting")
+  day
 }
 
 fn Tower.earned(self, wait: (Person, Applied), day: Int) -> Int {
@@ -134,12 +142,16 @@ pub fn Tower.rehouse(edit self, people: [Person], household: Int) {
     @diary[today][person] = household
     @moved_in[person] = today
   }
+
+  @register.retain(person => not people.has(person))
+  @register.extend(people)
 }
 
 // A newcomer waits from their first day beside someone who has been waiting there ever since.
 pub fn Tower.admit(edit self, newcomer: Person, household: Int, joined_on: Int) {
   others = @members(household)
   @moved_in[newcomer] = joined_on
+  @register.push(newcomer)
   for day in joined_on..=@today() { @diary[day][newcomer] = household }
   for kind in Kind.all {
     for day in joined_on..=@today() {
@@ -221,13 +233,14 @@ fn Model.forerunner(self, household: Int, day: Int) -> Int {
 
 // Someone who has come from another household since `applied_on` waits from the day that they came.
 pub fn Model.enroll(edit self, kind: Kind, household: Int, applied_on: Int) {
-  @tower.applications_made += 1
-  for person in @tower.members(household) {
+  number = @tower.application_dates.size
+  @tower.application_dates.push(applied_on)
+  for person in @tower.register.filter(each => @tower.home(each) == household) {
     var came = applied_on
     while @tower.diary[came][person] != @forerunner(household, came) { came += 1 }
     (_, joined_on) = @arrivals[person]
     since = if came > joined_on { came } else { applied_on }
-    @tower.put_on(kind, person, since, @tower.applications_made)
+    @tower.put_on(kind, person, since, number)
   }
 }
 

@@ -70,6 +70,56 @@ test "a paper application has its own date, even if everyone on it came later" {
   })
 }
 
+// ## Any order of entry
+
+type DaysAgo = Int where 0 <= it <= 20
+type Arrival = recorded(DaysAgo) | from_next_door
+type Arrivals = List<Arrival> where 1 <= it.size <= 3
+
+fn enter_paper(household_id: Int, kind: Str, days_ago: Int) {
+  body = json.object().put("kind", kind).put("applied_on", date_of(-days_ago)).finish()
+  expect secretary().post("/households/{household_id}/applications", body).status() == 204
+}
+
+// The household applied for both kinds on one day, but its papers are entered at different times.
+// Nobody has a tenancy, so everyone ties.
+test "a tie is settled alike whoever is recorded before the application is entered" (
+  applied: DaysAgo,
+  rival_applied: DaysAgo,
+  before: Arrivals,
+  after: Arrivals,
+) {
+  set_time_limit(2m)
+  with_server(() => {
+    var neighbors = List.filled_by(6, i => scenes.new_household("neighbor {i}"))
+    (rival, ann) = (scenes.new_household("rival"), scenes.new_household("ann"))
+    var arrived = List<Int>()
+    for (kind, arrivals) in [("storage", before), ("garage", after)] {
+      enter_paper(rival.household_id, kind, rival_applied)
+      enter_paper(ann.household_id, kind, applied)
+      for arrival in arrivals {
+        match arrival {
+          :recorded(ago) => arrived.push(new_resident(ann.household_id, "bea", date_of(-ago)).id)
+          :from_next_door => {
+            neighbor = neighbors.pop() else panic("there's one for each arrival")
+            expect move_in(neighbor, ann).status() == 204
+            arrived.push(neighbor.id)
+          }
+        }
+      }
+    }
+
+    // They part, and rank in the order that they were recorded in the household.
+    parts: List<Int> =
+      [ann.household_id] + arrived.map(id => move_out(ann.household_id, [id]).int_at("id"))
+    var expected = parts.map(id => place(id, 0, -applied))
+    rivals_place = if rival_applied >= applied { 0 } else { parts.size }
+    expected.insert(rivals_place, place(rival.household_id, 0, -rival_applied))
+    expect ranking("/lists/storage") == expected
+    expect ranking("/lists/garage") == expected
+  })
+}
+
 // ## Saved data
 
 // The first test's households, as a build that gave each resident a date of their own saved them.
