@@ -18,6 +18,7 @@
 12. A resting household gets no offer from that list, and no separation, combination or departure parts a resident's waiting days from their refusals.
 13. Once someone is erased, no reply shows their name, or any flat, evidence or reason that was recorded for them.
 14. Nobody who still lives in the block can be erased, and erasing one person erases nobody else's details.
+15. A household's place in a tie is the same whether a resident was recorded before its application was entered, or after.
 
 ## An offer's deadline
 - `answer_by` is the last day on which an offer can be answered. It starts as 14 days after `made_on`, also for an offer that replaces a revoked one.
@@ -56,8 +57,9 @@
 - A statement has one line for each run of days at the same rate, and none for days that earned nothing.
 - Garages and storage rooms have separate lists and separate points.
 - Applications that were made on the same day rank in the order that they were entered. A combined household has its earliest one, and a resident who joins later goes on the one that was already made.
+- Everyone who goes on an application has its date and number, however and whenever they joined, and keeps them through a separation. That date is shown as `applied_on`, and settles ties. An application that was saved before the service had this rule has the earliest date that was recorded for anyone on it, and past offers' records keep the dates that they had.
 - When a household separates, both parts keep points. Each resident takes just their own days, so joining a household and moving out again copies none of its earlier points.
-- If the parts of a separated household tie, the one with the resident who was put on the application first wins. A leaver's turn in that passes on with their days.
+- If the parts of a separated household tie, the one with the resident who was put on the application first wins. Residents go on it in the order that they were recorded in the household, so those who came by a combination follow their hosts. A leaver's turn in that passes on with their days.
 - A household can't wait for a second garage, or a second storage room. So combining with a household that holds one ends the wait, and its points. Two that each hold one keep both.
 - A household is eligible if it has a tenancy that day, isn't suspended, isn't resting, has no open offer of that kind, and hasn't declined that vacancy or let its offer lapse. So while it considers one garage, another goes to the next household.
 - A household can't accept while it's suspended or has no tenancy. Its offer stays open until its deadline.

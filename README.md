@@ -30,7 +30,7 @@ A paper application can also undo a mistaken withdrawal. It brings back the hous
 
 When a resident leaves the block, their household keeps its wait, but their tenancy stops counting that day. So **record a survivor's tenancy before you record the departure.** The household's open offers are decided again at once, and without a tenancy it loses them to the next in line.
 
-When you upgrade from a build without deadlines, each open offer has until 14 days after that day. Stop the older copies first, since they can't close an offer that has a deadline, and won't start again. Stop any copy of a build without erasure too, since it would count points without an erased resident's days.
+When you upgrade from a build without deadlines, each open offer has until 14 days after that day. Stop the older copies first, since they can't close an offer that has a deadline, and won't start again. Stop any copy of a build without erasure too, since it would count points without an erased resident's days. The same goes for a build that gave each resident their own application date, since it can't save an application any more.
 
 ## Erasing someone who has left
 
@@ -90,7 +90,7 @@ A number says which rule in NOTES.md a line supports. A rule may be partly prove
 **Proved.** The proofs cover what's worked out from a household's facts. Gathering those facts and saving the answers aren't proved. So it's only tested that a household gets the right waiting days, circumstances, application date and refusals, and that its open and declined offers are noticed.
 - A household's points are the sum of what its past waiting days earned. A day earns only with a tenancy and no suspension: 1 point, or the best priority's 2, 3 or 5. A period includes its first day, and not the one that it ends before (src/points.stet).
 - A statement's lines show each past day that earned something, once, in order and at its own rate, and add up to those points. A line starts and ends only where the rate changes, or ends on the statement's day (src/points.stet, src/lists.stet).
-- (1) The household that's chosen is eligible, and no eligible one has more points, or as many and an earlier application. One is chosen whenever any is eligible (src/ranking.stet). After a separation, the application date that it goes by can be wrong (REVIEWS.md).
+- (1) The household that's chosen is eligible, and no eligible one has more points, or as many and an earlier application. One is chosen whenever any is eligible (src/ranking.stet).
 - (1, 4, 5) A ranking lists each household once, in order, with its own points, application and history. It gives a true reason, or `bar`, for each one that isn't eligible, and none for the others. An offer's record and today's list are copied from it unchanged (src/ranking.stet, src/allocation.stet, src/lists.stet).
 - No time is spent counting points for a vacancy that nobody is eligible for (src/allocation.stet).
 - (2) A move splits a tenancy into two for the same resident, which together have exactly its days. Splitting a tenancy changes no points (src/circumstances.stet, src/points.stet).
@@ -106,6 +106,7 @@ A number says which rule in NOTES.md a line supports. A rule may be partly prove
 - (1, 5) An offer goes to the best eligible household in its saved ranking, and that ranking never changes.
 - (6) A space has at most one open vacancy, and a vacancy at most one open or accepted offer. An open offer's vacancy is open, and an accepted one's is closed. A space that has ever come free has either a holder or an open vacancy, and never both.
 - (6) Accepting an offer makes that household the holder. Once a space has been added, its holder changes only in that way, by a vacancy that names them, or to the household that one of their residents goes to in the same transaction.
+- (15) Everyone on an application has the same date for it.
 - Only a wait that was closed by a departure can pass to someone else.
 - (10) An offer that has a deadline is only accepted, declined or revoked under a date up to its `answer_by`, and only lapses under the day after. The server supplies those dates. A deadline never moves earlier.
 - The only change to a closed offer is to excuse it, and only if it was declined or lapsed.
@@ -114,6 +115,7 @@ A number says which rule in NOTES.md a line supports. A rule may be partly prove
 
 **Only tested:**
 - (1 to 5) Reading histories and today's priorities from the database, saving and showing offers, saving applications, moves and changes of household, and finding which offers to review. src/main.tests compares the whole server with a day-by-day model, on generated runs of up to 30 actions and eight residents. Those draw every kind of change to circumstances, applications, residents, spaces and offers, on both lists. It compares the lists, the offers and their saved rankings, who holds each space, who was passed over, and what each resident is shown. Shorter runs draw only changes of household, among applications that tie, before paper ones are entered, or after a departure. Others draw refusals, lapses and excuses among households that are resting or close to it, or any action after an erasure. src/regrouping.tests checks that an application earns the same whether it's entered on the day or later, as guests move in and out.
+- (15) That everyone on an application has its date, and that the order of entry settles no tie. src/ties.tests has the council's cases, drawn arrivals before and after a paper is entered, and applications that an earlier build saved. The model's runs compare each date that a ranking shows.
 - (8, 9) That a household keeps its wait when a resident leaves. After each generated departure where someone stays, src/main.tests expects the same order, points and applications on both lists, and the same lines in that household's statements. src/departures.tests has the council's cases, ties, and a departure that an earlier build recorded.
 - (10) That an offer lapses at the block's midnight, even while the service is stopped, and is passed on with no request. src/deadlines.tests also has extensions, and offers that an earlier build made.
 - (11, 12) That refusals are saved, go with waiting days, and cost no points. src/refusals.tests has the council's cases, excuses, and changes of household just after a lapse. The model's runs compare each household's refusals and rest, but are too short for a refusal to stop counting.

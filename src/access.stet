@@ -87,7 +87,7 @@ pub type Applications {}
 
 Applications is tables.Shared {
   name = "application"
-  fixed = ["resident_id", "kind", "applied_on", "shares_id", "recorded_at"]
+  fixed = ["resident_id", "kind", "made_on", "applied_on", "shares_id", "recorded_at"]
 }
 
 pub type Spaces {}

@@ -1,5 +1,6 @@
 // Households apply for a kind of space. An application has a row for each resident, so that each
-// takes their own waiting days with them if the household changes.
+// takes their own waiting days with them if the household changes. Those days start on the row's
+// `applied_on`. The date that's shown, and that settles ties, is its `made_on`.
 import error
 import json { Json }
 import sql { Row }
@@ -65,8 +66,8 @@ fn apply(caller: Caller, edit tx: Tx, id: Int, new: NewApplication) {
   var shares_id: Int? = none
   for start in wait_starts(edit tx, caller, id, applied_on) {
     row_id = row.required(tx.execute_one<Int>("""
-      insert into {applications} (resident_id, kind, applied_on, shares_id)
-      values ({start.resident_id}, {new.kind}, {start.day}, {shares_id}) returning id
+      insert into {applications} (resident_id, kind, made_on, applied_on, shares_id)
+      values ({start.resident_id}, {new.kind}, {applied_on}, {start.day}, {shares_id}) returning id
       """))
     shares_id = shares_id else row_id
   }
@@ -79,6 +80,9 @@ data WaitStart is Row { resident_id: Int, day: Date }
 // When each resident's wait begins, if the household applied on that day. Someone who has come from
 // another household since waits from the day that they came, or it would earn that one's points
 // too. Before a separation formed it, a household was whichever one its first resident was in.
+//
+// They're in the order that they were recorded in the household, so each has the turn that they'd
+// have had if the application had been entered first.
 fn wait_starts(
   edit tx: Tx,
   caller: Caller,
@@ -95,12 +99,12 @@ fn wait_starts(
         from {stays} join founding using (resident_id)
         where stay.id <= founding.id window past as (order by stay.id)),
       arrival as (
-        select resident_id, min(starts_on) as in_block,
+        select resident_id, min(starts_on) as in_block, max(stay.id) as present_stay_id,
           min(lower(daterange(starts_on, ends_before) * days * daterange({applied_on}, null))) as came
         from {stays} left join forerunner using (household_id)
         where resident_id = any({residents}) group by resident_id)
     select resident_id, case when came > in_block then came else {applied_on} end as day
-    from arrival order by resident_id
+    from arrival order by present_stay_id
     """)
 }
 
@@ -137,7 +141,13 @@ pub fn close(
   closed > 0
 }
 
-data Wait is Row { resident_id: Int, kind: SpaceKind, applied_on: Date, shares_id: Int }
+data Wait is Row {
+  resident_id: Int,
+  kind: SpaceKind,
+  made_on: Date,
+  applied_on: Date,
+  shares_id: Int,
+}
 
 // Has everyone in a household wait for whatever any of them does. A newcomer's wait starts on the
 // first day that they and someone who was waiting were both in it, so it adds no points. They go on
@@ -148,14 +158,14 @@ pub fn share_within(edit tx: Tx, secretary: Secretary, household_id: Int) {
   missing = tx.all<Wait>("""
     select distinct on (newcomer.resident_id, kind) newcomer.resident_id, application.kind,
       greatest(newcomer.starts_on, stay.starts_on, application.applied_on) as applied_on,
-      coalesce(carried.shares_id, carried.id) as shares_id
+      carried.made_on, coalesce(carried.shares_id, carried.id) as shares_id
     from {applications} join {stays} using (resident_id) join {stays} newcomer using (household_id)
       join {applications} carried on coalesce(carried.passed_to_id, carried.id) = application.id
     where household_id = {household_id} and application.outcome is null
       and stay.ends_before is null and newcomer.ends_before is null
       and (newcomer.resident_id, application.kind) not in (
         select own.resident_id, own.kind from {applications} own where own.outcome is null)
-    order by newcomer.resident_id, kind, applied_on, carried.applied_on, shares_id
+    order by newcomer.resident_id, kind, applied_on, made_on, shares_id
     """)
   for wait in missing { tx.insert(applications, wait) }
 }

@@ -385,5 +385,23 @@ pub Migrations is db.Schema {
       "circumstance",
       "exists (select 1 from resident where id = old.resident_id and is_erased)",
     ),
+
+    // `made_on` is the application's date, which all of its rows share. A row's `applied_on` is
+    // only when that resident's wait began. An older build would settle ties by that, so it mustn't
+    // start.
+    db.step(
+      "add_application_dates",
+      """
+        alter table application add made_on date;
+        update application set made_on = dated.made_on
+        from (
+          select id, min(applied_on) over (partition by coalesce(shares_id, id)) as made_on
+          from application) dated
+        where dated.id = application.id;
+        alter table application alter made_on set not null, add unique (id, made_on);
+        alter table application add constraint application_has_one_date
+          foreign key (shares_id, made_on) references application (id, made_on)
+        """,
+    ).block_rollback(),
   ]
 }

@@ -62,7 +62,9 @@ fn Tower.waits(self, kind: Kind, person: Person) -> List<(Person, Applied)> {
 
 // The date and number of the earliest application that this person carries, and their turn on it.
 fn Tower.earliest(self, kind: Kind, person: Person) -> (Int, Int, Int)? {
-  @waits(kind, person).map(((_, (_, number, turn))) => (@application_dates[number], number, turn)).min()
+  @waits(kind, person)
+    .map(((_, (_, number, turn))) => (@application_dates[number], number, turn))
+    .min()
 }
 
 pub fn Tower.applied_on(self, kind: Kind, household: Int) -> Int {

@@ -114,7 +114,7 @@ data WaitRow is Row {
   household_id: Int,
   application_id: Int,
   turn: Int,
-  applied_on: Date,
+  made_on: Date,
   waited_in: Int?,
   starts_on: Date,
   ends_before: Date?,
@@ -126,7 +126,7 @@ pub fn candidates(edit tx: Tx, kind: SpaceKind, today: Date) -> List<Candidate> 
   refused = refusals_by_household(edit tx, kind, today)
   rows = tx.all<WaitRow>("""
     select home.household_id, coalesce(carried.shares_id, carried.id) as application_id,
-      carried.id as turn, carried.applied_on, stay.household_id as waited_in,
+      carried.id as turn, carried.made_on, stay.household_id as waited_in,
       greatest(stay.starts_on, carried.applied_on) as starts_on, stay.ends_before
     from {block.applications()} own
       join {block.stays()} home using (resident_id)
@@ -134,7 +134,7 @@ pub fn candidates(edit tx: Tx, kind: SpaceKind, today: Date) -> List<Candidate> 
       left join {block.stays()} on stay.resident_id = carried.resident_id
         and daterange(stay.starts_on, stay.ends_before) && daterange(carried.applied_on, null)
     where own.kind = {kind} and own.outcome is null and home.ends_before is null
-    order by applied_on, application_id, turn, stay.id
+    order by made_on, application_id, turn, stay.id
     """)
 
   var waiting = Map<Int, Candidate>()
@@ -143,7 +143,7 @@ pub fn candidates(edit tx: Tx, kind: SpaceKind, today: Date) -> List<Candidate> 
     edit candidate = waiting.get_or_insert_by(found.household_id, () => Candidate {
       household_id: found.household_id,
       applied: Applied {
-        day: found.applied_on.day_number(),
+        day: found.made_on.day_number(),
         application_id: found.application_id,
         turn: found.turn,
       },

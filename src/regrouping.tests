@@ -72,7 +72,7 @@ test "several residents separate together, with their own days and circumstances
     expect everyone.map(resident => resident.client.get("/households").int_at("items.0.id"))
       == [1, 2, 2, 1]
     expect [0, 1, 2].map(i => al.client.get("/spaces").int_at("items.{i}.held_by")) == [2, 1, 2]
-    expect al.client.get("/households/2/applications/garage").text_at("applied_on") == "2027-02-11"
+    expect al.client.get("/households/2/applications/garage").text_at("applied_on") == "2027-02-01"
 
     // The eight days that Al and Gran both waited count once.
     expect (garage_points(ann), garage_points(al)) == (20 + 8 * 3, 10 + 8 * 3)

@@ -2,6 +2,7 @@
 import json { Json }
 import keys
 import sql
+import server/db
 import server/scenarios { day, move_clock }
 import server/test_db
 import ./database
@@ -181,5 +182,17 @@ test "a saved application has the earliest date of anyone on it, even one who no
   after_upgrade(change, () => {
     sharers = ranking().filter(listed => listed.household_id != 2)
     expect Set.of(sharers.map(listed => listed.applied_on)).keys() == [date_of(-1000)]
+  })
+}
+
+test "the database refuses two dates for one application" {
+  with_server(() => {
+    _ = (scenes.new_applicant("ann", date_of(-1000)), new_resident(1, "bea", date_of(-100)))
+    write: Sql = "update application set made_on = applied_on"
+    with db.Pool = db.new_pool(), db.Db = test_db.of_scene() {
+      var refusal = ""
+      db.transaction(tx => tx.execute(db.unchecked(write))) catch e { refusal = "{e.detail()}" }
+      expect refusal.contains("application_has_one_date")
+    }
   })
 }
