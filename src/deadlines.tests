@@ -183,6 +183,50 @@ test "of two extensions at once, the later day stands" {
   })
 }
 
+// ## When a resident leaves
+
+fn leave(resident: scenes.Resident) {
+  expect secretary().post("/residents/{resident.id}/leave", "").status() == 204
+}
+
+test "a lodger's departure leaves the later of the old deadline and 14 days" {
+  (extended_to, last_day): (Int?, Int) = each((60, 60), (20, 20), (18, 19), (none, 19))
+  with_server(() => {
+    (ann, lou) = (offer_to_ann(), scenes.new_resident(1, "lou"))
+    if extended_to is some(later) { expect extend_offer(1, later).status() == 200 }
+    move_clock(day * 5)
+    leave(lou)
+    expect offer_field(1, "status") == "revoked" and offered_to() == [1]
+    expect offer_field(2, "answer_by") == date_of(last_day)
+
+    move_clock(day * (last_day - 5))
+    expect ann.client.get("/households/1/applications/garage").int_at("refusals") == 0
+    expect ann.client.post("/offers/2/accept", "").status() == 200
+  })
+}
+
+test "an extension doesn't pass to another household, or outlast the secretary's revoking" {
+  does_ann_leave = each(true, false)
+  with_server(() => {
+    (ann, _) = (offer_to_ann(), scenes.new_resident(1, "lou"))
+    expect extend_offer(1, 60).status() == 200
+    move_clock(day * 5)
+    if does_ann_leave { leave(ann) } else { expect answer(1, "revoke").status() == 200 }
+    expect offered_to() == [if does_ann_leave { 2 } else { 1 }]
+    expect offer_field(2, "answer_by") == date_of(19)
+  })
+}
+
+test "a household that lost its offer by a departure has 14 days for a later one" {
+  with_server(() => {
+    (ann, lou) = (offer_to_ann(), scenes.new_resident(1, "lou"))
+    expect extend_offer(1, 60).status() == 200
+    leave(ann)
+    _ = (scenes.give_tenancy(lou, date_of(0)), free_garage("G2"))
+    expect offered_to() == [2, 1] and offer_field(3, "answer_by") == date_of(14)
+  })
+}
+
 // ## Saved data
 
 // Under a build without deadlines, Ann declined three garages, and has had an offer of a fourth
