@@ -162,22 +162,29 @@ fn waits_shown(household: Int) -> List<(Position, Text?)> {
   })
 }
 
+data OpenOffer is Json { id: Int, kind: Kind, household_id: Int, answer_by: Text }
+
+fn open_offers() -> List<OpenOffer> {
+  json.decode<List<OpenOffer>>(secretary().get("/offers?status=open").json_at("items"))
+}
+
 fn leave(edit world: Model, person: Person) {
   home = world.tower.home(person)
-  before = waits_shown(home)
+  (before, offers_before) = (waits_shown(home), open_offers())
   if not worked(secretary().post("/residents/{person + 1}/leave", ""), home != model.nowhere) {
     return
   }
 
   world.tower.see_off(person)
+  world.decide_again(home)
 
   // This doesn't ask the model what the household should have kept.
   if not world.tower.members(home).is_empty() { expect waits_shown(home) == before }
-
-  for i in 0..world.vacancies.size {
-    if world.vacancies[i].offer_id is some(id) and world.winner(id) == home {
-      world.vacancies[i].offer_id = none
-    }
+  for offer in open_offers() {
+    had = offers_before.first_where(
+      each => (each.kind, each.household_id) == (offer.kind, offer.household_id)
+    )
+    if had is some(earlier) { expect offer.answer_by >= earlier.answer_by }
   }
 }
 
@@ -379,6 +386,10 @@ fn findings_shown(client: TestClient) -> List<Finding> {
 fn expect_present(world: Model) {
   tower = world.tower
   expect becomes_true(2m, () => scenes.offered_to() == world.offered_to())
+  for offer in open_offers() {
+    expect offer.answer_by == date_of(world.offers[offer.id - 1].last_day)
+  }
+
   for kind in Kind.all {
     expect_ranking("/lists/{kind.name}", tower, kind, id => tower.is_eligible(kind, id))
   }
@@ -574,6 +585,48 @@ test "a leaver's days agree with the model, however the household changes afterw
   // In the end they part, which shows who has which days.
   partings = List.filled_by(6, i => Action.separate(i, 0, 0))
   with_server(() => compare_with_model(priorities + gathering + [:leave(leaver)] + days + partings))
+}
+
+// The first household has three lodgers, and an offer on each list. The second has one lodger, and
+// an offer of a garage. The third waits for a storage room.
+const lodging: List<Action> = [
+  :apply(:garage, 1, none),
+  :add_vacant(:garage),
+  :apply(:garage, 0, none),
+  :apply(:storage, 0, none),
+  :apply(:storage, 2, none),
+  :add_vacant(:garage),
+  :add_vacant(:storage),
+  :join(0, 1),
+  :join(0, 1),
+  :join(0, 1),
+  :join(1, 1),
+]
+
+type Upset = leave(Pick) | extend(Pick, DaysAhead) | revoke(Pick) | decline(Pick) | pass(Days)
+type Upsets = List<Upset> where 4 <= it.size <= 8
+
+fn Upset.action(self) -> Action {
+  match self {
+    :leave(pick) => :leave(pick)
+    :extend(pick, days) => :extend(pick, days)
+    :revoke(pick) => :revoke(pick)
+    :decline(pick) => :decline(pick)
+    :pass(days) => :pass(days)
+  }
+}
+
+type Extension = Int where 15 <= it <= 60
+
+test "a departure never shortens the time to answer, on either list" (
+  for_storage: Extension,
+  for_garage: Extension,
+  upsets: Upsets,
+) {
+  set_time_limit(2m)
+  extensions: List<Action> = [:extend(0, for_storage), :extend(1, for_garage)]
+  actions = lodging + extensions + upsets.map(upset => upset.action()) + [:leave(4), :leave(5)]
+  with_server(() => compare_with_model(actions))
 }
 
 type LaterActions = List<Action> where 6 <= it.size <= 12

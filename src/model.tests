@@ -303,6 +303,24 @@ pub fn Model.make_offers(edit self, kind: Kind) {
   }
 }
 
+// After a departure, the household's offers are revoked. A new one lasts at least as long.
+pub fn Model.decide_again(edit self, household: Int) {
+  var revoked = List<Offer>()
+  for at in 0..@vacancies.size {
+    if @vacancies[at].offer_id is some(id) and @winner(id) == household {
+      revoked.push(@offers[id - 1])
+      @vacancies[at].offer_id = none
+    }
+  }
+
+  first_new = @offers.size
+  for kind in Kind.all { @make_offers(kind) }
+  for edit offer in @offers[first_new..] {
+    earlier = revoked.first_where(each => each.kind == offer.kind) else continue
+    if offer.eligible[0] == household { offer.last_day = max(offer.last_day, earlier.last_day) }
+  }
+}
+
 // The household that someone was in when the offer was made, even if that wasn't yet recorded.
 pub fn Model.home_at(self, offer: Offer, person: Person) -> Int {
   if offer.then.moved_in[person] is not none { return offer.then.home(person) }
