@@ -19,9 +19,11 @@
 13. Once someone is erased, no reply shows their name, or any flat, evidence or reason that was recorded for them.
 14. Nobody who still lives in the block can be erased, and erasing one person erases nobody else's details.
 15. A household's place in a tie is the same whether a resident was recorded before its application was entered, or after.
+16. A household that's given a new offer because a resident left never has less time to answer than it had.
 
 ## An offer's deadline
-- `answer_by` is the last day on which an offer can be answered. It starts as 14 days after `made_on`, also for an offer that replaces a revoked one.
+- `answer_by` is the last day on which an offer can be answered. It starts as 14 days after `made_on`, also for an offer that follows the secretary's revoking.
+- If a departure has a household's offer decided again, and that gives it a new one on the same list, of any space, its `answer_by` is the later of the old offer's and 14 days from today. Another household gets 14 days. So does that one, if it gets no offer then and one later.
 - From the block's next midnight the offer is `lapsed`, even if the service was stopped then. It can't be accepted, declined, revoked or extended, and it holds nothing up. Nobody closed it, so it has no `closed_at` or `closed_by_secretary`.
 - For that vacancy, a lapse counts as a decline. The vacancy is offered afresh within about a minute.
 - The secretary may extend an open offer, any number of times, to a later day that's at most 60 days from today.

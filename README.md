@@ -28,7 +28,7 @@ To take over a paper list, enter all of its applications before any vacancy, sin
 
 A paper application can also undo a mistaken withdrawal. It brings back the household's days but not its refusals, so **a rest that the withdrawal ended stays ended.** Only the secretary can enter one.
 
-When a resident leaves the block, their household keeps its wait, but their tenancy stops counting that day. So **record a survivor's tenancy before you record the departure.** The household's open offers are decided again at once, and without a tenancy it loses them to the next in line.
+When a resident leaves the block, their household keeps its wait, but their tenancy stops counting that day. So **record a survivor's tenancy before you record the departure.** The household's open offers are decided again at once, and without a tenancy it loses them to the next in line. If it's offered a space again, it keeps any extension.
 
 When you upgrade from a build without deadlines, each open offer has until 14 days after that day. Stop the older copies first, since they can't close an offer that has a deadline, and won't start again. Stop any copy of a build without erasure too, since it would count points without an erased resident's days. The same goes for a build that gave each resident their own application date, since it can't save an application any more.
 
@@ -97,7 +97,7 @@ A number says which rule in NOTES.md a line supports. A rule may be partly prove
 - (3, 9) When two households' waiting days are put together, each past day earns the better of its two rates, and never both (src/points.stet). That a combination or a departure brings along all of those days is only tested.
 - (8) Of the residents who stay, the one who's chosen to have a leaver's days began waiting earliest, and among equals has the lowest number. One is always chosen, if there are any (src/applications.stet). Finding those residents and when each began, and passing the wait on, are only tested.
 - (4) When a household is reviewed for an old offer, it's named as passed over exactly if it was eligible then, and is ahead of the winner by today's record of priorities. One that lost fairly isn't named unless its priorities or the winner's have changed for days before the offer (src/hindsight.stet). Looking up those priorities, and choosing which offers and households to review, are only tested.
-- An offer's deadline is 14 days after it's made. It may be extended to any later day that's at most 60 from today, and to no other (src/deadlines.stet). Finding which offers have lapsed is only tested.
+- (16) An offer's deadline is 14 days after it's made, or the deadline that its household keeps through a departure, if that's later. It may be extended to any later day that's at most 60 from today, and to no other (src/deadlines.stet). Finding that kept deadline, and which offers have lapsed, is only tested.
 - (12) A household rests exactly when it carries refusals of three or more different spaces, from that day or the 364 before it. It's then never chosen, and its bar is `resting` only if no other applies. The day that's given for the end of a rest is the first on which it doesn't rest (src/refusals.stet, src/ranking.stet). That refusals follow their residents is only tested.
 - (11) Refusals play no part in working out a household's points, or its place in a tie (src/ranking.stet).
 - A request runs the step that saves overdue offers as lapsed before it takes a resident out of a household, adds a newcomer to a wait, or ends or passes on a wait. Both are in one transaction (src/main.stet).
@@ -118,6 +118,7 @@ A number says which rule in NOTES.md a line supports. A rule may be partly prove
 - (15) That everyone on an application has its date, and that the order of entry settles no tie. src/ties.tests has the council's cases, drawn arrivals before and after a paper is entered, and applications that an earlier build saved. The model's runs compare each date that a ranking shows.
 - (8, 9) That a household keeps its wait when a resident leaves. After each generated departure where someone stays, src/main.tests expects the same order, points and applications on both lists, and the same lines in that household's statements. src/departures.tests has the council's cases, ties, and a departure that an earlier build recorded.
 - (10) That an offer lapses at the block's midnight, even while the service is stopped, and is passed on with no request. src/deadlines.tests also has extensions, and offers that an earlier build made.
+- (16) That a household keeps its deadline through a departure, and nobody else gets it. src/deadlines.tests has the council's cases, and the model's runs compare each open offer's deadline after each action.
 - (11, 12) That refusals are saved, go with waiting days, and cost no points. src/refusals.tests has the council's cases, excuses, and changes of household just after a lapse. The model's runs compare each household's refusals and rest, but are too short for a refusal to stop counting.
 - (13, 14) That an erasure leaves no name, flat, evidence or reason in any table, takes nobody else's, and changes no points, offers or findings. src/erasure.tests has the council's cases, requests that race with an erasure, and someone who left under an earlier build. The model's runs compare everyone's name and which of their circumstances are listed.
 - (7) Who may see and do what. src/access.tests tries routes as another household, and before and after a change of household. It also plays one scene with two different suspensions, and no reply to a neighbor or a former housemate may differ.

@@ -10,6 +10,7 @@ import ./answers
 import ./applications { SpaceKind }
 import ./calendar
 import ./deadlines
+import ./offers { Offer }
 import ./points { Stretch }
 import ./ranking { Applied, Bar, Score, Standing }
 import ./register
@@ -34,7 +35,7 @@ pub fn date_earlier_offers(edit tx: Tx) {
 data Unoffered is Row { id: Int, declined_by: List<Int> }
 
 // The oldest vacancy goes first. One that nobody is eligible for is left for a later call.
-pub fn offer_vacancies(edit tx: Tx) {
+pub fn offer_vacancies(edit tx: Tx, revoked_by_departure: [Offer] = []) {
   // Counting everyone's points is costly, so it's only done where it leads to an offer.
   claim before ranking.rank(listed, today) {
     any rival in listed { rival.is_eligible(today) }
@@ -68,9 +69,13 @@ pub fn offer_vacancies(edit tx: Tx) {
       if not ranking.has_taker(candidates, day.day_number()) { continue }
       ranked = ranking.rank(candidates, day.day_number())
       first = ranked.first else panic("someone is eligible")
+      replaced = revoked_by_departure.first_where(
+        each => each.kind == kind and each.household_id == first.household_id
+      )
+      answer_by = deadlines.answer_by(day, replaced?.answer_by)
       offer_id = row.required(tx.execute_one<Int>("""
         insert into {offers} (vacancy_id, kind, household_id, made_on, answer_by, list_size)
-        values ({vacancy.id}, {kind}, {first.household_id}, {day}, {deadlines.answer_by(day)},
+        values ({vacancy.id}, {kind}, {first.household_id}, {day}, {answer_by},
           {ranked.standings.size})
         returning id
         """))

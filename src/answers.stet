@@ -130,11 +130,10 @@ fn excuse(secretary: Secretary, edit tx: Tx, id: Int) -> Offer {
   excused
 }
 
-pub fn revoke_all(edit tx: Tx, secretary: Secretary, household_id: Int) {
+pub fn revoke_all(edit tx: Tx, secretary: Secretary, household_id: Int) -> List<Offer> {
   (caller, today) = (access.as_caller(secretary), calendar.today())
-  for offer in open_offers(edit tx, caller, household_id, today) {
-    _ = close(edit tx, caller, offer.id, :revoked, today)
-  }
+  open = open_offers(edit tx, caller, household_id, today)
+  open.map(offer => close(edit tx, caller, offer.id, :revoked, today))
 }
 
 fn open_offers(edit tx: Tx, caller: Caller, household_id: Int, today: Date) -> List<Offer> {
