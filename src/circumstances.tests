@@ -82,3 +82,28 @@ test "a resident can't change even their own circumstances" {
     expect ann.delete("/circumstances/1").status() == 403
   })
 }
+
+data Listed is Json { detail: Text? }
+
+fn details_shown(client: scenarios.TestClient, path: Str) -> List<Text?> {
+  json.decode<List<Listed>>(client.get(path).json_at("items")).map(listed => listed.detail)
+}
+
+test "misfiled evidence is hidden from its resident once it's replaced or struck out" {
+  path = each("/circumstances", "/circumstances?resident_id=1")
+  with_server(() => {
+    cy = new_tenant("cy").client
+    evidence: Text = "Ann has heart failure"
+    body =
+      json.object().put("level", "urgent").put("evidence", evidence).put("starts_on", "2027-01-01")
+    expect secretary().post("/residents/1/priorities", body.finish()).int_at("id") == 2
+    expect secretary().post("/circumstances/2/correct", `{"starts_on":"2027-02-01"}`).int_at("id")
+      == 3
+    expect details_shown(cy, path) == ["4A", none, evidence]
+
+    expect secretary().delete("/circumstances/3").status() == 204
+    expect details_shown(cy, path) == ["4A", none, none]
+    expect cy.get(path).body.count("detail") == 1
+    expect details_shown(secretary(), path) == ["4A", evidence, evidence]
+  })
+}
