@@ -274,3 +274,37 @@ test "no neighbor or former housemate can tell when or why a household was suspe
     }
   })
 }
+
+// Records the text for resident 1 in each kind of circumstance, and takes it back in each way.
+fn misfile(text: Str) -> scenarios.Reply {
+  dated = json.object().put("starts_on", "2027-01-01")
+  tenancy = secretary().post("/residents/1/tenancies", dated.put("flat", text).finish())
+  move = `{"flat":"9C","moved_on":"2027-02-01"}`
+  new_flat = secretary().post("/circumstances/{tenancy.int_at("id")}/move", move).int_at("id")
+  expect secretary().delete("/circumstances/{new_flat - 1}").status() == 204
+
+  evidence = dated.put("level", "urgent").put("evidence", text).finish()
+  priority = secretary().post("/residents/1/priorities", evidence).int_at("id")
+  corrected = secretary().post("/circumstances/{priority}/correct", `{"starts_on":"2027-02-01"}`)
+  expect secretary().delete("/circumstances/{corrected.int_at("id")}").status() == 204
+
+  suspension = secretary().post("/residents/1/suspensions", dated.put("reason", text).finish())
+  secretary().delete("/circumstances/{suspension.int_at("id")}")
+}
+
+// This tries every route, including any that are added later.
+test "no resident can tell what a record said once it no longer stands" {
+  set_time_limit(5m)
+  two_worlds.run(with_server, worlds => {
+    (cy, housemate) = (scenes.new_applicant("cy", "2027-02-01"), scenes.new_resident(1, "al"))
+    _ = worlds.secretly_either(
+      owner: secretary(),
+      outsiders: [cy.client, housemate.client],
+      () => misfile("Ann has heart failure"),
+      () => misfile("Bo is in prison"),
+    )
+
+    _ = scenes.free_garage("G1")
+    worlds.also_get(["/circumstances?resident_id=1", "/circumstances?limit=2"])
+  })
+}

@@ -399,7 +399,12 @@ fn expect_present(world: Model) {
 }
 
 data Named is Json { resident_id: Int, name: Text }
-data Recorded is Json { id: Int, voided_at: Text? }
+data Recorded is Json { id: Int, detail: Text?, voided_at: Text? }
+
+fn records_shown(client: TestClient, person: Person) -> List<Recorded> {
+  reply = client.get("/circumstances?resident_id={person + 1}&limit=100")
+  json.decode<List<Recorded>>(reply.json_at("items"))
+}
 
 fn expect_details(world: Model) {
   for household in world.households {
@@ -411,8 +416,8 @@ fn expect_details(world: Model) {
   }
 
   for person in model.everyone[..world.arrivals.size] {
-    reply = secretary().get("/circumstances?resident_id={person + 1}&limit=100")
-    listed = json.decode<List<Recorded>>(reply.json_at("items"))
+    listed = records_shown(secretary(), person)
+    expect listed.all(item => item.detail is not none)
     if world.erased.has(person) {
       expect listed == []
       continue
@@ -456,6 +461,10 @@ fn expect_residents_view(world: Model, person: Person) {
   })
 
   expect findings_shown(client) == own
+  expect records_shown(client, person) == records_shown(secretary(), person).map(item => {
+    stands = world.tower.facts.any(fact => fact.id == item.id)
+    Recorded { ..item, detail: if stands { item.detail } else { none } }
+  })
 }
 
 // ## Runs
