@@ -20,6 +20,7 @@
 14. Nobody who still lives in the block can be erased, and erasing one person erases nobody else's details.
 15. A household's place in a tie is the same whether a resident was recorded before its application was entered, or after.
 16. A household that's given a new offer because a resident left never has less time to answer than it had.
+17. No resident is shown the `detail` of a record that's been struck out or replaced.
 
 ## An offer's deadline
 - `answer_by` is the last day on which an offer can be answered. It starts as 14 days after `made_on`, also for an offer that follows the secretary's revoking.
@@ -81,4 +82,5 @@
 - Everyone in a household may see all of today's statement, even for days before they joined.
 - How a household's points added up for an offer, and whether it was passed over, are shown to those who were in it when the offer was made, whichever household they're in now. Someone who joined later sees that offer only as a neighbor does.
 - Neighbors see a household's number, points, application date, whether it's eligible, and its offers and spaces. They could work out its rate from those. A circumstance's details are shown only to the secretary and the resident that it names.
+- A record that's been struck out, or replaced by a correction or a move, is still listed for its resident, but with no `detail`. The secretary sees it whole.
 - A household may apply 20 times in 24 hours. A name has up to 200 characters, and evidence or a reason up to 2,000.

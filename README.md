@@ -30,6 +30,8 @@ A paper application can also undo a mistaken withdrawal. It brings back the hous
 
 When a resident leaves the block, their household keeps its wait, but their tenancy stops counting that day. So **record a survivor's tenancy before you record the departure.** The household's open offers are decided again at once, and without a tenancy it loses them to the next in line. If it's offered a space again, it keeps any extension.
 
+If you record a circumstance under the wrong resident, strike it out, and they can no longer read its text. A correction or a move copies the text to a new record, so strike that out too. **Misfiled text stays in the database,** where the secretary can read it, and erasing the person that it's about doesn't remove it.
+
 When you upgrade from a build without deadlines, each open offer has until 14 days after that day. Stop the older copies first, since they can't close an offer that has a deadline, and won't start again. Stop any copy of a build without erasure too, since it would count points without an erased resident's days. The same goes for a build that gave each resident their own application date, since it can't save an application any more.
 
 ## Erasing someone who has left
@@ -74,7 +76,7 @@ Bodies are JSON, and `?` marks an optional field. A `kind` is `garage` or `stora
 | `GET /offers/:id/households/:household_id` | Shows how its points added up for that offer, to those who were in it then |
 | `GET /passed-over` | Lists the offers that it was passed over for, to those who were in it then |
 | `GET /households`, `GET /households/:id/stays` | Shows it, and who has lived in it |
-| `GET /circumstances` | Lists the resident's own. Filter by `resident_id` |
+| `GET /circumstances` | Lists the resident's own, with no `detail` in those that were struck out or replaced. The secretary sees everything. Filter by `resident_id` |
 
 | For anyone who's signed in | What it shows |
 |-|-|
@@ -122,4 +124,5 @@ A number says which rule in NOTES.md a line supports. A rule may be partly prove
 - (11, 12) That refusals are saved, go with waiting days, and cost no points. src/refusals.tests has the council's cases, excuses, and changes of household just after a lapse. The model's runs compare each household's refusals and rest, but are too short for a refusal to stop counting.
 - (13, 14) That an erasure leaves no name, flat, evidence or reason in any table, takes nobody else's, and changes no points, offers or findings. src/erasure.tests has the council's cases, requests that race with an erasure, and someone who left under an earlier build. The model's runs compare everyone's name and which of their circumstances are listed.
 - (7) Who may see and do what. src/access.tests tries routes as another household, and before and after a change of household. It also plays one scene with two different suspensions, and no reply to a neighbor or a former housemate may differ.
+- (17) That a resident isn't shown the text of a record that was struck out or replaced. src/access.tests plays one scene with two different texts, and no reply to that resident may differ. The model's runs compare which details each resident is shown.
 - Callers who act at the same time, and the built program with 300 households, 120 departures and erasures, five rests, and 90 spaces that nobody is eligible for (test/large_block.py). slow/largest_block.sh, which the gate leaves out, does the same with 500 households.

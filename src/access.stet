@@ -9,6 +9,7 @@ import server/db { Tx }
 import server/http
 import server/tables
 import server/verbs
+import ./circumstances { Circumstance }
 import ./lists { Place }
 
 // ## Callers
@@ -180,10 +181,15 @@ pub fn visible_findings(caller: Caller) -> Rows<Findings> {
   own.read_only()
 }
 
-// These have medical evidence in them, so even the rest of the household doesn't see them.
-pub fn visible_circumstances(caller: Caller) -> Rows<Circumstances> {
-  :resident(me) = caller.person else return Circumstances.rows().read_only()
-  Circumstances.rows().where("resident_id = {me.resident_id}").read_only()
+// These have medical evidence in them, so even the rest of the household doesn't see them. A voided
+// record may have been misfiled, so only the secretary sees its text.
+pub fn visible_circumstances(caller: Caller) -> Rows<Circumstance> {
+  :resident(me) = caller.person else return "select * from {Circumstances.rows()}"
+  """
+    select id, resident_id, kind, level, starts_on, ends_before, replaces, recorded_at, voided_at,
+      case when voided_at is null then detail end as detail
+    from {Circumstances.rows()} where resident_id = {me.resident_id}
+    """
 }
 
 // ## What a resident may change too

@@ -180,12 +180,12 @@ fn move_flat(secretary: Secretary, edit tx: Tx, id: Int, move: Move) -> Created<
 
 fn strike_out(secretary: Secretary, edit tx: Tx, id: Int) { _ = void(edit tx, secretary, id) }
 
-data Circumstance is Json, Row {
+pub data Circumstance is Json, Row {
   id: Int,
   resident_id: Int,
   kind: Kind,
   level: Level?,
-  detail: Text,
+  detail: Text?,
   starts_on: Date,
   ends_before: Date?,
   replaces: Int?,
