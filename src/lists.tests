@@ -1,8 +1,9 @@
 import keys
 import server/scenarios { day, move_clock }
+import server/test_db
 import ./scenes {
-  apply_on, garage_points, give_priority, give_tenancy, new_applicant, new_household, new_resident,
-  secretary, suspend, with_server,
+  apply_on, date_of, free_garage, garage_points, give_priority, give_tenancy, new_applicant,
+  new_household, new_resident, secretary, suspend, with_server,
 }
 
 with scenarios
@@ -66,5 +67,56 @@ test "a day ends at the block's own midnight" {
     expect garage_points(ann) == 0
     move_clock(1h)
     expect garage_points(ann) == 1
+  })
+}
+
+data Barred is Json { bar: Text? }
+
+fn bar_shown(kind: Str) -> Text? {
+  json.decode<Barred>(secretary().get("/households/1/applications/{kind}").body).bar
+}
+
+fn is_listed_as_eligible(kind: Str, place: Int) -> Bool {
+  secretary().get("/lists/{kind}").json_at("ranking.{place - 1}.is_eligible") == "true"
+}
+
+test "an open offer is a bar on that list until it lapses, and a suspension is shown before it" {
+  with_server(() => {
+    (ann, _) = (new_applicant("ann", date_of(-1000)), new_applicant("cy", date_of(-400)))
+    expect ann.client.post("/households/1/applications", `{"kind":"storage"}`).status() == 204
+    _ = free_garage("G1")
+    listed = ann.client.get("/lists/garage")
+    expect listed.int_at("ranking.0.household_id") == 1
+      and listed.int_at("ranking.0.points") == 1000
+    expect not is_listed_as_eligible("garage", 1) and bar_shown("garage") == "has_offer"
+    expect is_listed_as_eligible("garage", 2)
+    expect is_listed_as_eligible("storage", 1) and bar_shown("storage") is none
+
+    _ = suspend(ann, date_of(0), date_of(3))
+    expect bar_shown("garage") == "suspended"
+    move_clock(day * 14)
+    expect bar_shown("garage") == "has_offer"
+
+    move_clock(day)
+    expect is_listed_as_eligible("garage", 1) and bar_shown("garage") is none
+    expect ann.client.get("/households/1/applications/garage").int_at("refusals") == 1
+    expect test_db.rows("select status from offer") == [["open"]]
+  })
+}
+
+test "today's statement says why a household can't accept, and an offer's why it was skipped" {
+  bar = each("suspended", "no_tenancy")
+  with_server(() => {
+    (ann, _) = (new_applicant("ann", date_of(-1000)), new_applicant("cy", date_of(-400)))
+    _ = free_garage("G1")
+    if bar == "suspended" {
+      _ = suspend(ann, date_of(0))
+    } else {
+      expect secretary().delete("/circumstances/1").status() == 204
+    }
+
+    _ = free_garage("G2")
+    expect bar_shown("garage") == bar
+    expect ann.client.get("/offers/2/households/1").text_at("bar") == "has_offer"
   })
 }
