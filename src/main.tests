@@ -234,13 +234,26 @@ fn add_space(edit world: Model, kind: Kind, held_by: Int?) {
   }
 }
 
+// This doesn't ask the model who is eligible.
+fn expect_offered_as_listed(vacancy_id: Int, listed: Str) {
+  made = secretary().get("/offers?vacancy_id={vacancy_id}")
+  if json.decode<List<Place>>(listed).any(place => place.is_eligible) {
+    expect secretary().get("/offers/{made.int_at("items.0.id")}").json_at("ranking") == listed
+  } else {
+    expect made.int_at("items.size") == 0
+  }
+}
+
 // Its holder gives the space up, or if it has none, it's listed afresh.
 fn vacate(edit world: Model, space_id: Int) {
   body =
     json.object().put("space_id", space_id).put("given_up_by", world.spaces[space_id - 1].held_by)
   is_allowed =
     world.vacancies.all(vacancy => vacancy.space_id != space_id or vacancy.offer_id is none)
-  if not worked(secretary().post("/vacancies", body.finish()), is_allowed) { return }
+  listed = secretary().get("/lists/{world.spaces[space_id - 1].kind.name}").json_at("ranking")
+  reply = secretary().post("/vacancies", body.finish())
+  if not worked(reply, is_allowed) { return }
+  expect_offered_as_listed(reply.int_at("id"), listed)
   world.hand_over(space_id, none)
   world.vacancies.retain(vacancy => vacancy.space_id != space_id)
   world.vacancies.push(Vacancy { space_id })
@@ -368,12 +381,14 @@ fn expect_statement(reply: Reply, rates: [Int]) {
   expect json.decode<List<Line>>(reply.json_at("lines")) == expected
 }
 
-data Rest is Json { refusals: Int, rest_ends_before: Text? }
+data Eligibility is Json { bar: Text?, refusals: Int, rest_ends_before: Text? }
 
-fn expect_rest(reply: Reply, tower: Tower, kind: Kind, household: Int) {
+fn expect_eligibility(reply: Reply, world: Model, kind: Kind, household: Int) {
+  tower = world.tower
   var end = tower.today()
   while tower.refusals(kind, household, end) >= 3 { end += 1 }
-  expect json.decode<Rest>(reply.body) == Rest {
+  expect json.decode<Eligibility>(reply.body) == Eligibility {
+    bar: world.bar(kind, household),
     refusals: tower.refusals(kind, household, tower.today()),
     rest_ends_before: if end > tower.today() { date_of(end) } else { none },
   }
@@ -391,7 +406,7 @@ fn expect_present(world: Model) {
   }
 
   for kind in Kind.all {
-    expect_ranking("/lists/{kind.name}", tower, kind, id => tower.is_eligible(kind, id))
+    expect_ranking("/lists/{kind.name}", tower, kind, id => world.bar(kind, id) is none)
   }
 
   expect findings_shown(secretary()) == world.passed_over()
@@ -443,7 +458,7 @@ fn expect_residents_view(world: Model, person: Person) {
       reply = client.get("/households/{household}/applications/{kind.name}")
       if not worked(reply, household == home) { continue }
       expect_statement(reply, world.tower.rates(kind, home))
-      expect_rest(reply, world.tower, kind, home)
+      expect_eligibility(reply, world, kind, home)
     }
   }
 

@@ -96,10 +96,6 @@ pub fn Tower.refusals(self, kind: Kind, household: Int, day: Int) -> Int {
   Set.of(counted.map(refused => refused.space_id)).size
 }
 
-pub fn Tower.is_eligible(self, kind: Kind, household: Int) -> Bool {
-  @is_in_good_standing(household, @today()) and @refusals(kind, household, @today()) < 3
-}
-
 pub fn Tower.excuse(edit self, offer_id: Int) {
   for _, edit carried in @refused { carried.retain(refused => refused.offer_id != offer_id) }
 }
@@ -265,6 +261,15 @@ pub fn Model.offered_to(self, kinds: [Kind] = Kind.all) -> List<Int> {
   open.filter(id => kinds.has(@offers[id - 1].kind)).map(id => @winner(id))
 }
 
+// Why the household isn't eligible, as today's statement gives it.
+pub fn Model.bar(self, kind: Kind, household: Int) -> Text? {
+  today = @tower.today()
+  if not @tower.has(household, :tenancy, today) { return "no_tenancy" }
+  if @tower.has(household, :suspension, today) { return "suspended" }
+  if @offered_to([kind]).has(household) { return "has_offer" }
+  if @tower.refusals(kind, household, today) >= 3 { "resting" } else { none }
+}
+
 // The household that has this vacancy's offer declines it, or lets it lapse.
 pub fn Model.refuse(edit self, at: Int) {
   id = @vacancies[at].offer_id else panic("only an offer can be refused")
@@ -292,9 +297,7 @@ pub fn Model.make_offers(edit self, kind: Kind) {
     vacancy = @vacancies[i]
     if vacancy.offer_id is not none or @spaces[vacancy.space_id - 1].kind != kind { continue }
     eligible = @tower.queue(kind).filter(household => {
-      @tower.is_eligible(kind, household)
-        and not @offered_to([kind]).has(household)
-        and not vacancy.declined_by.has(household)
+      @bar(kind, household) is none and not vacancy.declined_by.has(household)
     })
 
     if eligible.is_empty() { continue }
