@@ -65,6 +65,7 @@
 - If the parts of a separated household tie, the one with the resident who was put on the application first wins. Residents go on it in the order that they were recorded in the household, so those who came by a combination follow their hosts. A leaver's turn in that passes on with their days.
 - A household can't wait for a second garage, or a second storage room. So combining with a household that holds one ends the wait, and its points. Two that each hold one keep both.
 - A household is eligible if it has a tenancy that day, isn't suspended, isn't resting, has no open offer of that kind, and hasn't declined that vacancy or let its offer lapse. So while it considers one garage, another goes to the next household.
+- While a household's offer is open, it has `is_eligible` false on that list, and the `bar` `has_offer`. If it's also suspended or has no tenancy, today's statement gives that bar, though its statement for another's offer gives `has_offer`. A lapsed offer is no bar on today's list, from midnight.
 - A household can't accept while it's suspended or has no tenancy. Its offer stays open until its deadline.
 - A suspension, or a gap between tenancies, earns nothing and takes nothing away. A pause is recorded as a suspension, with its reason.
 - Accepting or withdrawing ends a household's points on that list.

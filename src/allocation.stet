@@ -58,11 +58,8 @@ pub fn offer_vacancies(edit tx: Tx, revoked_by_departure: [Offer] = []) {
     if vacancies.is_empty() { continue }
 
     var candidates = register.candidates(edit tx, kind, day)
-    var offered =
-      tx.all<Int>("select household_id from {offers} where kind = {kind} and status = 'open'")
     for vacancy in vacancies {
       for edit candidate in candidates {
-        candidate.has_offer = offered.has(candidate.household_id)
         candidate.has_declined = vacancy.declined_by.has(candidate.household_id)
       }
 
@@ -80,7 +77,9 @@ pub fn offer_vacancies(edit tx: Tx, revoked_by_departure: [Offer] = []) {
         returning id
         """))
       _ = tx.insert_all(block.entries(), entries_for(offer_id, ranked.standings))
-      offered.push(first.household_id)
+      for edit candidate in candidates {
+        if candidate.household_id == first.household_id { candidate.has_offer = true }
+      }
     }
   }
 }

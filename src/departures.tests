@@ -48,10 +48,10 @@ test "a household keeps its statement when its applicant leaves, and is offered 
   is_already_free = each(false, true)
   with_server(() => {
     (ann, bea, _) = ann_bea_and_dan()
+    if is_already_free { _ = free_garage("G1") }
     before = bea.client.get("/households/1/applications/garage")
     expect before.int_at("points") == 1000 and before.text_at("applied_on") == ago(1000)
 
-    if is_already_free { _ = free_garage("G1") }
     leave(ann)
     expect bea.client.get("/households/1/applications/garage").body == before.body
     if not is_already_free { _ = free_garage("G1") }

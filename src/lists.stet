@@ -115,6 +115,7 @@ fn show_statement(caller: Caller, edit tx: Tx, id: Int, kind: SpaceKind) -> Stat
   rest_end = refusals.rest_ends_before(candidate.refusals, day.day_number())
   Statement {
     ..statement(candidate.standing(day.day_number()), day),
+    bar: candidate.statement_bar(day.day_number()),
     refusals: refusals.spaces_refused(candidate.refusals, day.day_number()).size,
     rest_ends_before: rest_end.map(end => Date.from_day_number(end)),
   }

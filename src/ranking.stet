@@ -15,7 +15,7 @@ pub data Candidate {
   history: List<Stretch>,
   periods: List<Period>,
   refusals: List<Refusal> = [],
-  has_offer: Bool = false,
+  has_offer: Bool,
   has_declined: Bool = false,
 }
 
@@ -43,6 +43,18 @@ fn Candidate.bar(self, today: Day) -> Bar? {
   if @has_offer { return :has_offer }
   if circumstance_bar(@periods, today) is some(bar) { return bar }
   if refusals.is_resting(@refusals, today) { :resting } else { none }
+}
+
+// The bar on today's statement. Unlike an offer's record, it puts first what stops the household
+// from accepting.
+pub fn Candidate.statement_bar(self, today: Day) -> Bar? {
+  claim (result is none) == @is_eligible(today)
+  claim if result is some(bar) { @is_barred_by(bar, today) }
+  claim if @is_barred_by(:no_tenancy, today) or @is_barred_by(:suspended, today) {
+    result is some(:no_tenancy | :suspended)
+  }
+
+  circumstance_bar(@periods, today) else @bar(today)
 }
 
 // This counts nobody's points, so it's much cheaper than `rank`.

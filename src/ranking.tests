@@ -12,6 +12,7 @@ fn applicant(id: Int, applied_on: Day, others: [Period] = []) -> Candidate {
     applied: Applied { day: applied_on, application_id: id, turn: id },
     history: [Stretch { household_id: id, days: Span { start: applied_on }, periods }],
     periods,
+    has_offer: false,
   }
 }
 

@@ -124,6 +124,10 @@ pub fn candidates(edit tx: Tx, kind: SpaceKind, today: Date) -> List<Candidate> 
   block = access.whole_block()
   known = periods(edit tx)
   refused = refusals_by_household(edit tx, kind, today)
+  offered = Set.of(tx.all<Int>("""
+    select household_id from {block.offers()}
+    where kind = {kind} and status = 'open' and ({deadlines.is_overdue(today)}) is not true
+    """))
   rows = tx.all<WaitRow>("""
     select home.household_id, coalesce(carried.shares_id, carried.id) as application_id,
       carried.id as turn, carried.made_on, stay.household_id as waited_in,
@@ -150,6 +154,7 @@ pub fn candidates(edit tx: Tx, kind: SpaceKind, today: Date) -> List<Candidate> 
       history: [],
       periods: known.of(found.household_id),
       refusals: copy refused.get(found.household_id) else [],
+      has_offer: offered.has(found.household_id),
     })
 
     waited_in = found.waited_in else continue
