@@ -1,5 +1,6 @@
 #!/bin/sh
-# Runs test/large_block.py at a size that's too slow for the gate. Run it from the project's top.
+# Runs the scripts for a block of 500 households, which are too slow for the gate. Run it from the
+# project's top.
 set -eu
 stet build
 project=$PWD
@@ -7,6 +8,12 @@ scratch=$(mktemp -d)
 trap 'rm -rf "$scratch"' EXIT
 cd "$scratch"
 export PORT="${PORT:-8123}"
-unset DATABASE_URL  # The script needs an empty database.
-URL="http://127.0.0.1:$PORT" PROGRAM="$project/tmp/main" DATA="$scratch/data" \
-  "$project/kit/bin/with-database" python3 "$project/test/large_block.py" 500 40
+unset DATABASE_URL  # Each script needs an empty database.
+
+run() {
+  URL="http://127.0.0.1:$PORT" PROGRAM="$project/tmp/main" DATA="$(mktemp -d -p "$scratch")" \
+    PYTHONPATH="$project/test" "$project/kit/bin/with-database" python3 "$@"
+}
+
+run "$project/test/large_block.py" 500 40
+run "$project/slow/lapsed_offers.py"
