@@ -45,6 +45,31 @@ def open_offers():
     return [(offer["vacancy_id"], offer["household_id"]) for offer in all_pages("/offers?status=open")]
 
 
+def add_resident(household):
+    return post(f"/households/{household}/residents", name="newcomer", joined_on=day(-100))["id"]
+
+
+def do_other_work(household):
+    """These requests make offers themselves, or review past ones."""
+    resident = add_resident(household)
+    post(f"/households/{household}/applications", kind="storage")
+    post(f"/residents/{resident}/priorities", level="raised", evidence="letter", starts_on=day(-100))
+    post(f"/residents/{resident}/leave")
+
+
+def lapse_while(work):
+    # A day starts on the minute, and so does the server's search for lapses.
+    time.sleep((58 - time.time()) % 60)
+    let_offers_lapse()
+    started, household = time.monotonic(), HOUSEHOLDS
+    while (offered := len(open_offers())) < GARAGES:
+        assert time.monotonic() - started < 120, f"only {offered} were offered afresh in two minutes"
+        work(household)
+        household -= 1
+        time.sleep(2)
+    print(f"{time.monotonic() - started:.0f} s to offer them all afresh, beside {work.__name__}")
+
+
 def run():
     for number in range(1, HOUSEHOLDS + 1):
         add_household(number)
@@ -53,16 +78,11 @@ def run():
         post("/vacancies", space_id=post("/spaces", name=f"G{number}", kind="garage")["id"])
     assert open_offers() == [(number, number) for number in garages]
 
-    # A day starts on the minute, and so does the server's search for lapses.
-    time.sleep((58 - time.time()) % 60)
-    let_offers_lapse()
-    started = time.monotonic()
-    while (offered := len(open_offers())) < GARAGES:
-        assert time.monotonic() - started < 120, f"only {offered} were offered afresh in two minutes"
-        post(f"/households/{HOUSEHOLDS}/residents", name="newcomer", joined_on=day(0))
-        time.sleep(2)
-    print(f"{time.monotonic() - started:.0f} s to offer them all afresh")
-    assert open_offers() == [(number, number + 1 if number % 2 else number - 1) for number in garages]
+    # Each garage goes to the other household of its pair, and then to the next pair.
+    lapse_while(add_resident)
+    assert open_offers() == [(number, ((number - 1) ^ 1) + 1) for number in garages]
+    lapse_while(do_other_work)
+    assert open_offers() == [(number, ((number - 1) ^ 2) + 1) for number in garages]
 
 
 with_server(run)

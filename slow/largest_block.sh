@@ -17,3 +17,4 @@ run() {
 
 run "$project/test/large_block.py" 500 40
 run "$project/slow/lapsed_offers.py"
+run "$project/slow/lapsed_offers.py" 30
