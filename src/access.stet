@@ -100,6 +100,9 @@ Vacancies is tables.Shared { name = "vacancy" }
 pub type Offers {}
 Offers is tables.Shared { name = "offer" }
 
+pub type KeptDeadlines {}
+KeptDeadlines is tables.Shared { name = "kept_deadline" }
+
 pub type Entries {}
 Entries is tables.Shared { name = "offer_entry" }
 
@@ -219,5 +222,6 @@ pub fn Block.applications(self) -> Rows<Applications> { Applications.rows().read
 pub fn Block.spaces(self) -> Table<Spaces> { Spaces.rows() }
 pub fn Block.vacancies(self) -> Table<Vacancies> { Vacancies.rows() }
 pub fn Block.offers(self) -> Table<Offers> { Offers.rows() }
+pub fn Block.kept_deadlines(self) -> Table<KeptDeadlines> { KeptDeadlines.rows() }
 pub fn Block.entries(self) -> Table<Entries> { Entries.rows() }
 pub fn Block.refusals(self) -> Table<Refusals> { Refusals.rows() }

@@ -10,7 +10,6 @@ import ./answers
 import ./applications { SpaceKind }
 import ./calendar
 import ./deadlines
-import ./offers { Offer }
 import ./points { Stretch }
 import ./ranking { Applied, Bar, Score, Standing }
 import ./register
@@ -35,7 +34,7 @@ pub fn date_earlier_offers(edit tx: Tx) {
 data Unoffered is Row { id: Int, declined_by: List<Int> }
 
 // The oldest vacancy goes first. One that nobody is eligible for is left for a later call.
-pub fn offer_vacancies(edit tx: Tx, revoked_by_departure: [Offer] = []) {
+pub fn offer_vacancies(edit tx: Tx) {
   // Counting everyone's points is costly, so it's only done where it leads to an offer.
   claim before ranking.rank(listed, today) {
     any rival in listed { rival.is_eligible(today) }
@@ -66,10 +65,11 @@ pub fn offer_vacancies(edit tx: Tx, revoked_by_departure: [Offer] = []) {
       if not ranking.has_taker(candidates, day.day_number()) { continue }
       ranked = ranking.rank(candidates, day.day_number())
       first = ranked.first else panic("someone is eligible")
-      replaced = revoked_by_departure.first_where(
-        each => each.kind == kind and each.household_id == first.household_id
-      )
-      answer_by = deadlines.answer_by(day, replaced?.answer_by)
+      kept = tx.execute_one<Date>("""
+        delete from {block.kept_deadlines()}
+        where kind = {kind} and household_id = {first.household_id} returning answer_by
+        """)
+      answer_by = deadlines.answer_by(day, kept)
       offer_id = row.required(tx.execute_one<Int>("""
         insert into {offers} (vacancy_id, kind, household_id, made_on, answer_by, list_size)
         values ({vacancy.id}, {kind}, {first.household_id}, {day}, {answer_by},
@@ -82,6 +82,9 @@ pub fn offer_vacancies(edit tx: Tx, revoked_by_departure: [Offer] = []) {
       }
     }
   }
+
+  // Any household that still has one got no new offer from its departure.
+  tx.execute("delete from {block.kept_deadlines()}")
 }
 
 // One household's standing when an offer was made.

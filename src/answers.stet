@@ -130,10 +130,17 @@ fn excuse(secretary: Secretary, edit tx: Tx, id: Int) -> Offer {
   excused
 }
 
-pub fn revoke_all(edit tx: Tx, secretary: Secretary, household_id: Int) -> List<Offer> {
+// The household keeps their deadlines, for any offers that it gets when they're decided again.
+pub fn revoke_for_departure(edit tx: Tx, secretary: Secretary, household_id: Int) {
   (caller, today) = (access.as_caller(secretary), calendar.today())
-  open = open_offers(edit tx, caller, household_id, today)
-  open.map(offer => close(edit tx, caller, offer.id, :revoked, today))
+  for offer in open_offers(edit tx, caller, household_id, today) {
+    _ = close(edit tx, caller, offer.id, :revoked, today)
+    answer_by = offer.answer_by else continue
+    tx.execute("""
+      insert into {access.whole_block().kept_deadlines()} (kind, household_id, answer_by)
+      values ({offer.kind}, {household_id}, {answer_by})
+      """)
+  }
 }
 
 fn open_offers(edit tx: Tx, caller: Caller, household_id: Int, today: Date) -> List<Offer> {

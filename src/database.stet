@@ -403,5 +403,17 @@ pub Migrations is db.Schema {
           foreign key (shares_id, made_on) references application (id, made_on)
         """,
     ).block_rollback(),
+
+    // The deadline of an offer that a departure revoked, until that has been decided again.
+    db.step(
+      "create_kept_deadline",
+      """
+        create table kept_deadline (
+          kind text not null,
+          household_id bigint not null references household,
+          answer_by date not null,
+          primary key (kind, household_id))
+        """,
+    ),
   ]
 }

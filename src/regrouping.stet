@@ -110,9 +110,9 @@ fn leave_block(secretary: Secretary, edit tx: Tx, id: Int) {
     )
   )
 
-  revoked = answers.revoke_all(edit tx, secretary, household_id)
+  answers.revoke_for_departure(edit tx, secretary, household_id)
   tx.must_change("update {access.residents(secretary)} set token_hash = null where id = {id}")
   end_stays(edit tx, secretary, [id], calendar.today())
   applications.pass_on(edit tx, secretary, id, household_id)
-  allocation.offer_vacancies(edit tx, revoked)
+  allocation.offer_vacancies(edit tx)
 }
