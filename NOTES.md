@@ -77,6 +77,7 @@
 - The list is ranked afresh for each offer, so after a decline it's the points on the day of the next offer that count.
 - A household has to answer its open offer before it combines, separates or withdraws from that list.
 - The bar on a vacancy that was declined belongs to the household's number. Unlike the refusal, it doesn't follow residents into another household.
+- If many vacancies are due at once, they're offered a few at a time, in the usual order: garages before storage rooms, and the oldest first. With 500 on the list that's two at a time, and with 50 it's 20. A request that leads to an offer may then be answered before that offer is made.
 - A vacancy that nobody is eligible for is offered within about a minute of someone becoming so. Recording it again gives those who declined it another chance.
 - A household was passed over if it was eligible for an offer, and today's record of priorities puts it ahead of that offer's winner, whatever the winner answered. That includes when the winner's priority has been shortened or struck out. Tenancies, suspensions and applications that are recorded late change today's points, but aren't reviewed.
 - A household that was passed over is named, and has its points for the next vacancy. The secretary may revoke an offer that's still open, but nobody loses a space that they've accepted.

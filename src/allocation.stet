@@ -3,6 +3,7 @@ import json
 import sql { Row }
 import time { Date }
 import server/db { Tx }
+import server/jobs
 import server/jobs_sql
 import server/row
 import ./access
@@ -31,10 +32,37 @@ pub fn date_earlier_offers(edit tx: Tx) {
     """)
 }
 
+// An offer saves an entry for everyone on its list, and a long transaction loses to every other
+// write, however often it's tried. So one that has saved this many makes no more offers.
+const entries_per_transaction = 1000
+
+// It has one job while there are offers left to make, which belongs to the whole block.
+data Backlog {}
+Backlog is jobs_sql.Queue<Text> { name = "offer backlog" }
+const backlog_owner: Text = "block"
+
+// Makes the offers that are due. If there are many, the rest follow in the background.
+pub fn offer_vacancies(edit tx: Tx) {
+  if offer_some(edit tx) == :more_left and Backlog {}.count_for(edit tx, backlog_owner) == 0 {
+    Backlog {}.add(edit tx, backlog_owner, "")
+  }
+}
+
+pub fn run_backlog() {
+  // The usual waits after a failure grow to minutes.
+  options = jobs.Options { waits: [1s, 10s] }
+  Backlog {}.run_calls(:exact, (_: Text, _: jobs.Job<Text>) => offer_next(), options)
+}
+
+fn offer_next() {
+  if db.transaction(tx => offer_some(edit tx)) == :more_left { fail jobs.again_in(0s) }
+}
+
 data Unoffered is Row { id: Int, declined_by: List<Int> }
+type Progress = finished | more_left
 
 // The oldest vacancy goes first. One that nobody is eligible for is left for a later call.
-pub fn offer_vacancies(edit tx: Tx) {
+fn offer_some(edit tx: Tx) -> Progress {
   // Counting everyone's points is costly, so it's only done where it leads to an offer.
   claim before ranking.rank(listed, today) {
     any rival in listed { rival.is_eligible(today) }
@@ -43,6 +71,7 @@ pub fn offer_vacancies(edit tx: Tx) {
   (block, day) = (access.whole_block(), calendar.today())
   answers.lapse_overdue(edit tx, day)
   offers = block.offers()
+  var entries_saved = 0
   for kind in SpaceKind.all {
     vacancies = tx.all<Unoffered>("""
       select vacancy.id, array(
@@ -63,6 +92,7 @@ pub fn offer_vacancies(edit tx: Tx) {
       }
 
       if not ranking.has_taker(candidates, day.day_number()) { continue }
+      if entries_saved >= entries_per_transaction { return :more_left }
       ranked = ranking.rank(candidates, day.day_number())
       first = ranked.first else panic("someone is eligible")
       kept = tx.execute_one<Date>("""
@@ -76,7 +106,7 @@ pub fn offer_vacancies(edit tx: Tx) {
           {ranked.standings.size})
         returning id
         """))
-      _ = tx.insert_all(block.entries(), entries_for(offer_id, ranked.standings))
+      entries_saved += tx.insert_all(block.entries(), entries_for(offer_id, ranked.standings))
       for edit candidate in candidates {
         if candidate.household_id == first.household_id { candidate.has_offer = true }
       }
@@ -85,6 +115,7 @@ pub fn offer_vacancies(edit tx: Tx) {
 
   // Any household that still has one got no new offer from its departure.
   tx.execute("delete from {block.kept_deadlines()}")
+  :finished
 }
 
 // One household's standing when an offer was made.

@@ -67,6 +67,10 @@ test "no request takes on the whole backlog, or changes its order" {
   })
 }
 
+fn open_offer(household_id: Int, field: Str) -> Text {
+  secretary().get("/offers?status=open&household_id={household_id}").text_at("items.0.{field}")
+}
+
 test "a household keeps its extension when a departure's new offer has to wait its turn" {
   set_time_limit(3m)
   is_killed = each(false, true)
@@ -78,9 +82,9 @@ test "a household keeps its extension when a departure's new offer has to wait i
     }
 
     expect becomes_true(75s, () => offered_to().has(7))
-    expect secretary().get("/offers/13").text_at("offer.answer_by") == date_of(29)
-    expect secretary().post("/offers/14/revoke", "").text_at("answer_by") == date_of(60)
-    expect secretary().get("/offers/15").text_at("offer.answer_by") == date_of(29)
+    expect open_offer(5, "answer_by") == date_of(29) and open_offer(7, "answer_by") == date_of(60)
+    expect secretary().post("/offers/{open_offer(7, "id")}/revoke", "").status() == 200
+    expect open_offer(7, "answer_by") == date_of(29)
   })
 }
 

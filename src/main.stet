@@ -46,6 +46,7 @@ fn add_routes(edit router: http.Router<Text>) {
   erasure.add_routes(edit router)
   passed_over.add_routes(edit router)
   router.background(allocation.run)
+  router.background(allocation.run_backlog)
   router.health("/healthz", () => true)
 }
 
