@@ -1,8 +1,5 @@
 # Notes
 
-## Open question
-- May the dates and priority levels of an erased resident's circumstances stay in the database? The ticket says that their circumstances go, but their household's points are counted from them, and so is who was passed over (rules 1, 3, 4 and 8). For now those days stay with the household, with no resident's number and no text.
-
 ## Rules that must always hold
 1. A vacancy goes to the eligible household with the most points that day, and a tie goes to the earlier application.
 2. Moving within the block loses no points.
@@ -21,6 +18,7 @@
 15. A household's place in a tie is the same whether a resident was recorded before its application was entered, or after.
 16. A household that's given a new offer because a resident left never has less time to answer than it had.
 17. No resident is shown the `detail` of a record that's been struck out or replaced.
+18. Erasing changes no points, place, offer or finding.
 
 ## An offer's deadline
 - `answer_by` is the last day on which an offer can be answered. It starts as 14 days after `made_on`, also for an offer that follows the secretary's revoking.
@@ -51,7 +49,7 @@
 - The secretary may erase someone who has left the block, from the day that they leave. It can't be undone, and doing it again changes nothing.
 - Each of their stays then has the name `(erased)`, and keeps its numbers and dates. Any token of theirs stops working.
 - All of their circumstances are deleted, including those that were corrected, moved or struck out. No new one can be recorded for them, and they can't be given a token.
-- Erasing changes no household's points, statement or place, no offer, and no finding of who was passed over. The days on which their circumstances counted for a household go on counting for it, also for a resident or a paper application that's recorded later. Those days can no longer be corrected.
+- The dates on which their circumstances counted for a household, and a priority's level, stay as that household's, with no text and no resident's number. They go on counting in its statement, also for a resident or a paper application that's recorded later. Those days can no longer be corrected.
 - Someone who came back to the block has a second number, and each number is erased by itself.
 
 ## Other rules

@@ -123,7 +123,7 @@ A number says which rule in NOTES.md a line supports. A rule may be partly prove
 - (10) That an offer lapses at the block's midnight, even while the service is stopped, and is passed on with no request. src/deadlines.tests also has extensions, and offers that an earlier build made.
 - (16) That a household keeps its deadline through a departure, and nobody else gets it. src/deadlines.tests has the council's cases, and the model's runs compare each open offer's deadline after each action.
 - (11, 12) That refusals are saved, go with waiting days, and cost no points. src/refusals.tests has the council's cases, excuses, and changes of household just after a lapse. The model's runs compare each household's refusals and rest, but are too short for a refusal to stop counting.
-- (13, 14) That an erasure leaves no name, flat, evidence or reason in any table, takes nobody else's, and changes no points, offers or findings. src/erasure.tests has the council's cases, requests that race with an erasure, and someone who left under an earlier build. The model's runs compare everyone's name and which of their circumstances are listed.
+- (13, 14, 18) That an erasure leaves no name, flat, evidence or reason in any table, takes nobody else's, and changes no points, offers or findings. src/erasure.tests has the council's cases, requests that race with an erasure, and someone who left under an earlier build. The model's runs compare everyone's name and which of their circumstances are listed.
 - (7) Who may see and do what. src/access.tests tries routes as another household, and before and after a change of household. It also plays one scene with two different suspensions, and no reply to a neighbor or a former housemate may differ.
 - (17) That a resident isn't shown the text of a record that was struck out or replaced. src/access.tests plays one scene with two different texts, and no reply to that resident may differ. The model's runs compare which details each resident is shown.
 - That many lapsed offers are passed on while the secretary keeps working. src/backlog.tests checks their order, and that no request or job makes more than a few in one transaction. slow/lapsed_offers.py has 100 lapse among 500 households in the built program, beside the secretary's requests.
