@@ -1,5 +1,7 @@
 # Reviews
 
+The three bugs below have been fixed. So have the lost extension in gap 4, and the neighbor's reading of struck-out evidence in gap 6. The owner has left the rest as they are.
+
 ## 2027-01-08, of 132649e
 
 One bug was found. Days are counted from the day of the run, which is day 0.
