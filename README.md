@@ -97,34 +97,34 @@ A number says which rule in NOTES.md a line supports. A rule may be partly prove
 - The `bar` that's worked out for today's statement is a true one, and there's one exactly if the household isn't eligible. A suspension or the lack of a tenancy comes before any other (src/ranking.stet).
 - No time is spent counting points for a vacancy that nobody is eligible for (src/allocation.stet).
 - (2) A move splits a tenancy into two for the same resident, which together have exactly its days. Splitting a tenancy changes no points (src/circumstances.stet, src/points.stet).
-- (3, 9) When two households' waiting days are put together, each past day earns the better of its two rates, and never both (src/points.stet). That a combination or a departure brings along all of those days is only tested.
+- (3) When two households' waiting days are put together, each past day earns the better of its two rates, and never both (src/points.stet). That a combination or a departure brings along all of those days is only tested.
 - (8) Of the residents who stay, the one who's chosen to have a leaver's days began waiting earliest, and among equals has the lowest number. One is always chosen, if there are any (src/applications.stet). Finding those residents and when each began, and passing the wait on, are only tested.
 - (4) When a household is reviewed for an old offer, it's named as passed over exactly if it was eligible then, and is ahead of the winner by today's record of priorities. One that lost fairly isn't named unless its priorities or the winner's have changed for days before the offer (src/hindsight.stet). Looking up those priorities, and choosing which offers and households to review, are only tested.
-- (16) An offer's deadline is 14 days after it's made, or the deadline that its household keeps through a departure, if that's later. It may be extended to any later day that's at most 60 from today, and to no other (src/deadlines.stet). Finding that kept deadline, and which offers have lapsed, is only tested.
-- (12) A household rests exactly when it carries refusals of three or more different spaces, from that day or the 364 before it. It's then never chosen, and its bar is `resting` only if no other applies. The day that's given for the end of a rest is the first on which it doesn't rest (src/refusals.stet, src/ranking.stet). That refusals follow their residents is only tested.
-- (11) Refusals play no part in working out a household's points, or its place in a tie (src/ranking.stet).
+- (8) An offer's deadline is 14 days after it's made, or the deadline that its household keeps through a departure, if that's later. It may be extended to any later day that's at most 60 from today, and to no other (src/deadlines.stet). Finding that kept deadline, and which offers have lapsed, is only tested.
+- (11) A household rests exactly when it carries refusals of three or more different spaces, from that day or the 364 before it. It's then never chosen, and its bar is `resting` only if no other applies. The day that's given for the end of a rest is the first on which it doesn't rest (src/refusals.stet, src/ranking.stet). That refusals follow their residents is only tested.
+- (10) Refusals play no part in working out a household's points, or its place in a tie (src/ranking.stet).
 - A request runs the step that saves overdue offers as lapsed before it takes a resident out of a household, adds a newcomer to a wait, or ends or passes on a wait. Both are in one transaction (src/main.stet).
 
 **Checked by the database** at each commit, and not proved (src/database.stet):
 - (1, 5) An offer goes to the best eligible household in its saved ranking, and that ranking never changes.
 - (6) A space has at most one open vacancy, and a vacancy at most one open or accepted offer. An open offer's vacancy is open, and an accepted one's is closed. A space that has ever come free has either a holder or an open vacancy, and never both.
 - (6) Accepting an offer makes that household the holder. Once a space has been added, its holder changes only in that way, by a vacancy that names them, or to the household that one of their residents goes to in the same transaction.
-- (15) Everyone on an application has the same date for it.
+- (1) Everyone on an application has the same date for it.
 - Only a wait that was closed by a departure can pass to someone else.
-- (10) An offer that has a deadline is only accepted, declined or revoked under a date up to its `answer_by`, and only lapses under the day after. The server supplies those dates. A deadline never moves earlier.
+- (9) An offer that has a deadline is only accepted, declined or revoked under a date up to its `answer_by`, and only lapses under the day after. The server supplies those dates. A deadline never moves earlier.
 - The only change to a closed offer is to excuse it, and only if it was declined or lapsed.
-- (13) An erased resident has the name `(erased)`, no token and no circumstances, and stays erased.
-- (14) An erased resident is in no household, and only an erased resident's circumstances can be deleted.
+- (12) An erased resident has the name `(erased)`, no token and no circumstances, and stays erased.
+- (13) An erased resident is in no household, and only an erased resident's circumstances can be deleted.
 
 **Only tested:**
 - (1 to 5) Reading histories and today's priorities from the database, saving and showing offers, saving applications, moves and changes of household, and finding which offers to review. src/main.tests compares the whole server with a day-by-day model, on generated runs of up to 30 actions and eight residents. Those draw every kind of change to circumstances, applications, residents, spaces and offers, on both lists. It compares the lists, the offers and their saved rankings, who holds each space, who was passed over, and what each resident is shown. It also expects a new vacancy's offer to have just the ranking that today's list showed. Shorter runs draw only changes of household, among applications that tie, before paper ones are entered, or after a departure. Others draw refusals, lapses and excuses among households that are resting or close to it, or any action after an erasure. src/regrouping.tests checks that an application earns the same whether it's entered on the day or later, as guests move in and out.
-- (15) That everyone on an application has its date, and that the order of entry settles no tie. src/ties.tests has the council's cases, drawn arrivals before and after a paper is entered, and applications that an earlier build saved. The model's runs compare each date that a ranking shows.
-- (8, 9) That a household keeps its wait when a resident leaves. After each generated departure where someone stays, src/main.tests expects the same order, points and applications on both lists, and the same lines in that household's statements. src/departures.tests has the council's cases, ties, and a departure that an earlier build recorded.
-- (10) That an offer lapses at the block's midnight, even while the service is stopped, and is passed on with no request. src/deadlines.tests also has extensions, and offers that an earlier build made.
-- (16) That a household keeps its deadline through a departure, and nobody else gets it. src/deadlines.tests has the council's cases, and the model's runs compare each open offer's deadline after each action.
-- (11, 12) That refusals are saved, go with waiting days, and cost no points. src/refusals.tests has the council's cases, excuses, and changes of household just after a lapse. The model's runs compare each household's refusals and rest, but are too short for a refusal to stop counting.
-- (13, 14, 18) That an erasure leaves no name, flat, evidence or reason in any table, takes nobody else's, and changes no points, offers or findings. src/erasure.tests has the council's cases, requests that race with an erasure, and someone who left under an earlier build. The model's runs compare everyone's name and which of their circumstances are listed.
+- (1) That everyone on an application has its date, and that the order of entry settles no tie. src/ties.tests has the council's cases, drawn arrivals before and after a paper is entered, and applications that an earlier build saved. The model's runs compare each date that a ranking shows.
+- (3, 8) That a household keeps its wait when a resident leaves. After each generated departure where someone stays, src/main.tests expects the same order, points and applications on both lists, and the same lines in that household's statements. src/departures.tests has the council's cases, ties, and a departure that an earlier build recorded.
+- (9) That an offer lapses at the block's midnight, even while the service is stopped, and is passed on with no request. src/deadlines.tests also has extensions, and offers that an earlier build made.
+- (8) That a household keeps its deadline through a departure, and nobody else gets it. src/deadlines.tests has the council's cases, and the model's runs compare each open offer's deadline after each action.
+- (10, 11) That refusals are saved, go with waiting days, and cost no points. src/refusals.tests has the council's cases, excuses, and changes of household just after a lapse. The model's runs compare each household's refusals and rest, but are too short for a refusal to stop counting.
+- (12, 13) That an erasure leaves no name, flat, evidence or reason in any table, takes nobody else's, and changes no points, offers or findings. src/erasure.tests has the council's cases, requests that race with an erasure, and someone who left under an earlier build. The model's runs compare everyone's name and which of their circumstances are listed.
 - (7) Who may see and do what. src/access.tests tries routes as another household, and before and after a change of household. It also plays one scene with two different suspensions, and no reply to a neighbor or a former housemate may differ.
-- (17) That a resident isn't shown the text of a record that was struck out or replaced. src/access.tests plays one scene with two different texts, and no reply to that resident may differ. The model's runs compare which details each resident is shown.
+- (14) That a resident isn't shown the text of a record that was struck out or replaced. src/access.tests plays one scene with two different texts, and no reply to that resident may differ. The model's runs compare which details each resident is shown.
 - That many lapsed offers are passed on while the secretary keeps working. src/backlog.tests checks their order, and that no request or job makes more than a few in one transaction. slow/lapsed_offers.py has 100 lapse among 500 households in the built program, beside the secretary's requests.
 - Callers who act at the same time, and the built program with 300 households, 120 departures and erasures, five rests, and 90 spaces that nobody is eligible for (test/large_block.py). slow/largest_block.sh, which the gate leaves out, does the same with 500 households, and runs slow/lapsed_offers.py.
