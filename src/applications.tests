@@ -64,3 +64,19 @@ test "applying over and over is refused until the next day" {
     expect ann.client.post(path, garage).status() == 204
   })
 }
+
+test "the limit on applying is the household's, and counts both lists" {
+  with_server(() => {
+    (ann, cy, _) = (new_tenant("ann"), new_tenant("cy"), new_resident(1, "lou"))
+    for kind in ["garage", "storage"] {
+      for _ in 0..10 {
+        expect ann.client.post(path, garage.replace("garage", kind)).status() == 204
+        expect ann.client.delete("{path}/{kind}").status() == 204
+      }
+    }
+
+    refused = ann.client.post(path, garage)
+    expect refused.status() == 429 and refused.text_at("code") == "too_many_applications"
+    expect cy.client.post("/households/2/applications", garage).status() == 204
+  })
+}

@@ -35,6 +35,27 @@ test "a priority needs the secretary, a resident, evidence and dates in order" {
   })
 }
 
+test "evidence or a reason has up to 2,000 characters, however many bytes they take" {
+  (length, status) = each((2000, 201), (2001, 400))
+  with_server(() => {
+    _ = new_tenant("ann")
+    (dated, text) = (json.object().put("starts_on", "2027-01-01"), "é".repeat(length))
+    priority = dated.put("level", "high").put("evidence", text).finish()
+    expect secretary().post("/residents/1/priorities", priority).status() == status
+    suspension = dated.put("reason", text).finish()
+    expect secretary().post("/residents/1/suspensions", suspension).status() == status
+  })
+}
+
+test "a priority can't start before 1900" {
+  (starts_on, status) = each(("1900-01-01", 201), ("1899-12-31", 400))
+  with_server(() => {
+    _ = new_tenant("ann")
+    body = json.object().put("level", "high").put("evidence", "letter").put("starts_on", starts_on)
+    expect secretary().post("/residents/1/priorities", body.finish()).status() == status
+  })
+}
+
 test "a correction keeps what it replaced, and one that's refused changes nothing" {
   with_server(() => {
     ann = new_household("ann")

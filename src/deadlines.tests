@@ -96,6 +96,18 @@ test "a lapsed offer is closed, and reads the same before and after that's saved
   })
 }
 
+test "nobody closed a lapsed offer" {
+  with_server(() => {
+    _ = (new_applicant("ann", date_of(-1000)), free_garage("G1"))
+    move_clock(day * 15)
+    for delay in [0s, 2m] {
+      wait(delay)
+      expect offer_field(1, "status") == "lapsed"
+      expect not secretary().get("/offers/1").json_at("offer").contains("closed_")
+    }
+  })
+}
+
 test "a lapsed offer holds nothing up, and isn't revoked by a departure" {
   (method, path, body) = each(
     ("POST", "/households/2/combine", `{"joining_household_id":1}`),
@@ -202,6 +214,19 @@ test "a lodger's departure leaves the later of the old deadline and 14 days" {
     move_clock(day * (last_day - 5))
     expect ann.client.get("/households/1/applications/garage").int_at("refusals") == 0
     expect ann.client.post("/offers/2/accept", "").status() == 200
+  })
+}
+
+test "an extension stays with its household when a departure gives it another garage" {
+  with_server(() => {
+    (_, lou) = (offer_to_ann(), scenes.new_resident(2, "lou"))
+    _ = free_garage("G2")
+    expect extend_offer(2, 60).status() == 200 and answer(1, "decline").status() == 200
+    move_clock(day * 5)
+    leave(lou)
+    expect offered_to() == [2, 1]
+    expect [3, 4].map(id => secretary().get("/offers/{id}").int_at("offer.vacancy_id")) == [1, 2]
+    expect [3, 4].map(id => offer_field(id, "answer_by")) == [date_of(60), date_of(19)]
   })
 }
 

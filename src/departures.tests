@@ -150,6 +150,21 @@ test "a leaver's days don't lengthen the wait of a resident who is recorded late
   })
 }
 
+test "a household keeps both garages from a combination, even when everyone has left" {
+  with_server(() => {
+    (ann, cy) = (scenes.new_tenant("ann"), scenes.new_tenant("cy"))
+    _ = secretary().post("/spaces", `{"name":"G1","kind":"garage","held_by":1}`)
+    _ = secretary().post("/spaces", `{"name":"G2","kind":"garage","held_by":2}`)
+    expect move_in(cy, ann).status() == 204
+    held = secretary().get("/spaces")
+    expect [0, 1].map(i => held.int_at("items.{i}.held_by")) == [1, 1]
+
+    for resident in [ann, cy] { leave(resident) }
+    expect secretary().get("/spaces").body == held.body
+    expect secretary().get("/vacancies").int_at("items.size") == 0
+  })
+}
+
 // ## Who the days pass to
 
 test "a leaver's days go to whoever has waited longest, whenever the paper was entered" {

@@ -1,3 +1,4 @@
+import json
 import keys
 import server/scenarios { anonymous }
 import ./scenes { new_household, new_resident, secretary, with_server, with_token }
@@ -45,5 +46,13 @@ test "a resident joins a real household, on a day that has come" {
     body = `{"name":"al","joined_on":"2027-03-01"}`
     expect secretary().post("/households/99/residents", body).status() == 404
     expect secretary().post(path, body).status() == 201
+  })
+}
+
+test "a household's name has up to 200 characters, however many bytes they take" {
+  (length, status) = each((200, 201), (201, 400))
+  with_server(() => {
+    body = json.object().put("name", "é".repeat(length)).finish()
+    expect secretary().post("/households", body).status() == status
   })
 }

@@ -193,6 +193,19 @@ test "a combined household has each space's refusals once" {
   })
 }
 
+test "a refusal follows its residents into another household, but the bar on that vacancy doesn't" {
+  with_server(() => {
+    (ann, cy) = (applicant("ann", 1000), scenes.new_tenant("cy"))
+    vacancy_id = free_garage("G1")
+    _ = answer_as(1, "decline")
+    expect scenes.move_in(ann, cy).status() == 204
+    wait(75s)
+    expect offered_to() == [2]
+    expect secretary().get("/offers/2").int_at("offer.vacancy_id") == vacancy_id
+    expect (garage_points(cy), refusals_of(cy)) == (1000, 1)
+  })
+}
+
 // Household 1 declines three garages on day 0, and Eve joins it on day 1. Returns her on day 2.
 // Neighbors take the garages.
 fn join_after_refusals() -> Resident {

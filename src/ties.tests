@@ -71,6 +71,19 @@ test "a paper application has its own date, even if everyone on it came later" {
   })
 }
 
+test "a combination puts residents on an application in order of their numbers" {
+  with_server(() => {
+    (ann, cy) = (new_tenant("ann"), new_tenant("cy"))
+    di = scenes.new_applicant("di", date_of(-1000))
+    for guest in [ann, di] { expect move_in(guest, cy).status() == 204 }
+    move_clock(day * 10)
+
+    // Cy was recorded in household 2 before Ann was.
+    expect [ann, cy].map(resident => move_out(2, [resident.id]).int_at("id")) == [4, 5]
+    expect ranking() == [place(2, 1010, -1000), place(4, 10, -1000), place(5, 10, -1000)]
+  })
+}
+
 // ## Any order of entry
 
 type DaysAgo = Int where 0 <= it <= 20
