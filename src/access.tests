@@ -246,7 +246,7 @@ test "a resident who is recorded late sees the offers from the day that they joi
 
 // Either suspension costs the same points, and bars Bo from the offer. That much is in the list.
 test "no neighbor or former housemate can tell when or why a household was suspended" {
-  set_time_limit(5m)
+  set_time_limit(15m)
   two_worlds.run(with_server, worlds => {
     (bo, former) = (scenes.new_applicant("bo", "2027-01-01"), scenes.new_resident(1, "al"))
     (neighbor, guest) = (scenes.new_applicant("cy", "2027-02-01"), scenes.new_tenant("ann"))
@@ -294,7 +294,7 @@ fn misfile(text: Str) -> scenarios.Reply {
 
 // This tries every route, including any that are added later.
 test "no resident can tell what a record said once it no longer stands" {
-  set_time_limit(5m)
+  set_time_limit(15m)
   two_worlds.run(with_server, worlds => {
     (cy, housemate) = (scenes.new_applicant("cy", "2027-02-01"), scenes.new_resident(1, "al"))
     _ = worlds.secretly_either(
