@@ -98,7 +98,7 @@ A number says which rule in NOTES.md a line supports. A rule may be partly prove
 - No time is spent counting points for a vacancy that nobody is eligible for (src/allocation.stet).
 - (2) A move splits a tenancy into two for the same resident, which together have exactly its days. Splitting a tenancy changes no points (src/circumstances.stet, src/points.stet).
 - (3) When two households' waiting days are put together, each past day earns the better of its two rates, and never both (src/points.stet). That a combination or a departure brings along all of those days is only tested.
-- (8) Of the residents who stay, the one who's chosen to have a leaver's days began waiting earliest, and among equals has the lowest number. One is always chosen, if there are any (src/applications.stet). Finding those residents and when each began, and passing the wait on, are only tested.
+- (8) Of the residents who stay, the one who's chosen to have a leaver's days began waiting earliest, and among equals has the lowest number. One is always chosen, if there are any (src/waits.stet). Finding those residents and when each began, and passing the wait on, are only tested.
 - (4) When a household is reviewed for an old offer, it's named as passed over exactly if it was eligible then, and is ahead of the winner by today's record of priorities. One that lost fairly isn't named unless its priorities or the winner's have changed for days before the offer (src/hindsight.stet). Looking up those priorities, and choosing which offers and households to review, are only tested.
 - (8) An offer's deadline is 14 days after it's made, or the deadline that its household keeps through a departure, if that's later. It may be extended to any later day that's at most 60 from today, and to no other (src/deadlines.stet). Finding that kept deadline, and which offers have lapsed, is only tested.
 - (11) A household rests exactly when it carries refusals of three or more different spaces, from that day or the 364 before it. It's then never chosen, and its bar is `resting` only if no other applies. The day that's given for the end of a rest is the first on which it doesn't rest (src/refusals.stet, src/ranking.stet). That refusals follow their residents is only tested.

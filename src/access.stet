@@ -84,9 +84,10 @@ Circumstances is tables.Shared {
 pub type KeptPeriods {}
 KeptPeriods is tables.Shared { name = "kept_period" }
 
-pub type Applications {}
+// Each row is one resident's wait, and not a whole application.
+pub type Waits {}
 
-Applications is tables.Shared {
+Waits is tables.Shared {
   name = "application"
   fixed = ["resident_id", "kind", "made_on", "applied_on", "shares_id", "recorded_at"]
 }
@@ -119,7 +120,7 @@ pub fn residents(_: Secretary) -> Table<Residents> { Residents.rows() }
 pub fn stays(_: Secretary) -> Table<Stays> { Stays.rows() }
 pub fn circumstances(_: Secretary) -> Table<Circumstances> { Circumstances.rows() }
 pub fn kept_periods(_: Secretary) -> Table<KeptPeriods> { KeptPeriods.rows() }
-pub fn all_applications(_: Secretary) -> Table<Applications> { Applications.rows() }
+pub fn all_waits(_: Secretary) -> Table<Waits> { Waits.rows() }
 pub fn spaces(_: Secretary) -> Table<Spaces> { Spaces.rows() }
 pub fn vacancies(_: Secretary) -> Table<Vacancies> { Vacancies.rows() }
 pub fn findings(_: Secretary) -> Table<Findings> { Findings.rows() }
@@ -197,8 +198,8 @@ pub fn visible_circumstances(caller: Caller) -> Rows<Circumstance> {
 
 // ## What a resident may change too
 
-pub fn applications(caller: Caller) -> Table<Applications> {
-  Applications.rows().where(
+pub fn waits(caller: Caller) -> Table<Waits> {
+  Waits.rows().where(
     "resident_id in (select stay.resident_id from {visible_stays(caller)} where stay.ends_before is null)"
   )
 }
@@ -218,7 +219,7 @@ pub fn whole_block() -> Block { Block {} }
 pub fn Block.stays(self) -> Rows<Stays> { Stays.rows().read_only() }
 pub fn Block.circumstances(self) -> Rows<Circumstances> { Circumstances.rows().read_only() }
 pub fn Block.kept_periods(self) -> Rows<KeptPeriods> { KeptPeriods.rows().read_only() }
-pub fn Block.applications(self) -> Rows<Applications> { Applications.rows().read_only() }
+pub fn Block.waits(self) -> Rows<Waits> { Waits.rows().read_only() }
 pub fn Block.spaces(self) -> Table<Spaces> { Spaces.rows() }
 pub fn Block.vacancies(self) -> Table<Vacancies> { Vacancies.rows() }
 pub fn Block.offers(self) -> Table<Offers> { Offers.rows() }

@@ -14,6 +14,7 @@ import ./deadlines
 import ./offers { Offer, Status }
 import ./ranking
 import ./register
+import ./waits
 
 pub fn add_routes(edit router: http.Router<Text>) {
   router.change("POST /offers/:id/accept", accept)
@@ -38,7 +39,7 @@ fn record_refusal(edit tx: Tx, offer: Offer) {
   tx.execute("""
     insert into {block.refusals()} (application_id, offer_id)
     select application.id, {offer.id}::bigint
-    from {block.applications()} join {block.stays()} using (resident_id)
+    from {block.waits()} join {block.stays()} using (resident_id)
     where household_id = {offer.household_id} and ends_before is null
       and kind = {offer.kind} and outcome is null
     """)
@@ -79,7 +80,7 @@ fn accept(caller: Caller, edit tx: Tx, id: Int) -> Offer {
     )
   )
   tx.must_change("update {block.spaces()} set held_by = {offer.household_id} where id = {space_id}")
-  _ = applications.close(edit tx, caller, offer.household_id, offer.kind, :has_space)
+  _ = waits.close(edit tx, caller, offer.household_id, offer.kind, :has_space)
   offer
 }
 

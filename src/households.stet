@@ -11,9 +11,9 @@ import server/row
 import server/verbs { Verbs }
 import ./access { Caller, Secretary }
 import ./answers
-import ./applications
 import ./calendar { GivenDate }
 import ./erasure
+import ./waits
 
 pub fn add_routes(edit router: http.Router<Text>) {
   router.query("GET /households", list_households)
@@ -99,7 +99,7 @@ fn add_resident(secretary: Secretary, edit tx: Tx, id: Int, new: NewResident) ->
     insert into {access.stays(secretary)} (resident_id, household_id, starts_on)
     values ({resident.id}, {id}, {new.joined_on})
     """)
-  applications.share_within(edit tx, secretary, id)
+  waits.share_within(edit tx, secretary, id)
   Created(resident)
 }
 

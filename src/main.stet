@@ -22,17 +22,16 @@ import ./offers
 import ./passed_over
 import ./regrouping
 import ./spaces
+import ./waits
 
 // No change moves a resident, adds one to a wait, or ends or passes on a wait, until it has saved
 // the lapses that are due. Otherwise a lapse could fall on someone who wasn't there for it.
 claim before regrouping.end_stays(_, _, _, _) inside db.change { answers.lapse_overdue returned _ }
 
-claim before applications.share_within(_, _, _) inside db.change {
-  answers.lapse_overdue returned _
-}
+claim before waits.share_within(_, _, _) inside db.change { answers.lapse_overdue returned _ }
 
-claim before applications.pass_on(_, _, _, _) inside db.change { answers.lapse_overdue returned _ }
-claim before applications.close(_, _, _, _, _) inside db.change { answers.lapse_overdue returned _ }
+claim before waits.pass_on(_, _, _, _) inside db.change { answers.lapse_overdue returned _ }
+claim before waits.close(_, _, _, _, _) inside db.change { answers.lapse_overdue returned _ }
 
 fn add_routes(edit router: http.Router<Text>) {
   households.add_routes(edit router)

@@ -10,6 +10,7 @@ import ./deadlines
 import ./points { Effect, Level, Period, Stretch }
 import ./ranking { Applied, Candidate }
 import ./refusals { Refusal }
+import ./waits
 
 // Each household's circumstances: those of its residents, for as long as they were in it.
 pub type Periods { by_household: Map<Int, List<Period>> }
@@ -82,15 +83,12 @@ data RefusalRow is Row { household_id: Int, space_id: Int, refused_on: Date? }
 fn refusals_by_household(edit tx: Tx, kind: SpaceKind, today: Date) -> Map<Int, List<Refusal>> {
   block = access.whole_block()
   rows = tx.all<RefusalRow>("""
-    select home.household_id, space_id, closed_on as refused_on
-    from {block.applications()} own
-      join {block.stays()} home using (resident_id)
-      join {block.applications()} carried on coalesce(carried.passed_to_id, carried.id) = own.id
-      join {block.refusals()} on application_id = carried.id
+    select carried.household_id, space_id, closed_on as refused_on
+    from {waits.carried(block.waits(), block.stays())} carried
+      join {block.refusals()} on refusal.application_id = carried.id
       join {block.offers()} on offer.id = offer_id
       join {block.vacancies()} on vacancy.id = vacancy_id
-    where own.kind = {kind} and own.outcome is null and home.ends_before is null
-      and not is_excused
+    where carried.kind = {kind} and not is_excused
     union
     select household_id, space_id, answer_by + 1
     from {block.offers()} join {block.vacancies()} on vacancy.id = vacancy_id
@@ -107,14 +105,14 @@ fn refusals_by_household(edit tx: Tx, kind: SpaceKind, today: Date) -> Map<Int, 
   by_household
 }
 
-// The part of an application that its resident spent in the household `waited_in`. It's open, or
-// has passed to one that is. Someone who left the block on the day that their wait began has waited
-// nowhere, but their application still counts in a tie.
-data WaitRow is Row {
+// The part of a carried wait that its resident spent in the household `waited_in`. Someone who left
+// the block on the day that their wait began has waited nowhere, but their application still counts
+// in a tie.
+data StretchRow is Row {
   household_id: Int,
   application_id: Int,
   turn: Int,
-  made_on: Date,
+  applied_on: Date,
   waited_in: Int?,
   starts_on: Date,
   ends_before: Date?,
@@ -128,17 +126,15 @@ pub fn candidates(edit tx: Tx, kind: SpaceKind, today: Date) -> List<Candidate> 
     select household_id from {block.offers()}
     where kind = {kind} and status = 'open' and ({deadlines.is_overdue(today)}) is not true
     """))
-  rows = tx.all<WaitRow>("""
-    select home.household_id, coalesce(carried.shares_id, carried.id) as application_id,
-      carried.id as turn, carried.made_on, stay.household_id as waited_in,
-      greatest(stay.starts_on, carried.applied_on) as starts_on, stay.ends_before
-    from {block.applications()} own
-      join {block.stays()} home using (resident_id)
-      join {block.applications()} carried on coalesce(carried.passed_to_id, carried.id) = own.id
+  rows = tx.all<StretchRow>("""
+    select carried.household_id, application_id, carried.id as turn, applied_on,
+      stay.household_id as waited_in, greatest(stay.starts_on, began_on) as starts_on,
+      stay.ends_before
+    from {waits.carried(block.waits(), block.stays())} carried
       left join {block.stays()} on stay.resident_id = carried.resident_id
-        and daterange(stay.starts_on, stay.ends_before) && daterange(carried.applied_on, null)
-    where own.kind = {kind} and own.outcome is null and home.ends_before is null
-    order by made_on, application_id, turn, stay.id
+        and daterange(stay.starts_on, stay.ends_before) && daterange(began_on, null)
+    where kind = {kind}
+    order by applied_on, application_id, turn, stay.id
     """)
 
   var waiting = Map<Int, Candidate>()
@@ -147,7 +143,7 @@ pub fn candidates(edit tx: Tx, kind: SpaceKind, today: Date) -> List<Candidate> 
     edit candidate = waiting.get_or_insert_by(found.household_id, () => Candidate {
       household_id: found.household_id,
       applied: Applied {
-        day: found.made_on.day_number(),
+        day: found.applied_on.day_number(),
         application_id: found.application_id,
         turn: found.turn,
       },

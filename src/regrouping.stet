@@ -13,6 +13,7 @@ import ./applications { SpaceKind }
 import ./calendar
 import ./households { Added, Name }
 import ./spaces
+import ./waits
 
 pub fn add_routes(edit router: http.Router<Text>) {
   router.change("POST /households/:id/combine", combine)
@@ -66,10 +67,10 @@ fn combine(secretary: Secretary, edit tx: Tx, id: Int, combination: Combination)
 
   caller = access.as_caller(secretary)
   for kind in spaces.kinds_held(edit tx, caller, id) {
-    _ = applications.close(edit tx, caller, id, kind, :has_space)
+    _ = waits.close(edit tx, caller, id, kind, :has_space)
   }
 
-  applications.share_within(edit tx, secretary, id)
+  waits.share_within(edit tx, secretary, id)
 }
 
 // The residents who form a new household, and any spaces that go with them.
@@ -113,6 +114,6 @@ fn leave_block(secretary: Secretary, edit tx: Tx, id: Int) {
   answers.revoke_for_departure(edit tx, secretary, household_id)
   tx.must_change("update {access.residents(secretary)} set token_hash = null where id = {id}")
   end_stays(edit tx, secretary, [id], calendar.today())
-  applications.pass_on(edit tx, secretary, id, household_id)
+  waits.pass_on(edit tx, secretary, id, household_id)
   allocation.offer_vacancies(edit tx)
 }

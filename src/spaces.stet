@@ -12,6 +12,7 @@ import ./answers
 import ./applications { SpaceKind }
 import ./calendar
 import ./households { Added, Name, Paging }
+import ./waits
 
 pub fn add_routes(edit router: http.Router<Text>) {
   router.query("GET /spaces", list_spaces)
@@ -39,7 +40,7 @@ data NewSpace is Json { name: Name, kind: SpaceKind, held_by: Int? }
 fn add_space(secretary: Secretary, edit tx: Tx, new: NewSpace) -> Created<Added> {
   if new.held_by is some(holder) {
     households.check_exists(edit tx, secretary, holder)
-    if applications.is_waiting(edit tx, access.as_caller(secretary), holder, new.kind) {
+    if waits.is_waiting(edit tx, access.as_caller(secretary), holder, new.kind) {
       fail error.conflict(
         "a waiting household only gets a space by an offer",
         code: "already_waiting",
