@@ -8,5 +8,5 @@ limits src/main.stet
 
   // One file says which rows a statement can reach. Plain SQL can reach any (stet doc POSTGRES).
   only src/access may use server/tables
-  only src/register, src/allocation, src/answers may use src/access.whole_block
+  only src/register, src/allocation, src/answers, src/deadlines may use src/access.whole_block
   nobody may use db.unchecked

@@ -7,7 +7,6 @@ import server/jobs
 import server/jobs_sql
 import server/row
 import ./access
-import ./answers
 import ./applications { SpaceKind }
 import ./calendar
 import ./deadlines
@@ -19,17 +18,10 @@ import ./register
 // can lapse.
 pub fn run() {
   jobs_sql.every("offer vacancies", 1m, tx => {
-    date_earlier_offers(edit tx)  // During an upgrade, an older copy may still have been serving.
+    // During an upgrade, an older copy may still have been serving.
+    deadlines.date_earlier_offers(edit tx)
     offer_vacancies(edit tx)
   })
-}
-
-// An open offer that was made by a build without deadlines has as long as one that's made today.
-pub fn date_earlier_offers(edit tx: Tx) {
-  tx.execute("""
-    update {access.whole_block().offers()} set answer_by = {deadlines.answer_by(calendar.today())}
-    where status = 'open' and answer_by is null
-    """)
 }
 
 // An offer saves an entry for everyone on its list, and a long transaction loses to every other
@@ -69,7 +61,7 @@ fn offer_some(edit tx: Tx) -> Progress {
   }
 
   (block, day) = (access.whole_block(), calendar.today())
-  answers.lapse_overdue(edit tx, day)
+  deadlines.lapse_overdue(edit tx, day)
   offers = block.offers()
   var entries_saved = 0
   for kind in SpaceKind.all {
@@ -95,11 +87,7 @@ fn offer_some(edit tx: Tx) -> Progress {
       if entries_saved >= entries_per_transaction { return :more_left }
       ranked = ranking.rank(candidates, day.day_number())
       first = ranked.first else panic("someone is eligible")
-      kept = tx.execute_one<Date>("""
-        delete from {block.kept_deadlines()}
-        where kind = {kind} and household_id = {first.household_id} returning answer_by
-        """)
-      answer_by = deadlines.answer_by(day, kept)
+      answer_by = deadlines.for_new_offer(edit tx, kind, first.household_id, day)
       offer_id = row.required(tx.execute_one<Int>("""
         insert into {offers} (vacancy_id, kind, household_id, made_on, answer_by, list_size)
         values ({vacancy.id}, {kind}, {first.household_id}, {day}, {answer_by},
@@ -113,8 +101,7 @@ fn offer_some(edit tx: Tx) -> Progress {
     }
   }
 
-  // Any household that still has one got no new offer from its departure.
-  tx.execute("delete from {block.kept_deadlines()}")
+  deadlines.forget_kept(edit tx)
   :finished
 }
 

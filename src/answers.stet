@@ -1,4 +1,5 @@
-// A household accepts or declines its offer, or the secretary does that for it, or it lapses.
+// A household accepts or declines its offer, or the secretary does that for it. The secretary may
+// also revoke, extend or excuse one.
 import error
 import json { Json }
 import time { Date }
@@ -24,29 +25,8 @@ pub fn add_routes(edit router: http.Router<Text>) {
   router.change("POST /offers/:id/excuse", excuse)
 }
 
-// Saves each lapse that has happened by today. A change calls this before it looks at open offers,
-// or alters who is waiting in a household, so that a lapse falls on those who were there for it.
-pub fn lapse_overdue(edit tx: Tx, today: Date) {
-  lapsed = tx.execute_all<Offer>("""
-    update {access.whole_block().offers()} set status = 'lapsed', closed_on = answer_by + 1
-    where {deadlines.is_overdue(today)} returning *
-    """)
-  for offer in lapsed { record_refusal(edit tx, offer) }
-}
-
-fn record_refusal(edit tx: Tx, offer: Offer) {
-  block = access.whole_block()
-  tx.execute("""
-    insert into {block.refusals()} (application_id, offer_id)
-    select application.id, {offer.id}::bigint
-    from {block.waits()} join {block.stays()} using (resident_id)
-    where household_id = {offer.household_id} and ends_before is null
-      and kind = {offer.kind} and outcome is null
-    """)
-}
-
 fn find_open(edit tx: Tx, caller: Caller, id: Int, today: Date) -> Offer {
-  lapse_overdue(edit tx, today)
+  deadlines.lapse_overdue(edit tx, today)
   offer = error.found(tx.find<Offer>(access.own_offers(caller), id))
   if offer.status != :open {
     fail error.conflict("that offer is no longer open", code: "offer_closed")
@@ -86,7 +66,7 @@ fn accept(caller: Caller, edit tx: Tx, id: Int) -> Offer {
 
 fn decline(caller: Caller, edit tx: Tx, id: Int) -> Offer {
   offer = close(edit tx, caller, id, :declined, calendar.today())
-  record_refusal(edit tx, offer)
+  waits.record_refusal(edit tx, access.whole_block(), offer)
   allocation.offer_vacancies(edit tx)
   offer
 }
@@ -102,7 +82,7 @@ data Extension is Json { answer_by: Date }
 
 fn extend(secretary: Secretary, edit tx: Tx, id: Int, extension: Extension) -> Offer {
   (caller, today) = (access.as_caller(secretary), calendar.today())
-  allocation.date_earlier_offers(edit tx)
+  deadlines.date_earlier_offers(edit tx)
   offer = find_open(edit tx, caller, id, today)
   present = offer.answer_by else panic("every open offer has just been dated")
   if not deadlines.may_extend(present, extension.answer_by, today) {
@@ -119,7 +99,7 @@ fn extend(secretary: Secretary, edit tx: Tx, id: Int, extension: Extension) -> O
 }
 
 fn excuse(secretary: Secretary, edit tx: Tx, id: Int) -> Offer {
-  lapse_overdue(edit tx, calendar.today())
+  deadlines.lapse_overdue(edit tx, calendar.today())
   offers = access.own_offers(access.as_caller(secretary))
   _ = error.found(tx.find<Offer>(offers, id))
   excused = tx.execute_one<Offer>("""
@@ -136,16 +116,12 @@ pub fn revoke_for_departure(edit tx: Tx, secretary: Secretary, household_id: Int
   (caller, today) = (access.as_caller(secretary), calendar.today())
   for offer in open_offers(edit tx, caller, household_id, today) {
     _ = close(edit tx, caller, offer.id, :revoked, today)
-    answer_by = offer.answer_by else continue
-    tx.execute("""
-      insert into {access.whole_block().kept_deadlines()} (kind, household_id, answer_by)
-      values ({offer.kind}, {household_id}, {answer_by})
-      """)
+    deadlines.keep(edit tx, offer)
   }
 }
 
 fn open_offers(edit tx: Tx, caller: Caller, household_id: Int, today: Date) -> List<Offer> {
-  lapse_overdue(edit tx, today)
+  deadlines.lapse_overdue(edit tx, today)
   tx.all<Offer>("""
     select * from {access.own_offers(caller)}
     where household_id = {household_id} and status = 'open' order by id

@@ -10,8 +10,8 @@ import server/owned
 import server/row
 import server/verbs { Verbs }
 import ./access { Caller, Secretary }
-import ./answers
 import ./calendar { GivenDate }
+import ./deadlines
 import ./erasure
 import ./waits
 
@@ -91,7 +91,7 @@ data NewResident is Json { name: Name, joined_on: GivenDate }
 fn add_resident(secretary: Secretary, edit tx: Tx, id: Int, new: NewResident) -> Created<Added> {
   check_exists(edit tx, secretary, id)
   calendar.check_not_future("joined_on", new.joined_on)
-  answers.lapse_overdue(edit tx, calendar.today())
+  deadlines.lapse_overdue(edit tx, calendar.today())
   resident = row.required(tx.execute_one<Added>("""
     insert into {access.residents(secretary)} (name) values ({new.name}) returning id
     """))

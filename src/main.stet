@@ -15,6 +15,7 @@ import ./answers
 import ./applications
 import ./circumstances
 import ./database
+import ./deadlines
 import ./erasure
 import ./households
 import ./lists
@@ -26,12 +27,14 @@ import ./waits
 
 // No change moves a resident, adds one to a wait, or ends or passes on a wait, until it has saved
 // the lapses that are due. Otherwise a lapse could fall on someone who wasn't there for it.
-claim before regrouping.end_stays(_, _, _, _) inside db.change { answers.lapse_overdue returned _ }
+claim before regrouping.end_stays(_, _, _, _) inside db.change {
+  deadlines.lapse_overdue returned _
+}
 
-claim before waits.share_within(_, _, _) inside db.change { answers.lapse_overdue returned _ }
+claim before waits.share_within(_, _, _) inside db.change { deadlines.lapse_overdue returned _ }
 
-claim before waits.pass_on(_, _, _, _) inside db.change { answers.lapse_overdue returned _ }
-claim before waits.close(_, _, _, _, _) inside db.change { answers.lapse_overdue returned _ }
+claim before waits.pass_on(_, _, _, _) inside db.change { deadlines.lapse_overdue returned _ }
+claim before waits.close(_, _, _, _, _) inside db.change { deadlines.lapse_overdue returned _ }
 
 fn add_routes(edit router: http.Router<Text>) {
   households.add_routes(edit router)
@@ -72,7 +75,7 @@ pub fn main() {
   var opened = db.open_from_settings(db.all_serializable())
   opened.migrate<database.Migrations>()
   with Db = opened, settings.Given = settings.give(block_zone) {
-    db.transaction(tx => allocation.date_earlier_offers(edit tx))
+    db.transaction(tx => deadlines.date_earlier_offers(edit tx))
   }
 
   // Up to four cores serve requests. They share what's created above, and the database's

@@ -8,9 +8,9 @@ import server/http { Created }
 import server/verbs { Verbs }
 import ./access { Caller, Secretary }
 import ./allocation
-import ./answers
 import ./applications { SpaceKind }
 import ./calendar
+import ./deadlines
 import ./households { Added, Name, Paging }
 import ./waits
 
@@ -86,7 +86,7 @@ fn add_vacancy(secretary: Secretary, edit tx: Tx, new: NewVacancy) -> Created<Va
 
   // If the space is vacant and nobody has an offer of it, start again, so that those who declined
   // it get another chance.
-  answers.lapse_overdue(edit tx, calendar.today())
+  deadlines.lapse_overdue(edit tx, calendar.today())
   tx.execute("""
     update {vacancies} set is_open = false
     where space_id = {space.id} and is_open and not exists (

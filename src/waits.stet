@@ -14,9 +14,10 @@ import sql { Row, Rows }
 import time { Date }
 import server/db { Tx }
 import server/row
-import ./access { Caller, Secretary, Stays, Table, Waits }
+import ./access { Block, Caller, Secretary, Stays, Table, Waits }
 import ./applications { SpaceKind }
 import ./households
+import ./offers { Offer }
 
 // ## The waits that a resident carries
 
@@ -155,6 +156,21 @@ pub fn share_within(edit tx: Tx, secretary: Secretary, household_id: Int) {
     order by newcomer.resident_id, kind, began_on, applied_on, application_id
     """)
   for wait in missing { add(edit tx, waits, wait) }
+}
+
+// ## Refusals
+
+// Saves a decline or a lapse against the wait of everyone who's in the household. So it goes
+// wherever their days go, and ends with them. Despite its name, `application_id` here is a wait's
+// id.
+pub fn record_refusal(edit tx: Tx, block: Block, offer: Offer) {
+  tx.execute("""
+    insert into {block.refusals()} (application_id, offer_id)
+    select wait.id, {offer.id}::bigint
+    from {block.waits()} wait join {block.stays()} using (resident_id)
+    where household_id = {offer.household_id} and ends_before is null
+      and kind = {offer.kind} and outcome is null
+    """)
 }
 
 // ## Ending a wait, or passing it on
