@@ -67,14 +67,14 @@ fn accept(caller: Caller, edit tx: Tx, id: Int) -> Offer {
 fn decline(caller: Caller, edit tx: Tx, id: Int) -> Offer {
   offer = close(edit tx, caller, id, :declined, calendar.today())
   waits.record_refusal(edit tx, access.whole_block(), offer)
-  allocation.offer_vacancies(edit tx)
+  allocation.start_offering(edit tx)
   offer
 }
 
 // Has the vacancy decided again, as after a correction. The same household may still be first.
 fn revoke(secretary: Secretary, edit tx: Tx, id: Int) -> Offer {
   offer = close(edit tx, access.as_caller(secretary), id, :revoked, calendar.today())
-  allocation.offer_vacancies(edit tx)
+  allocation.start_offering(edit tx)
   offer
 }
 
@@ -107,7 +107,7 @@ fn excuse(secretary: Secretary, edit tx: Tx, id: Int) -> Offer {
     where id = {id} and status in ('declined', 'lapsed') returning *
     """)
     else fail error.conflict("that offer wasn't declined, and didn't lapse", code: "not_refused")
-  allocation.offer_vacancies(edit tx)
+  allocation.start_offering(edit tx)
   excused
 }
 

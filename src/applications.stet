@@ -62,7 +62,7 @@ fn apply(caller: Caller, edit tx: Tx, id: Int, new: NewApplication) {
   }
 
   waits.begin(edit tx, caller, id, new.kind, applied_on)
-  allocation.offer_vacancies(edit tx)
+  allocation.start_offering(edit tx)
 }
 
 fn withdraw(caller: Caller, edit tx: Tx, id: Int, kind: SpaceKind) {

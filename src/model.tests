@@ -205,7 +205,7 @@ pub data Offer {
 }
 
 pub data Space is Json { id: Int, kind: Kind, held_by: Int? }
-pub data Vacancy { space_id: Int, declined_by: List<Int> = [], offer_id: Int? = none }
+pub data Vacancy { space_id: Int, refused_by: List<Int> = [], offer_id: Int? = none }
 
 // `arrivals` has each person's first household, and the day that they joined it. `founders` has the
 // first resident of each household that was formed by a separation, and the day of that. The facts
@@ -280,7 +280,7 @@ pub fn Model.refuse(edit self, at: Int) {
   }
 
   @offers[id - 1].was_refused = true
-  @vacancies[at].declined_by.push(household)
+  @vacancies[at].refused_by.push(household)
   @vacancies[at].offer_id = none
 }
 
@@ -297,7 +297,7 @@ pub fn Model.make_offers(edit self, kind: Kind) {
     vacancy = @vacancies[i]
     if vacancy.offer_id is not none or @spaces[vacancy.space_id - 1].kind != kind { continue }
     eligible = @tower.queue(kind).filter(household => {
-      @bar(kind, household) is none and not vacancy.declined_by.has(household)
+      @bar(kind, household) is none and not vacancy.refused_by.has(household)
     })
 
     if eligible.is_empty() { continue }

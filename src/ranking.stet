@@ -16,10 +16,11 @@ pub data Candidate {
   periods: List<Period>,
   refusals: List<Refusal> = [],
   has_offer: Bool,
-  has_declined: Bool = false,
+  has_refused_vacancy: Bool = false,  // It declined this one, or let its offer lapse.
 }
 
-// Why a household can't be offered a vacancy.
+// Why a household can't be offered a vacancy. Replies and saved records say `declined` for a lapse
+// too.
 pub type Bar = no_tenancy | suspended | has_offer | declined | resting
 pub Bar is Json
 pub Bar is Row
@@ -28,7 +29,7 @@ pub spec fn Candidate.is_eligible(self, today: Day) -> Bool {
   points.applies(@periods, :tenancy, today)
     and not points.applies(@periods, :suspension, today)
     and not @has_offer
-    and not @has_declined
+    and not @has_refused_vacancy
     and not refusals.has_three_spaces(@refusals, today)
 }
 
@@ -39,7 +40,7 @@ pub fn circumstance_bar(periods: [Period], today: Day) -> Bar? {
 }
 
 fn Candidate.bar(self, today: Day) -> Bar? {
-  if @has_declined { return :declined }
+  if @has_refused_vacancy { return :declined }
   if @has_offer { return :has_offer }
   if circumstance_bar(@periods, today) is some(bar) { return bar }
   if refusals.is_resting(@refusals, today) { :resting } else { none }
@@ -88,7 +89,7 @@ spec fn Candidate.is_barred_by(self, bar: Bar, today: Day) -> Bool {
     :no_tenancy => not points.applies(@periods, :tenancy, today)
     :suspended => points.applies(@periods, :suspension, today)
     :has_offer => @has_offer
-    :declined => @has_declined
+    :declined => @has_refused_vacancy
 
     // It's only given if no other bar applies.
     :resting => refusals.has_three_spaces(@refusals, today)

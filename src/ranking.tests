@@ -38,7 +38,7 @@ test "a barred household keeps its place, but isn't first" {
     (applicant(1, 0, [during(20, 21, :suspension)]), Bar.suspended),
     (Candidate { ..applicant(1, 0), periods: [during(0, 20, :tenancy)] }, Bar.no_tenancy),
     (Candidate { ..applicant(1, 0), has_offer: true }, Bar.has_offer),
-    (Candidate { ..applicant(1, 0), has_declined: true }, Bar.declined),
+    (Candidate { ..applicant(1, 0), has_refused_vacancy: true }, Bar.declined),
     (Candidate { ..applicant(1, 0), refusals: three_refusals }, Bar.resting),
     (
       Candidate { ..applicant(1, 0, [during(20, 21, :suspension)]), refusals: three_refusals },

@@ -115,5 +115,5 @@ fn leave_block(secretary: Secretary, edit tx: Tx, id: Int) {
   tx.must_change("update {access.residents(secretary)} set token_hash = null where id = {id}")
   end_stays(edit tx, secretary, [id], calendar.today())
   waits.pass_on(edit tx, secretary, id, household_id)
-  allocation.offer_vacancies(edit tx)
+  allocation.start_offering(edit tx)
 }

@@ -99,6 +99,6 @@ fn add_vacancy(secretary: Secretary, edit tx: Tx, new: NewVacancy) -> Created<Va
     on conflict do nothing returning *
     """)
     else fail error.conflict("that space is under offer", code: "under_offer")
-  allocation.offer_vacancies(edit tx)
+  allocation.start_offering(edit tx)
   Created(vacancy)
 }
