@@ -7,12 +7,12 @@ import server/jobs
 import server/jobs_sql
 import server/row
 import ./access
-import ./applications { SpaceKind }
 import ./calendar
 import ./deadlines
 import ./points { Stretch }
 import ./ranking { Applied, Bar, Ranking, Score, Standing }
 import ./register
+import ./spaces { SpaceKind }
 
 // A household can become eligible with no request, as when its suspension runs out, and an offer
 // can lapse.

@@ -9,12 +9,12 @@ import server/row
 import server/verbs { Verbs }
 import ./access { Caller, Secretary }
 import ./allocation
-import ./applications { SpaceKind }
 import ./calendar
 import ./deadlines
 import ./offers { Offer, Status }
 import ./ranking
 import ./register
+import ./spaces { SpaceKind }
 import ./waits
 
 pub fn add_routes(edit router: http.Router<Text>) {

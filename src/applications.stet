@@ -2,7 +2,6 @@
 // resident, which waits.stet explains.
 import error
 import json { Json }
-import sql { Row }
 import server/db { Tx }
 import server/http
 import server/row
@@ -12,18 +11,13 @@ import ./allocation
 import ./answers
 import ./calendar { GivenDate }
 import ./households
-import ./spaces
+import ./spaces { SpaceKind }
 import ./waits
 
 pub fn add_routes(edit router: http.Router<Text>) {
   router.change("POST /households/:id/applications", apply)
   router.change("DELETE /households/:id/applications/:kind", withdraw)
 }
-
-// There's a separate list for each.
-pub type SpaceKind = garage | storage
-pub SpaceKind is Json
-pub SpaceKind is Row
 
 // Closed applications are kept, so this stops a resident from filling the database with them.
 const max_applications_a_day = 20

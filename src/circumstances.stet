@@ -10,9 +10,9 @@ import server/http { Created }
 import server/row
 import server/verbs { Verbs }
 import ./access { Caller, Secretary }
+import ./api { Added, Name, Paging }
 import ./calendar { GivenDate }
 import ./erasure
-import ./households { Added, Name, Paging }
 import ./passed_over
 import ./points { Level, Span }
 

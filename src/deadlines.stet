@@ -3,9 +3,9 @@ import sql
 import time { Date }
 import server/db { Tx }
 import ./access { Offers }
-import ./applications { SpaceKind }
 import ./calendar
 import ./offers { Offer }
+import ./spaces { SpaceKind }
 import ./waits
 
 const days_to_answer = 14

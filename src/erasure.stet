@@ -22,6 +22,16 @@ pub fn check_not_erased(edit tx: Tx, secretary: Secretary, id: Int) {
   }
 }
 
+// Saves a leaver's periods as their households' own, so that their circumstances can be deleted.
+// Their stays are over, so those periods can't change.
+fn keep_periods(edit tx: Tx, secretary: Secretary, leaver_id: Int) {
+  theirs = access.circumstances(secretary).where("resident_id = {leaver_id}").read_only()
+  tx.execute("""
+    insert into {access.kept_periods(secretary)} (household_id, kind, level, starts_on, ends_before)
+    select * from {register.periods_from(theirs)} counted
+    """)
+}
+
 fn erase(secretary: Secretary, edit tx: Tx, id: Int) {
   if is_erased(edit tx, secretary, id) { return }
   present_stay = tx.one<Int>(
@@ -31,7 +41,7 @@ fn erase(secretary: Secretary, edit tx: Tx, id: Int) {
     fail error.conflict("that resident still lives in the block", code: "still_resident")
   }
 
-  register.keep_periods(edit tx, secretary, id)
+  keep_periods(edit tx, secretary, id)
   tx.execute("delete from {access.circumstances(secretary)} where resident_id = {id}")
   tx.must_change("""
     update {access.residents(secretary)} set is_erased = true, name = '(erased)', token_hash = null

@@ -6,10 +6,10 @@ import time { Date }
 import server/auth
 import server/db { Page, Tx }
 import server/http { Created }
-import server/owned
 import server/row
 import server/verbs { Verbs }
 import ./access { Caller, Secretary }
+import ./api { Added, Name, Paging }
 import ./calendar { GivenDate }
 import ./deadlines
 import ./erasure
@@ -24,12 +24,6 @@ pub fn add_routes(edit router: http.Router<Text>) {
   // A token is never stored, so a retry can't be sent the same one. It gets a new one.
   router.change("POST /residents/:id/token", replace_token, key: :ignored)
 }
-
-// Reads a list's `after` and `limit` from the query string.
-pub type Paging = owned.Wanted<100>
-
-pub type Name = Text where 1 <= it.char_count() <= 200
-pub data Added is Json, Row { id: Int }
 
 data Household is Json, Row { id: Int, name: Text }
 

@@ -7,13 +7,13 @@ import server/db { Tx }
 import server/http
 import server/verbs { Verbs }
 import ./access { Caller }
-import ./applications { SpaceKind }
 import ./calendar
 import ./households
 import ./points
 import ./ranking { Bar, Standing }
 import ./refusals
 import ./register
+import ./spaces { SpaceKind }
 
 pub fn add_routes(edit router: http.Router<Text>) {
   router.query("GET /lists/:kind", show_list)

@@ -8,11 +8,11 @@ import server/http
 import server/verbs { Verbs }
 import ./access { Caller }
 import ./allocation { Entry }
-import ./applications { SpaceKind }
+import ./api { Paging }
 import ./calendar
 import ./deadlines
-import ./households { Paging }
 import ./lists { Place, Statement }
+import ./spaces { SpaceKind }
 
 pub fn add_routes(edit router: http.Router<Text>) {
   router.query("GET /offers", list_offers)

@@ -9,8 +9,8 @@ import server/row
 import server/verbs { Verbs }
 import ./access { Caller, Secretary }
 import ./allocation { Entry }
+import ./api { Paging }
 import ./hindsight { Cause }
-import ./households { Paging }
 import ./offers { Offer }
 import ./register { Periods }
 

@@ -2,14 +2,14 @@
 import sql { Row, Rows }
 import time { Date }
 import server/db { Tx }
-import ./access { Circumstances, Secretary }
-import ./applications { SpaceKind }
+import ./access { Circumstances }
 import ./calendar
 import ./circumstances
 import ./deadlines
 import ./points { Effect, Level, Period, Stretch }
 import ./ranking { Applied, Candidate }
 import ./refusals { Refusal }
+import ./spaces { SpaceKind }
 import ./waits
 
 // Each household's circumstances: those of its residents, for as long as they were in it.
@@ -19,7 +19,7 @@ pub fn Periods.of(self, household_id: Int) -> List<Period> {
   copy @by_household.get(household_id) else []
 }
 
-data PeriodRow is Row {
+pub data PeriodRow is Row {
   household_id: Int,
   kind: circumstances.Kind,
   level: Level?,
@@ -38,7 +38,7 @@ fn PeriodRow.period(self) -> Period {
 }
 
 // The days on which each of these circumstances counts, and for which household.
-fn periods_from(recorded: Rows<Circumstances>) -> Rows<PeriodRow> {
+pub fn periods_from(recorded: Rows<Circumstances>) -> Rows<PeriodRow> {
   """
     select household_id, kind, level,
       greatest(stay.starts_on, circumstance.starts_on) as starts_on,
@@ -47,16 +47,6 @@ fn periods_from(recorded: Rows<Circumstances>) -> Rows<PeriodRow> {
     where voided_at is null and daterange(stay.starts_on, stay.ends_before)
       && daterange(circumstance.starts_on, circumstance.ends_before)
     """
-}
-
-// Saves a leaver's periods as their households' own, so that their circumstances can be deleted.
-// Their stays are over, so those periods can't change.
-pub fn keep_periods(edit tx: Tx, secretary: Secretary, leaver_id: Int) {
-  theirs = access.circumstances(secretary).where("resident_id = {leaver_id}").read_only()
-  tx.execute("""
-    insert into {access.kept_periods(secretary)} (household_id, kind, level, starts_on, ends_before)
-    select * from {periods_from(theirs)} counted
-    """)
 }
 
 pub fn periods(edit tx: Tx) -> Periods {

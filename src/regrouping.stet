@@ -9,10 +9,10 @@ import server/verbs { Verbs }
 import ./access { Secretary }
 import ./allocation
 import ./answers
-import ./applications { SpaceKind }
+import ./api { Added, Name }
 import ./calendar
-import ./households { Added, Name }
-import ./spaces
+import ./households
+import ./spaces { SpaceKind }
 import ./waits
 
 pub fn add_routes(edit router: http.Router<Text>) {

@@ -8,10 +8,10 @@ import server/http { Created }
 import server/verbs { Verbs }
 import ./access { Caller, Secretary }
 import ./allocation
-import ./applications { SpaceKind }
+import ./api { Added, Name, Paging }
 import ./calendar
 import ./deadlines
-import ./households { Added, Name, Paging }
+import ./households
 import ./waits
 
 pub fn add_routes(edit router: http.Router<Text>) {
@@ -20,6 +20,11 @@ pub fn add_routes(edit router: http.Router<Text>) {
   router.query("GET /vacancies", list_vacancies)
   router.change("POST /vacancies", add_vacancy)
 }
+
+// There's a separate list for each.
+pub type SpaceKind = garage | storage
+pub SpaceKind is Json
+pub SpaceKind is Row
 
 // `held_by` is a household.
 data Space is Json, Row { id: Int, name: Text, kind: SpaceKind, held_by: Int? }

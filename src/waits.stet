@@ -15,9 +15,9 @@ import time { Date }
 import server/db { Tx }
 import server/row
 import ./access { Block, Caller, Secretary, Stays, Table, Waits }
-import ./applications { SpaceKind }
 import ./households
 import ./offers { Offer }
+import ./spaces { SpaceKind }
 
 // ## The waits that a resident carries
 
