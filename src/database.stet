@@ -1,8 +1,12 @@
 // The tables. `stet test` checks every statement in the program against them.
+//
+// Every rule and constraint that's written out here holds today. Three that have been replaced are
+// in dropped_rules.stet.
 import server/db
 import server/db_rules
 import server/idempotency_sql
 import server/jobs_sql
+import ./dropped_rules
 
 pub type Migrations {}
 
@@ -55,6 +59,8 @@ pub Migrations is db.Schema {
         create index circumstance_by_resident on circumstance (resident_id, id)
         """,
     ),
+
+    // Each row is one resident's wait. waits.stet says what its columns mean today.
     db.step(
       "create_application",
       """
@@ -117,25 +123,8 @@ pub Migrations is db.Schema {
           primary key (offer_id, household_id))
         """,
     ),
-    db_rules.always(
-      "offer_goes_to_first",
-      "offer",
-      """
-        household_id = (
-          select household_id from offer_entry where offer_id = offer.id and bar is null
-          order by points desc, applied_on, application_id limit 1)
-        and list_size = (select count(*) from offer_entry where offer_id = offer.id)
-        """,
-    ),
-    db_rules.on_update(
-      "offer_is_final",
-      "offer",
-      """
-        old.status = 'open'
-        and (new.vacancy_id, new.kind, new.household_id, new.made_on, new.list_size)
-          = (old.vacancy_id, old.kind, old.household_id, old.made_on, old.list_size)
-        """,
-    ),
+    dropped_rules.offer_goes_to_first,
+    dropped_rules.offer_is_final,
     db_rules.on_update("entry_is_final", "offer_entry", "false"),
     db_rules.on_delete("entry_is_kept", "offer_entry", "false"),
     db.step(
@@ -204,29 +193,7 @@ pub Migrations is db.Schema {
           where vacancy.id = new.vacancy_id and space.held_by = new.household_id)
         """,
     ),
-
-    // A space is given up by its holder, is taken by accepting its latest vacancy, or goes with a
-    // resident from their last household to their present one.
-    db_rules.on_update(
-      "space_changes_hands_fairly",
-      "space",
-      """
-        case
-          when new.held_by is not distinct from old.held_by then true
-          when new.held_by is null then exists (
-            select 1 from vacancy where space_id = new.id and is_open and given_up_by = old.held_by)
-          when old.held_by is null then exists (
-            select 1 from offer where status = 'accepted' and household_id = new.held_by
-              and vacancy_id = (select max(id) from vacancy where space_id = new.id))
-          else exists (
-            select 1 from stay where household_id = new.held_by and ends_before is null
-              and old.held_by = (
-                select earlier.household_id from stay earlier
-                where earlier.resident_id = stay.resident_id and earlier.id < stay.id
-                order by earlier.id desc limit 1))
-        end
-        """,
-    ),
+    dropped_rules.space_changes_hands_fairly,
 
     // An application is known by its first row, which each of the other residents' rows names.
     db.step(
@@ -248,8 +215,9 @@ pub Migrations is db.Schema {
         """,
     ),
 
-    // A space only goes with a resident in the transaction in which they go. A row's `xmin` is the
-    // transaction that last wrote it.
+    // A space is given up by its holder, is taken by accepting its latest vacancy, or goes with a
+    // resident from their last household to their present one, in the transaction in which they go.
+    // A row's `xmin` is the transaction that last wrote it.
     db_rules.drop("space_changes_hands_fairly"),
     db_rules.on_update(
       "space_passes_on_fairly",
