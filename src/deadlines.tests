@@ -7,7 +7,7 @@ import server/test_db
 import ./database
 import ./main
 import ./scenes {
-  date_of, extend_offer, free_garage, new_applicant, offered_to, secretary, with_server,
+  date_of, extend_offer, free_garage, leave, new_applicant, offered_to, secretary, with_server,
 }
 
 with scenarios
@@ -196,10 +196,6 @@ test "of two extensions at once, the later day stands" {
 }
 
 // ## When a resident leaves
-
-fn leave(resident: scenes.Resident) {
-  expect secretary().post("/residents/{resident.id}/leave", "").status() == 204
-}
 
 test "a lodger's departure leaves the later of the old deadline and 14 days" {
   (extended_to, last_day): (Int?, Int) = each((60, 60), (20, 20), (18, 19), (none, 19))

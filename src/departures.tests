@@ -8,40 +8,22 @@ import server/test_db
 import ./database
 import ./main
 import ./scenes {
-  Resident, free_garage, garage_points, give_priority, move_in, move_out, offered_to, secretary,
-  with_server,
+  Resident, apply_on, date_of, free_garage, garage_points, give_priority, leave, move_in, move_out,
+  new_applicant, new_joiner, offered_to, secretary, with_server,
 }
 
 with scenarios
 with Keys, keys.KeyChecks = scenes.test_keys()
 
-fn ago(days: Int) -> Text { scenes.date_of(-days) }
-
-// They've had a tenancy of their own since they came.
-fn joiner(household_id: Int, name: Str, days: Int) -> Resident {
-  resident = scenes.new_resident(household_id, name, ago(days))
-  _ = scenes.give_tenancy(resident, ago(days))
-  resident
-}
-
-fn applicant(name: Str, days: Int) -> Resident { scenes.new_applicant(name, ago(days)) }
-
 // Ann and Bea are household 1, and Dan is household 2.
 fn ann_bea_and_dan() -> (Resident, Resident, Resident) {
-  (ann, dan) = (applicant("ann", 1000), applicant("dan", 400))
-  (ann, joiner(1, "bea", 10), dan)
-}
-
-fn leave(resident: Resident) {
-  expect secretary().post("/residents/{resident.id}/leave", "").status() == 204
+  (ann, dan) = (new_applicant("ann", date_of(-1000)), new_applicant("dan", date_of(-400)))
+  (ann, new_joiner(1, "bea", date_of(-10)), dan)
 }
 
 // Each household and its points, in order.
-fn ranking(kind: Str = "garage") -> List<(Int, Int)> {
-  listed = secretary().get("/lists/{kind}")
-  List.filled_by(listed.int_at("ranking.size"), i => {
-    (listed.int_at("ranking.{i}.household_id"), listed.int_at("ranking.{i}.points"))
-  })
+fn points_listed(kind: Str = "garage") -> List<(Int, Int)> {
+  scenes.ranking("/lists/{kind}").map(place => (place.household_id, place.points))
 }
 
 test "a household keeps its statement when its applicant leaves, and is offered the garage" {
@@ -50,7 +32,7 @@ test "a household keeps its statement when its applicant leaves, and is offered 
     (ann, bea, _) = ann_bea_and_dan()
     if is_already_free { _ = free_garage("G1") }
     before = bea.client.get("/households/1/applications/garage")
-    expect before.int_at("points") == 1000 and before.text_at("applied_on") == ago(1000)
+    expect before.int_at("points") == 1000 and before.text_at("applied_on") == date_of(-1000)
 
     leave(ann)
     expect bea.client.get("/households/1/applications/garage").body == before.body
@@ -64,9 +46,9 @@ test "a household keeps its statement when its applicant leaves, and is offered 
 test "a household keeps its place in a tie when its applicant leaves" {
   with_server(() => {
     (ann, _, _) = ann_bea_and_dan()
-    _ = applicant("flo", 1000)
+    _ = new_applicant("flo", date_of(-1000))
     leave(ann)
-    expect ranking() == [(1, 1000), (3, 1000), (2, 400)]
+    expect points_listed() == [(1, 1000), (3, 1000), (2, 400)]
   })
 }
 
@@ -74,7 +56,7 @@ test "a leaver's days follow one resident through a separation" {
   does_bea_go = each(true, false)
   with_server(() => {
     (ann, bea, _) = ann_bea_and_dan()
-    cy = joiner(1, "cy", 5)
+    cy = new_joiner(1, "cy", date_of(-5))
     leave(ann)
     expect move_out(1, [if does_bea_go { bea.id } else { cy.id }]).status() == 201
     expect (garage_points(bea), garage_points(cy)) == (1000, 5)
@@ -85,25 +67,25 @@ test "a leaver's days pass on again, until nobody stays" {
   joined = each(0, 7, 2000)
   with_server(() => {
     (ann, bea, _) = ann_bea_and_dan()
-    cy = joiner(1, "cy", 5)
+    cy = new_joiner(1, "cy", date_of(-5))
     leave(ann)
     leave(bea)
     expect garage_points(cy) == 1000
     leave(cy)
-    expect ranking() == [(2, 400)]
-    _ = joiner(1, "eve", joined)
-    expect ranking() == [(2, 400)]
+    expect points_listed() == [(2, 400)]
+    _ = new_joiner(1, "eve", date_of(-joined))
+    expect points_listed() == [(2, 400)]
   })
 }
 
 test "a leaver's days earn only once in a combination" {
   with_server(() => {
     (ann, bea, dan) = ann_bea_and_dan()
-    _ = give_priority(dan, "raised", ago(100))
+    _ = give_priority(dan, "raised", date_of(-100))
     expect garage_points(dan) == 500
     leave(ann)
     expect move_in(bea, dan).status() == 204
-    expect ranking() == [(2, 1100)]
+    expect points_listed() == [(2, 1100)]
   })
 }
 
@@ -117,7 +99,7 @@ test "a leaver's days end when the household withdraws" {
 
     // A paper application brings back only the days that Bea waited in person.
     expect bea.client.delete("/households/1/applications/garage").status() == 204
-    scenes.apply_on(bea, ago(1000))
+    apply_on(bea, date_of(-1000))
     expect garage_points(bea) == 10
   })
 }
@@ -125,12 +107,12 @@ test "a leaver's days end when the household withdraws" {
 test "a leaver's late priority can show that their household was passed over" {
   with_server(() => {
     (ann, bea, _) = ann_bea_and_dan()
-    _ = applicant("flo", 1200)
+    _ = new_applicant("flo", date_of(-1200))
     leave(ann)
     _ = free_garage("G1")
     expect offered_to() == [3]
 
-    _ = give_priority(ann, "urgent", ago(600), ago(500))
+    _ = give_priority(ann, "urgent", date_of(-600), date_of(-500))
     named = secretary().get("/passed-over")
     expect named.int_at("items.size") == 1 and named.int_at("items.0.household_id") == 1
     expect named.int_at("items.0.points_counted") == 1000
@@ -143,7 +125,7 @@ test "a leaver's days don't lengthen the wait of a resident who is recorded late
   with_server(() => {
     (ann, bea, _) = ann_bea_and_dan()
     leave(ann)
-    eve = joiner(1, "eve", 2000)
+    eve = new_joiner(1, "eve", date_of(-2000))
     expect garage_points(eve) == 1000
     expect move_out(1, [eve.id]).status() == 201
     expect (garage_points(eve), garage_points(bea)) == (10, 1000)
@@ -172,9 +154,9 @@ test "a leaver's days go to whoever has waited longest, whenever the paper was e
   is_entered_first = each(true, false)
   with_server(() => {
     ann = scenes.new_tenant("ann")
-    if is_entered_first { scenes.apply_on(ann, ago(1000)) }
-    (cy, bea) = (joiner(1, "cy", cys_days), joiner(1, "bea", 10))
-    if not is_entered_first { scenes.apply_on(ann, ago(1000)) }
+    if is_entered_first { apply_on(ann, date_of(-1000)) }
+    (cy, bea) = (new_joiner(1, "cy", date_of(-cys_days)), new_joiner(1, "bea", date_of(-10)))
+    if not is_entered_first { apply_on(ann, date_of(-1000)) }
 
     leave(ann)
     expect move_out(1, [cy.id]).status() == 201
@@ -185,7 +167,7 @@ test "a leaver's days go to whoever has waited longest, whenever the paper was e
 test "days that have passed to a resident count toward who has waited longest" {
   with_server(() => {
     (ann, bea, dan) = ann_bea_and_dan()
-    flo = applicant("flo", 1200)
+    flo = new_applicant("flo", date_of(-1200))
     leave(ann)
     for guest in [dan, flo] { expect move_in(guest, bea).status() == 204 }
     leave(flo)
@@ -196,23 +178,26 @@ test "days that have passed to a resident count toward who has waited longest" {
 
 test "each list has its own heir, who keeps days from the leaver's earlier household" {
   with_server(() => {
-    (ann, bea, cy) = (applicant("ann", 1000), applicant("bea", 20), applicant("cy", 10))
+    (ann, bea, cy) = (
+      new_applicant("ann", date_of(-1000)),
+      new_applicant("bea", date_of(-20)),
+      new_applicant("cy", date_of(-10)),
+    )
     for (resident, days) in [(ann, 500), (bea, 10), (cy, 20)] {
-      paper = "\{\"kind\":\"storage\",\"applied_on\":\"{ago(days)}\"}"
-      _ = secretary().post("/households/{resident.household_id}/applications", paper)
+      apply_on(resident, date_of(-days), "storage")
     }
 
     for guest in [ann, cy] { expect move_in(guest, bea).status() == 204 }
     move_clock(day)
     leave(ann)
     expect move_out(2, [cy.id]).int_at("id") == 4
-    expect ranking("garage") == [(2, 1001), (4, 11)]
-    expect ranking("storage") == [(4, 501), (2, 11)]
+    expect points_listed("garage") == [(2, 1001), (4, 11)]
+    expect points_listed("storage") == [(4, 501), (2, 11)]
 
     // Those days go by Ann's household, and not by Bea's.
-    _ = give_priority(bea, "urgent", ago(300), ago(200))
-    _ = scenes.suspend(ann, ago(150), ago(100))
-    expect (ranking("garage")[0], ranking("storage")[0]) == ((2, 951), (4, 451))
+    _ = give_priority(bea, "urgent", date_of(-300), date_of(-200))
+    _ = scenes.suspend(ann, date_of(-150), date_of(-100))
+    expect (points_listed("garage")[0], points_listed("storage")[0]) == ((2, 951), (4, 451))
   })
 }
 
@@ -220,23 +205,31 @@ test "each list has its own heir, who keeps days from the leaver's earlier house
 
 test "an application that's made on the day its resident leaves still counts in a tie" {
   with_server(() => {
-    (ann, _, bea) = (applicant("ann", 0), applicant("dan", 0), applicant("bea", 0))
+    (ann, _, bea) = (
+      new_applicant("ann", date_of(0)),
+      new_applicant("dan", date_of(0)),
+      new_applicant("bea", date_of(0)),
+    )
     expect move_in(bea, ann).status() == 204
     leave(ann)
-    expect ranking() == [(1, 0), (2, 0)]
+    expect points_listed() == [(1, 0), (2, 0)]
 
     // A newcomer goes on Ann's application, since that's now Bea's earliest.
-    expect move_out(1, [joiner(1, "cy", 0).id]).int_at("id") == 4
-    expect ranking() == [(1, 0), (4, 0), (2, 0)]
+    expect move_out(1, [new_joiner(1, "cy", date_of(0)).id]).int_at("id") == 4
+    expect points_listed() == [(1, 0), (4, 0), (2, 0)]
   })
 }
 
 test "a household keeps its place ahead of one that separated from it" {
   with_server(() => {
-    (ann, al, _) = (applicant("ann", 1000), joiner(1, "al", 2000), joiner(1, "bea", 2000))
+    (ann, al, _) = (
+      new_applicant("ann", date_of(-1000)),
+      new_joiner(1, "al", date_of(-2000)),
+      new_joiner(1, "bea", date_of(-2000)),
+    )
     expect move_out(1, [al.id]).status() == 201
     leave(ann)
-    expect ranking() == [(1, 1000), (2, 1000)]
+    expect points_listed() == [(1, 1000), (2, 1000)]
   })
 }
 
@@ -246,9 +239,9 @@ test "no day is lost when a leaver and their heir leave at once" {
   first = each(0, 1)
   with_server(() => {
     (ann, bea, _) = ann_bea_and_dan()
-    _ = joiner(1, "cy", 5)
+    _ = new_joiner(1, "cy", date_of(-5))
     _ = tasks.map_index(2, i => leave(if i == first { ann } else { bea }))
-    expect ranking() == [(1, 1000), (2, 400)]
+    expect points_listed() == [(1, 1000), (2, 400)]
   })
 }
 
@@ -261,9 +254,9 @@ test "a withdrawal ends the days of a resident who leaves at the same time" {
       expect bea.client.delete("/households/1/applications/garage").status() == 204
     })
 
-    expect ranking() == [(2, 400)]
+    expect points_listed() == [(2, 400)]
     expect bea.client.post("/households/1/applications", `{"kind":"garage"}`).status() == 204
-    expect ranking() == [(2, 400), (1, 0)]
+    expect points_listed() == [(2, 400), (1, 0)]
   })
 }
 
@@ -285,9 +278,9 @@ const earlier_departure: Sql = """
 test "a departure that was recorded before waits passed on stays as it was" {
   earlier_steps = database.Migrations.steps[..28]  // The next is add_passed_waits.
   test_db.run(main.main, earlier_steps, inserts: [earlier_departure], () => {
-    expect ranking() == [(1, 10)]
+    expect points_listed() == [(1, 10)]
     expect secretary().post("/residents/2/leave", "").status() == 204
-    expect ranking() == [(1, 10)]
+    expect points_listed() == [(1, 10)]
   })
 }
 

@@ -8,7 +8,7 @@ import server/scenarios { Reply, TestClient, day, kill, move_clock, start }
 import server/test_db
 import ./database
 import ./main
-import ./scenes { Resident, date_of, garage_points, give_priority, secretary, with_server }
+import ./scenes { Resident, date_of, garage_points, give_priority, leave, secretary, with_server }
 
 with scenarios
 with Keys, keys.KeyChecks = scenes.test_keys()
@@ -37,10 +37,6 @@ fn ann_with_details() -> Resident {
   expect record(ann, "priorities", priority).int_at("id") == 2
   expect record(ann, "suspensions", json.object().put("reason", "Arrears")).int_at("id") == 3
   ann
-}
-
-fn leave(resident: Resident) {
-  expect secretary().post("/residents/{resident.id}/leave", "").status() == 204
 }
 
 fn try_erasing(resident: Resident) -> Reply {
@@ -237,9 +233,7 @@ fn waits_shown() -> List<Text> {
 fn ann_and_heir() -> (Resident, Resident) {
   ann = ann_okafor()
   scenes.apply_on(ann, date_of(-1000))
-  bea = scenes.new_resident(1, "Bea", date_of(-10))
-  _ = scenes.give_tenancy(bea, date_of(-10))
-  (ann, bea)
+  (ann, scenes.new_joiner(1, "Bea", date_of(-10)))
 }
 
 test "a household keeps the points and the place that an erased resident earned it" {

@@ -1,6 +1,4 @@
-fn during(start: Day, end: Day?, effect: Effect) -> Period {
-  Period { days: Span { start, end }, effect }
-}
+import ./periods { during }
 
 // A tenant since day 0, who has waited since `start`.
 fn waiting_since(start: Day, others: [Period] = []) -> Stretch {

@@ -1,8 +1,5 @@
-import ./points { Effect, Span }
-
-fn during(start: Day, end: Day?, effect: Effect) -> Period {
-  Period { days: Span { start, end }, effect }
-}
+import ./periods { during }
+import ./points { Span }
 
 // A tenant since day 0.
 fn applicant(id: Int, applied_on: Day, others: [Period] = []) -> Candidate {

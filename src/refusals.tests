@@ -5,21 +5,12 @@ import server/db
 import server/scenarios { Reply, day, kill, move_clock, start, wait }
 import server/test_db
 import ./scenes {
-  Resident, date_of, free_garage, garage_points, move_out, new_applicant, new_resident, offered_to,
-  secretary, with_server,
+  Resident, date_of, free_garage, garage_points, leave, move_out, new_applicant, new_joiner,
+  offered_to, secretary, with_server,
 }
 
 with scenarios
 with Keys, keys.KeyChecks = scenes.test_keys()
-
-fn applicant(name: Str, days_ago: Int) -> Resident { new_applicant(name, date_of(-days_ago)) }
-
-// They've had a tenancy of their own since they came to household 1.
-fn joiner(name: Str, joined_on: Int) -> Resident {
-  resident = new_resident(1, name, date_of(joined_on))
-  _ = scenes.give_tenancy(resident, date_of(joined_on))
-  resident
-}
 
 fn statement_of(resident: Resident, kind: Str = "garage") -> Reply {
   household_id = resident.client.get("/households").int_at("items.0.id")
@@ -39,7 +30,7 @@ fn answer_as(household_id: Int, given: Str) -> Int {
 
 test "refusals of one space count once, for 365 days from the latest" {
   with_server(() => {
-    ann = applicant("ann", 1000)
+    ann = new_applicant("ann", date_of(-1000))
     _ = free_garage("G1")
     expect ann.client.post("/offers/1/decline", "").status() == 200
     for _ in 0..2 {
@@ -59,7 +50,7 @@ test "refusals of one space count once, for 365 days from the latest" {
 test "a lapse is a refusal on the day after the deadline, even when suspended or stopped" {
   restart_day = each(15, 100)
   with_server(() => {
-    ann = applicant("ann", 1000)
+    ann = new_applicant("ann", date_of(-1000))
     _ = free_garage("G1")
     _ = scenes.suspend(ann, date_of(0))
     move_clock(day * 14)
@@ -79,7 +70,7 @@ test "a lapse is a refusal on the day after the deadline, even when suspended or
 
 test "a revoked offer is no refusal, and a decline counts on its own list alone" {
   with_server(() => {
-    ann = applicant("ann", 1000)
+    ann = new_applicant("ann", date_of(-1000))
     expect ann.client.post("/households/1/applications", `{"kind":"storage"}`).status() == 204
     _ = free_garage("G1")
     _ = answer_as(1, "revoke")
@@ -100,8 +91,8 @@ fn rest_of(resident: Resident) -> (Int, Text, Text) {
 // Ann declines G1 on day 0, G2 on day 10 and G3 on day 20. Households 2 to 5 accept those and G4,
 // which comes free on day 30. So her offers are 1, 3 and 5, and G4's is 7.
 fn rest_ann() -> Resident {
-  ann = applicant("ann", 1000)
-  for number in 2..=9 { _ = applicant("neighbor {number}", 400) }
+  ann = new_applicant("ann", date_of(-1000))
+  for number in 2..=9 { _ = new_applicant("neighbor {number}", date_of(-400)) }
   for number in 1..=3 {
     _ = free_garage("G{number}")
     _ = (answer_as(1, "decline"), answer_as(number + 1, "accept"))
@@ -148,7 +139,7 @@ test "another bar is shown before a rest, whose end is still given" {
 
 test "a vacancy that waits for a rest to end is offered with no request" {
   with_server(() => {
-    _ = applicant("ann", 1000)
+    _ = new_applicant("ann", date_of(-1000))
     for number in 1..=4 { _ = free_garage("G{number}") }
     for _ in 0..3 { _ = answer_as(1, "decline") }
     expect offered_to() == []
@@ -175,7 +166,7 @@ expect rest_ends_before([], 0) is none
 
 test "a combined household has each space's refusals once" {
   with_server(() => {
-    (ann, bo) = (applicant("ann", 1000), applicant("bo", 400))
+    (ann, bo) = (new_applicant("ann", date_of(-1000)), new_applicant("bo", date_of(-400)))
     for (name, days_later) in [("G1", 0), ("G2", 5)] {
       move_clock(day * days_later)
       _ = free_garage(name)
@@ -195,7 +186,7 @@ test "a combined household has each space's refusals once" {
 
 test "a refusal follows its residents into another household, but the bar on that vacancy doesn't" {
   with_server(() => {
-    (ann, cy) = (applicant("ann", 1000), scenes.new_tenant("cy"))
+    (ann, cy) = (new_applicant("ann", date_of(-1000)), scenes.new_tenant("cy"))
     vacancy_id = free_garage("G1")
     _ = answer_as(1, "decline")
     expect scenes.move_in(ann, cy).status() == 204
@@ -210,20 +201,20 @@ test "a refusal follows its residents into another household, but the bar on tha
 // Neighbors take the garages.
 fn join_after_refusals() -> Resident {
   for number in 1..=3 {
-    neighbor = applicant("neighbor {number}", 400)
+    neighbor = new_applicant("neighbor {number}", date_of(-400))
     _ = free_garage("G{number}")
     _ = (answer_as(1, "decline"), answer_as(neighbor.household_id, "accept"))
   }
 
   move_clock(day)
-  eve = joiner("eve", 1)
+  eve = new_joiner(1, "eve", date_of(1))
   move_clock(day)
   eve
 }
 
 test "refusals follow those who were there for them through a separation" {
   with_server(() => {
-    (ann, bea) = (applicant("ann", 1000), joiner("bea", -10))
+    (ann, bea) = (new_applicant("ann", date_of(-1000)), new_joiner(1, "bea", date_of(-10)))
     eve = join_after_refusals()
     for resident in [bea, eve] { expect move_out(1, [resident.id]).status() == 201 }
     for resident in [ann, bea] { expect rest_of(resident) == (3, "resting", date_of(365)) }
@@ -234,9 +225,9 @@ test "refusals follow those who were there for them through a separation" {
 
 test "a leaver's refusals pass with their days, and end with that wait" {
   with_server(() => {
-    ann = applicant("ann", 1000)
+    ann = new_applicant("ann", date_of(-1000))
     eve = join_after_refusals()
-    expect secretary().post("/residents/{ann.id}/leave", "").status() == 204
+    leave(ann)
     expect garage_points(eve) == 1002 and rest_of(eve) == (3, "resting", date_of(365))
 
     expect eve.client.delete("/households/1/applications/garage").status() == 204
@@ -259,7 +250,7 @@ test "a paper application that undoes a withdrawal brings back the days, and not
 test "a household that declines a third garage as a fourth comes free isn't offered it" {
   declining_task = each(0, 1)
   with_server(() => {
-    _ = applicant("ann", 1000)
+    _ = new_applicant("ann", date_of(-1000))
     for number in 1..=3 { _ = free_garage("G{number}") }
     for _ in 0..2 { _ = answer_as(1, "decline") }
     _ = scenes.add_garage("G4")
@@ -278,22 +269,22 @@ type Change = join | separate | leave | withdraw
 test "a lapse falls on those who were recorded in the household at midnight" {
   change = each(Change.all)
   with_server(() => {
-    ann = applicant("ann", 1000)
+    ann = new_applicant("ann", date_of(-1000))
     _ = free_garage("G1")
     move_clock(day * 14)
-    bea = joiner("bea", 14)
+    bea = new_joiner(1, "bea", date_of(14))
     move_clock(day)
     expect refusals_of(bea) == 1
     expect test_db.rows("select status from offer") == [["open"]]
 
     match change {
       :join => {
-        eve = joiner("eve", -2000)
+        eve = new_joiner(1, "eve", date_of(-2000))
         expect move_out(1, [eve.id]).status() == 201
         expect refusals_of(eve) == 0
       }
       :separate => expect move_out(1, [bea.id]).status() == 201
-      :leave => expect secretary().post("/residents/{ann.id}/leave", "").status() == 204
+      :leave => leave(ann)
       :withdraw => {
         expect bea.client.delete("/households/1/applications/garage").status() == 204
         scenes.apply_on(bea, date_of(-1000))
@@ -340,7 +331,7 @@ test "excusing a refusal ends a rest, and leaves the record as it was" {
 
 test "a lapse can be excused from midnight, which gives no other chance at that vacancy" {
   with_server(() => {
-    ann = applicant("ann", 1000)
+    ann = new_applicant("ann", date_of(-1000))
     _ = free_garage("G1")
     move_clock(day * 15)
     expect excuse(1).text_at("status") == "lapsed"
@@ -351,7 +342,7 @@ test "a lapse can be excused from midnight, which gives no other chance at that 
 
 test "a space still counts while another refusal of it isn't excused" {
   with_server(() => {
-    ann = applicant("ann", 1000)
+    ann = new_applicant("ann", date_of(-1000))
     _ = free_garage("G1")
     _ = answer_as(1, "decline")
     expect secretary().post("/vacancies", `{"space_id":1}`).status() == 201
@@ -375,7 +366,7 @@ const bad_writes: List<(Str, Sql)> = [
 
 test "the database lets a closed offer only be excused, and a deadline only move later" {
   with_server(() => {
-    for name in ["ann", "bo", "cy"] { _ = applicant(name, 1000) }
+    for name in ["ann", "bo", "cy"] { _ = new_applicant(name, date_of(-1000)) }
     _ = free_garage("G1")
     expect excuse(answer_as(1, "decline")).status() == 200
     _ = (answer_as(2, "revoke"), answer_as(2, "decline"))

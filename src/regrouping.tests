@@ -2,7 +2,7 @@ import keys
 import tasks
 import server/scenarios { day, move_clock }
 import ./scenes {
-  Resident, free_garage, garage_points, give_priority, give_tenancy, move_in, move_out,
+  Resident, free_garage, garage_points, give_priority, give_tenancy, leave, move_in, move_out,
   new_applicant, new_resident, new_tenant, secretary, suspend, with_server,
 }
 
@@ -131,10 +131,10 @@ test "a regrouping that makes no sense is refused, as is any while an offer is o
 test "those who stay keep their points when a resident leaves the block" {
   with_server(() => {
     (ann, al) = (new_applicant("ann", "2027-02-01"), new_resident(1, "al"))
-    expect secretary().post("/residents/{ann.id}/leave", "").status() == 204
+    leave(ann)
     expect ann.client.get("/lists/garage").status() == 401
     expect garage_points(al) == 28
-    expect secretary().post("/residents/{al.id}/leave", "").status() == 204
+    leave(al)
     expect secretary().get("/lists/garage").int_at("ranking.size") == 0
   })
 }
@@ -154,7 +154,7 @@ test "an open offer is decided again when a resident leaves the block" {
     al = new_resident(1, "al", joined_on)
     if is_al_a_tenant { _ = give_tenancy(al, joined_on) }
     _ = free_garage("G1")
-    expect secretary().post("/residents/{ann.id}/leave", "").status() == 204
+    leave(ann)
     expect secretary().get("/offers/1").text_at("offer.status") == "revoked"
     expect ann.client.post("/offers/2/decline", "").status() == 401
     expect scenes.offered_to() == [if is_al_a_tenant { 1 } else { 2 }]
@@ -167,7 +167,7 @@ test "a household keeps its place in a tie when those left in it were recorded l
     (ann, _) = (new_applicant("ann", "2027-02-01"), new_applicant("bo", "2027-02-01"))
     _ = give_tenancy(new_resident(1, "al"), "2020-01-01")
     if does_ann_leave {
-      expect secretary().post("/residents/{ann.id}/leave", "").status() == 204
+      leave(ann)
     } else {
       expect move_out(1, [ann.id]).status() == 201
       _ = suspend(ann, "2027-03-01")

@@ -1,6 +1,6 @@
 // Steps for the tests that run the real server beside an empty database, on a simulated network
 // and clock. Every scene starts on 2027-03-01.
-import json
+import json { Json }
 import keys { FakeKeys }
 import time
 import server/db { Schema }
@@ -8,6 +8,8 @@ import server/scenarios { Reply, TestClient, as_user }
 import server/test_db
 import ./database
 import ./main
+
+// ## The server and its callers
 
 const secretary_token: Str = "the secretary's token for tests"
 
@@ -22,7 +24,7 @@ pub fn with_settings(settings: [Str], scene: fn()) {
 
 pub fn with_server(scene: fn()) { with_settings([], scene) }
 
-// The date that's so many days into a scene.
+// The date that's so many days into a scene. A negative day is before it starts.
 pub fn date_of(scene_day: Int) -> Text {
   "{time.Date { year: 2027, month: 3, day: 1 }.plus_days(scene_day) else panic("it's a few years")}"
 }
@@ -32,6 +34,8 @@ pub fn with_token(name: Str, token: Str) -> TestClient {
 }
 
 pub fn secretary() -> TestClient { with_token("secretary", secretary_token) }
+
+// ## Residents and their circumstances
 
 pub data Resident { id: Int, household_id: Int, client: TestClient }
 
@@ -64,6 +68,13 @@ pub fn new_tenant(name: Str) -> Resident {
   resident
 }
 
+// Adds a resident who has had a tenancy of their own since they came.
+pub fn new_joiner(household_id: Int, name: Str, joined_on: Str) -> Resident {
+  resident = new_resident(household_id, name, joined_on)
+  _ = give_tenancy(resident, joined_on)
+  resident
+}
+
 pub fn give_priority(
   resident: Resident,
   level: Str,
@@ -88,9 +99,11 @@ pub fn suspend(resident: Resident, starts_on: Str, ends_before: Str? = none) -> 
   secretary().post("/residents/{resident.id}/suspensions", body).int_at("id")
 }
 
-// Enters a paper application for a garage.
-pub fn apply_on(resident: Resident, applied_on: Str) {
-  body = json.object().put("kind", "garage").put("applied_on", applied_on).finish()
+// ## Lists
+
+// Enters a paper application.
+pub fn apply_on(resident: Resident, applied_on: Str, kind: Str = "garage") {
+  body = json.object().put("kind", kind).put("applied_on", applied_on).finish()
   expect secretary().post("/households/{resident.household_id}/applications", body).status() == 204
 }
 
@@ -104,6 +117,15 @@ pub fn garage_points(resident: Resident) -> Int {
   household_id = resident.client.get("/households").int_at("items.0.id")
   resident.client.get("/households/{household_id}/applications/garage").int_at("points")
 }
+
+pub data Place is Json { household_id: Int, points: Int, applied_on: Text }
+
+// The order on a list, or in an offer's record.
+pub fn ranking(path: Str = "/lists/garage") -> List<Place> {
+  json.decode<List<Place>>(secretary().get(path).json_at("ranking"))
+}
+
+// ## Spaces and offers
 
 pub fn add_garage(name: Str) -> Int {
   body = json.object().put("name", name).put("kind", "garage").finish()
@@ -127,6 +149,8 @@ pub fn extend_offer(id: Int, scene_day: Int) -> Reply {
     .post("/offers/{id}/extend", json.object().put("answer_by", date_of(scene_day)).finish())
 }
 
+// ## Changes of household
+
 // Combines the guest's household into the host's.
 pub fn move_in(guest: Resident, host: Resident) -> Reply {
   body = json.object().put("joining_household_id", guest.household_id).finish()
@@ -140,4 +164,8 @@ pub fn move_out(household_id: Int, resident_ids: [Int], space_ids: [Int] = []) -
     .put("space_ids", space_ids)
     .finish()
   secretary().post("/households/{household_id}/separate", body)
+}
+
+pub fn leave(resident: Resident) {
+  expect secretary().post("/residents/{resident.id}/leave", "").status() == 204
 }

@@ -1,5 +1,4 @@
 // Everyone on an application has its date and number, whatever order things were entered in.
-import json { Json }
 import keys
 import sql
 import server/db
@@ -8,21 +7,15 @@ import server/test_db
 import ./database
 import ./main
 import ./scenes {
-  apply_on, date_of, free_garage, move_in, move_out, new_resident, new_tenant, offered_to,
-  secretary, with_server,
+  Place, apply_on, date_of, free_garage, leave, move_in, move_out, new_resident, new_tenant,
+  offered_to, ranking, secretary, with_server,
 }
 
 with scenarios
 with Keys, keys.KeyChecks = scenes.test_keys()
 
-data Place is Json { household_id: Int, points: Int, applied_on: Text }
-
 fn place(household_id: Int, points: Int, applied_on: Int) -> Place {
   Place { household_id, points, applied_on: date_of(applied_on) }
-}
-
-fn ranking(path: Str = "/lists/garage") -> List<Place> {
-  json.decode<List<Place>>(secretary().get(path).json_at("ranking"))
 }
 
 test "a resident who moved in later keeps the application's date through a separation" {
@@ -30,7 +23,7 @@ test "a resident who moved in later keeps the application's date through a separ
   with_server(() => {
     (ann, cy) = (new_tenant("ann"), new_tenant("cy"))
     if is_entered_first { apply_on(ann, date_of(-1000)) }
-    _ = scenes.give_tenancy(new_resident(1, "bea", date_of(-100)), date_of(-100))
+    _ = scenes.new_joiner(1, "bea", date_of(-100))
     if not is_entered_first { apply_on(ann, date_of(-1000)) }
     apply_on(cy, date_of(-200))
     _ = scenes.suspend(cy, date_of(-150), date_of(-50))
@@ -64,7 +57,7 @@ test "a paper application has its own date, even if everyone on it came later" {
   with_server(() => {
     (ann, cy) = (new_tenant("ann"), new_tenant("cy"))
     expect move_in(cy, ann).status() == 204
-    expect secretary().post("/residents/{ann.id}/leave", "").status() == 204
+    leave(ann)
     move_clock(day * 10)
     apply_on(ann, date_of(-1000))
     expect ranking() == [place(1, 10, -1000)]
@@ -90,11 +83,6 @@ type DaysAgo = Int where 0 <= it <= 20
 type Arrival = recorded(DaysAgo) | from_next_door
 type Arrivals = List<Arrival> where 1 <= it.size <= 3
 
-fn enter_paper(household_id: Int, kind: Str, days_ago: Int) {
-  body = json.object().put("kind", kind).put("applied_on", date_of(-days_ago)).finish()
-  expect secretary().post("/households/{household_id}/applications", body).status() == 204
-}
-
 // The household applied for both kinds on one day, but its papers are entered at different times.
 // Nobody has a tenancy, so everyone ties.
 test "a tie is settled alike whoever is recorded before the application is entered" (
@@ -109,8 +97,8 @@ test "a tie is settled alike whoever is recorded before the application is enter
     (rival, ann) = (scenes.new_household("rival"), scenes.new_household("ann"))
     var arrived = List<Int>()
     for (kind, arrivals) in [("storage", before), ("garage", after)] {
-      enter_paper(rival.household_id, kind, rival_applied)
-      enter_paper(ann.household_id, kind, applied)
+      apply_on(rival, date_of(-rival_applied), kind)
+      apply_on(ann, date_of(-applied), kind)
       for arrival in arrivals {
         match arrival {
           :recorded(ago) => arrived.push(new_resident(ann.household_id, "bea", date_of(-ago)).id)
