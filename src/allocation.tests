@@ -2,7 +2,7 @@ import error
 import keys
 import tasks
 import server/scenarios { becomes_true, day, kill, move_clock, start }
-import server/test_db
+import ./saved_rows { write_directly }
 import ./scenes {
   add_garage, free_garage, give_priority, new_applicant, new_tenant, offered_to, secretary, suspend,
   with_server,
@@ -84,12 +84,8 @@ test "the database refuses to alter an offer's record, or to save an unfair offe
   with_server(() => {
     _ = (new_applicant("ann", "2027-01-01"), new_applicant("bo", "2027-01-01"), new_tenant("cy"))
     _ = free_garage("G1")
-    with db.Pool = db.new_pool(), db.Db = test_db.of_scene() {
-      // This is the code for a broken rule.
-      expect db.transaction(tx => tx.execute(db.unchecked(change))) fails error.Error {
-        code: "23R01",
-        ..,
-      }
-    }
+
+    // This is the code for a broken rule.
+    expect write_directly(change) fails error.Error { code: "23R01", .. }
   })
 }

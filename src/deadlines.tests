@@ -1,11 +1,9 @@
 import keys
 import sql
 import tasks
-import server/db
 import server/scenarios { Reply, becomes_true, day, kill, move_clock, start, wait }
 import server/test_db
-import ./database
-import ./main
+import ./saved_rows { expect_refused_by, upgrade_from, write_directly }
 import ./scenes {
   date_of, extend_offer, free_garage, leave, new_applicant, offered_to, secretary, with_server,
 }
@@ -147,11 +145,7 @@ test "the database refuses an answer that's dated too late, or a lapse that's da
   )
   with_server(() => {
     _ = offer_to_ann()
-    with db.Pool = db.new_pool(), db.Db = test_db.of_scene() {
-      var refusal = ""
-      db.transaction(tx => tx.execute(db.unchecked(write))) catch e { refusal = "{e.detail()}" }
-      expect refusal.contains("closes_in_time")
-    }
+    expect_refused_by("closes_in_time", write)
   })
 }
 
@@ -268,21 +262,10 @@ const earlier_offers: Sql = """
   insert into offer_entry select id, 1, 1, 800, '2024-06-04', 1, null, '[]' from made
   """
 
-fn after_upgrade(time_zone: Str, scene: fn()) {
-  earlier_steps = database.Migrations.steps[..29]  // The next is add_deadlines.
-  test_db.run(
-    main.main,
-    earlier_steps,
-    settings: ["TZ={time_zone}"],
-    inserts: [earlier_offers],
-    scene,
-  )
-}
-
 // The scene starts at 09:00 UTC, which is still the day before in Hawaii.
 test "an offer that's already open has 14 days from the first start" {
   (time_zone, last_day) = each(("UTC0", 14), ("HST10", 13))
-  after_upgrade(time_zone, () => {
+  upgrade_from(:without_deadlines, [earlier_offers], settings: ["TZ={time_zone}"], () => {
     expect offer_field(4, "answer_by") == date_of(last_day)
     expect secretary().get("/households/1/applications/garage").int_at("refusals") == 0
     expect not secretary().get("/offers?status=declined").contains("answer_by")
@@ -298,7 +281,7 @@ test "an offer that's already open has 14 days from the first start" {
 }
 
 test "an offer that an older copy makes during the upgrade gets a deadline too" {
-  after_upgrade("UTC0", () => {
+  upgrade_from(:without_deadlines, [earlier_offers], settings: ["TZ=UTC0"], () => {
     expect answer(4, "decline").status() == 200
     offer_again: Sql = """
       with made as (
@@ -306,10 +289,7 @@ test "an offer that an older copy makes during the upgrade gets a deadline too" 
         values (4, 'garage', 1, '2027-03-01', 1) returning id)
       insert into offer_entry select id, 1, 1, 1000, '2024-06-04', 1, null, '[]' from made
       """
-    with db.Pool = db.new_pool(), db.Db = test_db.of_scene() {
-      db.transaction(tx => tx.execute(db.unchecked(offer_again)))
-    }
-
+    write_directly(offer_again)
     expect becomes_true(2m, () => secretary().get("/offers/5").contains(date_of(14)))
   })
 }

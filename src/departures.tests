@@ -2,11 +2,8 @@
 import keys
 import sql
 import tasks
-import server/db
 import server/scenarios { day, move_clock }
-import server/test_db
-import ./database
-import ./main
+import ./saved_rows { expect_refused_by, upgrade_from }
 import ./scenes {
   Resident, apply_on, date_of, free_garage, garage_points, give_priority, leave, move_in, move_out,
   new_applicant, new_joiner, offered_to, secretary, with_server,
@@ -276,8 +273,7 @@ const earlier_departure: Sql = """
   """
 
 test "a departure that was recorded before waits passed on stays as it was" {
-  earlier_steps = database.Migrations.steps[..28]  // The next is add_passed_waits.
-  test_db.run(main.main, earlier_steps, inserts: [earlier_departure], () => {
+  upgrade_from(:without_passed_waits, [earlier_departure], () => {
     expect points_listed() == [(1, 10)]
     expect secretary().post("/residents/2/leave", "").status() == 204
     expect points_listed() == [(1, 10)]
@@ -293,10 +289,6 @@ test "the database refuses to pass on a wait that's open, or that was withdrawn"
     }
 
     write: Sql = "update application set passed_to_id = 1 where resident_id = 2"
-    with db.Pool = db.new_pool(), db.Db = test_db.of_scene() {
-      var refusal = ""
-      db.transaction(tx => tx.execute(db.unchecked(write))) catch e { refusal = "{e.detail()}" }
-      expect refusal.contains("only_leavers_pass_on")
-    }
+    expect_refused_by("only_leavers_pass_on", write)
   })
 }

@@ -3,11 +3,9 @@ import json
 import keys
 import sql
 import tasks
-import server/db
 import server/scenarios { Reply, TestClient, day, kill, move_clock, start }
 import server/test_db
-import ./database
-import ./main
+import ./saved_rows { expect_refused_by, upgrade_from }
 import ./scenes { Resident, date_of, garage_points, give_priority, leave, secretary, with_server }
 
 with scenarios
@@ -329,8 +327,7 @@ const earlier_leaver: Sql = """
   """
 
 test "someone who left under an earlier build can be erased" {
-  earlier_steps = database.Migrations.steps[..35]  // The next is add_erasure.
-  test_db.run(main.main, earlier_steps, inserts: [earlier_leaver], () => {
+  upgrade_from(:without_erasure, [earlier_leaver], () => {
     expect secretary().post("/residents/1/erase", "").status() == 204
     expect details_stored() == []
     expect secretary().get("/households/1/applications/garage").int_at("points") == 1000
@@ -358,10 +355,6 @@ test "the database refuses to undo an erasure, or to erase someone who's still t
   with_server(() => {
     (ann, _) = (ann_okafor(), okafor("Bea"))
     leave_and_erase(ann)
-    with db.Pool = db.new_pool(), db.Db = test_db.of_scene() {
-      var refusal = ""
-      db.transaction(tx => tx.execute(db.unchecked(write))) catch e { refusal = "{e.detail()}" }
-      expect refusal.contains(rule)
-    }
+    expect_refused_by(rule, write)
   })
 }

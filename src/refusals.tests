@@ -1,9 +1,9 @@
 import keys
 import sql
 import tasks
-import server/db
 import server/scenarios { Reply, day, kill, move_clock, start, wait }
 import server/test_db
+import ./saved_rows { expect_refused_by }
 import ./scenes {
   Resident, date_of, free_garage, garage_points, leave, move_out, new_applicant, new_joiner,
   offered_to, secretary, with_server,
@@ -370,12 +370,6 @@ test "the database lets a closed offer only be excused, and a deadline only move
     _ = free_garage("G1")
     expect excuse(answer_as(1, "decline")).status() == 200
     _ = (answer_as(2, "revoke"), answer_as(2, "decline"))
-    with db.Pool = db.new_pool(), db.Db = test_db.of_scene() {
-      for (rule, write) in bad_writes {
-        var refusal = ""
-        db.transaction(tx => tx.execute(db.unchecked(write))) catch e { refusal = "{e.detail()}" }
-        expect refusal.contains(rule)
-      }
-    }
+    for (rule, write) in bad_writes { expect_refused_by(rule, write) }
   })
 }

@@ -1,7 +1,6 @@
 import keys
-import server/db
 import server/scenarios
-import server/test_db
+import ./saved_rows { expect_refused_by }
 import ./scenes { free_garage, new_applicant, new_tenant, secretary, with_server }
 
 with scenarios
@@ -116,12 +115,6 @@ const bad_writes: List<(Str, Sql)> = [
 test "the database ties who holds a space to its vacancies and offers" {
   with_server(() => {
     let_some_garages()
-    with db.Pool = db.new_pool(), db.Db = test_db.of_scene() {
-      for (rule, write) in bad_writes {
-        var refusal = ""
-        db.transaction(tx => tx.execute(db.unchecked(write))) catch e { refusal = "{e.detail()}" }
-        expect refusal.contains(rule)
-      }
-    }
+    for (rule, write) in bad_writes { expect_refused_by(rule, write) }
   })
 }

@@ -1,11 +1,8 @@
 // Everyone on an application has its date and number, whatever order things were entered in.
 import keys
 import sql
-import server/db
 import server/scenarios { day, move_clock }
-import server/test_db
-import ./database
-import ./main
+import ./saved_rows { expect_refused_by, upgrade_from }
 import ./scenes {
   Place, apply_on, date_of, free_garage, leave, move_in, move_out, new_resident, new_tenant,
   offered_to, ranking, secretary, with_server,
@@ -153,13 +150,8 @@ const earlier_offers: Sql = """
     (2, 2, 2, 100, '2026-08-13', 3, null, '[]', 3), (2, 3, 1, 100, '2026-11-21', 1, null, '[]', 2)
   """
 
-fn after_upgrade(more: Sql, scene: fn()) {
-  earlier_steps = database.Migrations.steps[..41]  // The last is only_erasure_deletes.
-  test_db.run(main.main, earlier_steps, inserts: [earlier_separation, more], scene)
-}
-
 test "an upgrade mends the list's dates, and leaves past offers as they were" {
-  after_upgrade(earlier_offers, () => {
+  upgrade_from(:without_application_dates, [earlier_separation, earlier_offers], () => {
     expect ranking() == [place(3, 1000, -1000), place(1, 100, -1000), place(2, 100, -200)]
     expect offered_to() == [3, 2]
     expect ranking("/offers/2") == [place(3, 1000, -1000), place(2, 100, -200), place(1, 100, -100)]
@@ -180,7 +172,7 @@ test "a saved application has the earliest date of anyone on it, even one who no
       update application set applied_on = '2024-06-04' where id = 2
       """,
   )
-  after_upgrade(change, () => {
+  upgrade_from(:without_application_dates, [earlier_separation, change], () => {
     sharers = ranking().filter(listed => listed.household_id != 2)
     expect Set.of(sharers.map(listed => listed.applied_on)).keys() == [date_of(-1000)]
   })
@@ -190,10 +182,6 @@ test "the database refuses two dates for one application" {
   with_server(() => {
     _ = (scenes.new_applicant("ann", date_of(-1000)), new_resident(1, "bea", date_of(-100)))
     write: Sql = "update application set made_on = applied_on"
-    with db.Pool = db.new_pool(), db.Db = test_db.of_scene() {
-      var refusal = ""
-      db.transaction(tx => tx.execute(db.unchecked(write))) catch e { refusal = "{e.detail()}" }
-      expect refusal.contains("application_has_one_date")
-    }
+    expect_refused_by("application_has_one_date", write)
   })
 }
