@@ -8,8 +8,8 @@ import ./expectations {
 import ./model { Fact, Kind, Model, Person, Space, Vacancy, What }
 import ./scenes { date_of, secretary }
 
-pub type Days = Int where 1 <= it <= 9
-pub type DaysAhead = Int where 0 <= it <= 70
+type Days = Int where 1 <= it <= 9
+type DaysAhead = Int where 0 <= it <= 70
 
 // Chooses one of a list, however long it is by then.
 pub type Pick = Int where 0 <= it <= 59

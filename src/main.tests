@@ -2,7 +2,7 @@
 // is in model.tests, actions.tests drives both, and expectations.tests says what has to be shown.
 import keys
 import server/scenarios
-import ./actions { Action, Days, DaysAhead, Pick, act, join, record }
+import ./actions { Action, Pick, act, join, record }
 import ./expectations {
   expect_details, expect_past_offers, expect_present, expect_residents_view, findings_shown,
 }
@@ -66,17 +66,8 @@ test "the priority of a resident who was recorded late is reviewed like any othe
   })
 }
 
-type Regrouping = join(Pick, Days) | leave(Pick) | combine(Pick, Pick) | separate(Pick, Pick)
+type Regrouping = Action where it is :join(_, _) | :leave(_) | :combine(_, _) | :separate(_, _, _)
 type Regroupings = List<Regrouping> where 6 <= it.size <= 12
-
-fn Regrouping.action(self) -> Action {
-  match self {
-    :join(pick, ago) => :join(pick, ago)
-    :leave(pick) => :leave(pick)
-    :combine(host, guest) => :combine(host, guest)
-    :separate(pick, who) => :separate(pick, who, 0)
-  }
-}
 
 // No day passes, so nobody has a point, and only the applications decide the order.
 test "a tie goes to the earlier application, whoever has come and gone since" (
@@ -84,8 +75,7 @@ test "a tie goes to the earlier application, whoever has come and gone since" (
 ) {
   set_time_limit(2m)
   applications = List.filled_by(4, i => Action.apply(:garage, [2, 0, 3, 1][i], none))
-  regroupings = changes.map(change => change.action())
-  with_server(() => compare_with_model(applications + regroupings + [:add_vacant(:garage)]))
+  with_server(() => compare_with_model(applications + changes + [:add_vacant(:garage)]))
 }
 
 type DailyRegroupings = List<Regrouping> where 4 <= it.size <= 8
@@ -101,7 +91,7 @@ test "paper applications agree with the model, however the households have chang
   changes: DailyRegroupings,
 ) {
   set_time_limit(2m)
-  days = changes.flat_map(change => [Action.pass(1), change.action()])
+  days = changes.flat_map(change => [Action.pass(1), change])
   papers = List.filled_by(8, i => Action.apply(:garage, i, 9))
   with_server(() => compare_with_model(priorities + days + papers))
 }
@@ -131,7 +121,7 @@ test "a leaver's days agree with the model, however the household changes afterw
   changes: DailyRegroupings,
 ) {
   set_time_limit(2m)
-  days = changes.flat_map(change => [change.action(), Action.pass(1)])
+  days = changes.flat_map(change => [change, Action.pass(1)])
 
   // In the end they part, which shows who has which days.
   partings = List.filled_by(6, i => Action.separate(i, 0, 0))
@@ -154,18 +144,8 @@ const lodging: List<Action> = [
   :join(1, 1),
 ]
 
-type Upset = leave(Pick) | extend(Pick, DaysAhead) | revoke(Pick) | decline(Pick) | pass(Days)
+type Upset = Action where it is :leave(_) | :extend(_, _) | :revoke(_) | :decline(_) | :pass(_)
 type Upsets = List<Upset> where 4 <= it.size <= 8
-
-fn Upset.action(self) -> Action {
-  match self {
-    :leave(pick) => :leave(pick)
-    :extend(pick, days) => :extend(pick, days)
-    :revoke(pick) => :revoke(pick)
-    :decline(pick) => :decline(pick)
-    :pass(days) => :pass(days)
-  }
-}
 
 type Extension = Int where 15 <= it <= 60
 
@@ -176,7 +156,7 @@ test "a departure never shortens the time to answer, on either list" (
 ) {
   set_time_limit(2m)
   extensions: List<Action> = [:extend(0, for_storage), :extend(1, for_garage)]
-  actions = lodging + extensions + upsets.map(upset => upset.action()) + [:leave(4), :leave(5)]
+  actions = lodging + extensions + upsets + [:leave(4), :leave(5)]
   with_server(() => compare_with_model(actions))
 }
 
@@ -246,7 +226,7 @@ type Turns = List<Turn> where 5 <= it.size <= 10
 
 fn Turn.actions(self) -> List<Action> {
   match self {
-    :regroup(change) => [change.action()]
+    :regroup(change) => [change]
     :free_garage => [:add_vacant(:garage)]
     :decline_all => List.filled(3, Action.decline(0))
     :lapse => [:pass(9), :pass(6)]
