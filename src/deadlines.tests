@@ -5,24 +5,12 @@ import server/scenarios { Reply, becomes_true, day, kill, move_clock, start, wai
 import server/test_db
 import ./saved_rows { expect_refused_by, upgrade_from, write_directly }
 import ./scenes {
-  date_of, extend_offer, free_garage, leave, new_applicant, offered_to, secretary, with_server,
+  answer_offer, date_of, extend_offer, free_garage, new_applicant, offer_field, offer_to_ann,
+  offered_to, secretary, with_server,
 }
 
 with scenarios
 with Keys, keys.KeyChecks = scenes.test_keys()
-
-fn offer_field(id: Int, field: Str) -> Text {
-  secretary().get("/offers/{id}").text_at("offer.{field}")
-}
-
-fn answer(id: Int, given: Str) -> Reply { secretary().post("/offers/{id}/{given}", "") }
-
-// Ann, in household 1, is offered a garage on day 0. Bo, in household 2, is next.
-fn offer_to_ann() -> scenes.Resident {
-  (ann, _) = (new_applicant("ann", date_of(-1000)), new_applicant("bo", date_of(-400)))
-  _ = free_garage("G1")
-  ann
-}
 
 test "each offer has 14 days of its own" {
   with_server(() => {
@@ -83,14 +71,14 @@ test "a lapsed offer is closed, and reads the same before and after that's saved
     expect lapsed.int_at("items.size") == 1 and offered_to() == []
     expect offer_field(1, "status") == "lapsed"
     for given in ["accept", "decline", "revoke"] {
-      expect answer(1, given).text_at("code") == "offer_closed"
+      expect answer_offer(1, given).text_at("code") == "offer_closed"
     }
 
     expect extend_offer(1, 30).text_at("code") == "offer_closed"
     expect saved_status() == "open"
     expect becomes_true(2m, () => saved_status() == "lapsed")
     expect secretary().get("/offers?status=lapsed").body == lapsed.body
-    expect answer(1, "accept").text_at("code") == "offer_closed"
+    expect answer_offer(1, "accept").text_at("code") == "offer_closed"
   })
 }
 
@@ -128,7 +116,7 @@ test "callers who all find an offer overdue pass its vacancy on once" {
     _ = offer_to_ann()
     move_clock(day * 15)
     statuses = tasks.map_index(3, i => {
-      if i == 0 { return answer(1, "accept").status() }
+      if i == 0 { return answer_offer(1, "accept").status() }
       secretary().post("/households/{i}/applications", `{"kind":"storage"}`).status()
     })
 
@@ -189,59 +177,6 @@ test "of two extensions at once, the later day stands" {
   })
 }
 
-// ## When a resident leaves
-
-test "a lodger's departure leaves the later of the old deadline and 14 days" {
-  (extended_to, last_day): (Int?, Int) = each((60, 60), (20, 20), (18, 19), (none, 19))
-  with_server(() => {
-    (ann, lou) = (offer_to_ann(), scenes.new_resident(1, "lou"))
-    if extended_to is some(later) { expect extend_offer(1, later).status() == 200 }
-    move_clock(day * 5)
-    leave(lou)
-    expect offer_field(1, "status") == "revoked" and offered_to() == [1]
-    expect offer_field(2, "answer_by") == date_of(last_day)
-
-    move_clock(day * (last_day - 5))
-    expect ann.client.get("/households/1/applications/garage").int_at("refusals") == 0
-    expect ann.client.post("/offers/2/accept", "").status() == 200
-  })
-}
-
-test "an extension stays with its household when a departure gives it another garage" {
-  with_server(() => {
-    (_, lou) = (offer_to_ann(), scenes.new_resident(2, "lou"))
-    _ = free_garage("G2")
-    expect extend_offer(2, 60).status() == 200 and answer(1, "decline").status() == 200
-    move_clock(day * 5)
-    leave(lou)
-    expect offered_to() == [2, 1]
-    expect [3, 4].map(id => secretary().get("/offers/{id}").int_at("offer.vacancy_id")) == [1, 2]
-    expect [3, 4].map(id => offer_field(id, "answer_by")) == [date_of(60), date_of(19)]
-  })
-}
-
-test "an extension doesn't pass to another household, or outlast the secretary's revoking" {
-  does_ann_leave = each(true, false)
-  with_server(() => {
-    (ann, _) = (offer_to_ann(), scenes.new_resident(1, "lou"))
-    expect extend_offer(1, 60).status() == 200
-    move_clock(day * 5)
-    if does_ann_leave { leave(ann) } else { expect answer(1, "revoke").status() == 200 }
-    expect offered_to() == [if does_ann_leave { 2 } else { 1 }]
-    expect offer_field(2, "answer_by") == date_of(19)
-  })
-}
-
-test "a household that lost its offer by a departure has 14 days for a later one" {
-  with_server(() => {
-    (ann, lou) = (offer_to_ann(), scenes.new_resident(1, "lou"))
-    expect extend_offer(1, 60).status() == 200
-    leave(ann)
-    _ = (scenes.give_tenancy(lou, date_of(0)), free_garage("G2"))
-    expect offered_to() == [2, 1] and offer_field(3, "answer_by") == date_of(14)
-  })
-}
-
 // ## Saved data
 
 // Under a build without deadlines, Ann declined three garages, and has had an offer of a fourth
@@ -274,15 +209,15 @@ test "an offer that's already open has 14 days from the first start" {
     move_clock(day * 5)
     start([])
     expect offer_field(4, "answer_by") == date_of(last_day)
-    expect answer(1, "excuse").json_at("is_excused") == "true"
-    expect answer(4, "decline").status() == 200
+    expect answer_offer(1, "excuse").json_at("is_excused") == "true"
+    expect answer_offer(4, "decline").status() == 200
     expect secretary().get("/households/1/applications/garage").int_at("refusals") == 1
   })
 }
 
 test "an offer that an older copy makes during the upgrade gets a deadline too" {
   upgrade_from(:without_deadlines, [earlier_offers], settings: ["TZ=UTC0"], () => {
-    expect answer(4, "decline").status() == 200
+    expect answer_offer(4, "decline").status() == 200
     offer_again: Sql = """
       with made as (
         insert into offer (vacancy_id, kind, household_id, made_on, list_size)

@@ -1,12 +1,13 @@
-// What a household keeps when a resident leaves the block. The first eight are the council's cases.
+// What happens to a household's wait and its offers when a resident leaves the block.
 import keys
 import sql
 import tasks
 import server/scenarios { day, move_clock }
 import ./saved_rows { expect_refused_by, upgrade_from }
 import ./scenes {
-  Resident, apply_on, date_of, free_garage, garage_points, give_priority, leave, move_in, move_out,
-  new_applicant, new_joiner, offered_to, secretary, with_server,
+  Resident, answer_offer, apply_on, date_of, extend_offer, free_garage, garage_points,
+  give_priority, give_tenancy, leave, move_in, move_out, new_applicant, new_joiner, new_resident,
+  offer_field, offer_to_ann, offered_to, secretary, suspend, with_server,
 }
 
 with scenarios
@@ -23,6 +24,19 @@ fn points_listed(kind: Str = "garage") -> List<(Int, Int)> {
   scenes.ranking("/lists/{kind}").map(place => (place.household_id, place.points))
 }
 
+// ## What a household keeps
+
+test "those who stay keep their points when a resident leaves the block" {
+  with_server(() => {
+    (ann, al) = (new_applicant("ann", "2027-02-01"), new_resident(1, "al"))
+    leave(ann)
+    expect ann.client.get("/lists/garage").status() == 401
+    expect garage_points(al) == 28
+    leave(al)
+    expect secretary().get("/lists/garage").int_at("ranking.size") == 0
+  })
+}
+
 test "a household keeps its statement when its applicant leaves, and is offered the garage" {
   is_already_free = each(false, true)
   with_server(() => {
@@ -37,15 +51,6 @@ test "a household keeps its statement when its applicant leaves, and is offered 
     expect offered_to() == [1]
     expect bea.client.get("/offers/1").text_at("offer.status")
       == if is_already_free { "revoked" } else { "open" }
-  })
-}
-
-test "a household keeps its place in a tie when its applicant leaves" {
-  with_server(() => {
-    (ann, _, _) = ann_bea_and_dan()
-    _ = new_applicant("flo", date_of(-1000))
-    leave(ann)
-    expect points_listed() == [(1, 1000), (3, 1000), (2, 400)]
   })
 }
 
@@ -193,12 +198,38 @@ test "each list has its own heir, who keeps days from the leaver's earlier house
 
     // Those days go by Ann's household, and not by Bea's.
     _ = give_priority(bea, "urgent", date_of(-300), date_of(-200))
-    _ = scenes.suspend(ann, date_of(-150), date_of(-100))
+    _ = suspend(ann, date_of(-150), date_of(-100))
     expect (points_listed("garage")[0], points_listed("storage")[0]) == ((2, 951), (4, 451))
   })
 }
 
 // ## Ties
+
+test "a household keeps its place in a tie when its applicant leaves" {
+  with_server(() => {
+    (ann, _, _) = ann_bea_and_dan()
+    _ = new_applicant("flo", date_of(-1000))
+    leave(ann)
+    expect points_listed() == [(1, 1000), (3, 1000), (2, 400)]
+  })
+}
+
+test "a household keeps its place in a tie when those left in it were recorded late" {
+  does_ann_leave = each(true, false)
+  with_server(() => {
+    (ann, _) = (new_applicant("ann", "2027-02-01"), new_applicant("bo", "2027-02-01"))
+    _ = give_tenancy(new_resident(1, "al"), "2020-01-01")
+    if does_ann_leave {
+      leave(ann)
+    } else {
+      expect move_out(1, [ann.id]).status() == 201
+      _ = suspend(ann, "2027-03-01")
+    }
+
+    _ = free_garage("G1")
+    expect offered_to() == [1]
+  })
+}
 
 test "an application that's made on the day its resident leaves still counts in a tie" {
   with_server(() => {
@@ -227,6 +258,73 @@ test "a household keeps its place ahead of one that separated from it" {
     expect move_out(1, [al.id]).status() == 201
     leave(ann)
     expect points_listed() == [(1, 1000), (2, 1000)]
+  })
+}
+
+// ## Open offers and their deadlines
+
+test "an open offer is decided again when a resident leaves the block" {
+  (joined_on, is_al_a_tenant) = (each("2020-01-01", "2027-02-20"), each(true, false))
+  with_server(() => {
+    (ann, _) = (new_applicant("ann", "2027-02-01"), new_applicant("bo", "2027-02-11"))
+    al = new_resident(1, "al", joined_on)
+    if is_al_a_tenant { _ = give_tenancy(al, joined_on) }
+    _ = free_garage("G1")
+    leave(ann)
+    expect secretary().get("/offers/1").text_at("offer.status") == "revoked"
+    expect ann.client.post("/offers/2/decline", "").status() == 401
+    expect offered_to() == [if is_al_a_tenant { 1 } else { 2 }]
+  })
+}
+
+test "a lodger's departure leaves the later of the old deadline and 14 days" {
+  (extended_to, last_day): (Int?, Int) = each((60, 60), (20, 20), (18, 19), (none, 19))
+  with_server(() => {
+    (ann, lou) = (offer_to_ann(), new_resident(1, "lou"))
+    if extended_to is some(later) { expect extend_offer(1, later).status() == 200 }
+    move_clock(day * 5)
+    leave(lou)
+    expect offer_field(1, "status") == "revoked" and offered_to() == [1]
+    expect offer_field(2, "answer_by") == date_of(last_day)
+
+    move_clock(day * (last_day - 5))
+    expect ann.client.get("/households/1/applications/garage").int_at("refusals") == 0
+    expect ann.client.post("/offers/2/accept", "").status() == 200
+  })
+}
+
+test "an extension stays with its household when a departure gives it another garage" {
+  with_server(() => {
+    (_, lou) = (offer_to_ann(), new_resident(2, "lou"))
+    _ = free_garage("G2")
+    expect extend_offer(2, 60).status() == 200 and answer_offer(1, "decline").status() == 200
+    move_clock(day * 5)
+    leave(lou)
+    expect offered_to() == [2, 1]
+    expect [3, 4].map(id => secretary().get("/offers/{id}").int_at("offer.vacancy_id")) == [1, 2]
+    expect [3, 4].map(id => offer_field(id, "answer_by")) == [date_of(60), date_of(19)]
+  })
+}
+
+test "an extension doesn't pass to another household, or outlast the secretary's revoking" {
+  does_ann_leave = each(true, false)
+  with_server(() => {
+    (ann, _) = (offer_to_ann(), new_resident(1, "lou"))
+    expect extend_offer(1, 60).status() == 200
+    move_clock(day * 5)
+    if does_ann_leave { leave(ann) } else { expect answer_offer(1, "revoke").status() == 200 }
+    expect offered_to() == [if does_ann_leave { 2 } else { 1 }]
+    expect offer_field(2, "answer_by") == date_of(19)
+  })
+}
+
+test "a household that lost its offer by a departure has 14 days for a later one" {
+  with_server(() => {
+    (ann, lou) = (offer_to_ann(), new_resident(1, "lou"))
+    expect extend_offer(1, 60).status() == 200
+    leave(ann)
+    _ = (give_tenancy(lou, date_of(0)), free_garage("G2"))
+    expect offered_to() == [2, 1] and offer_field(3, "answer_by") == date_of(14)
   })
 }
 

@@ -2,7 +2,7 @@ import keys
 import tasks
 import server/scenarios { day, move_clock }
 import ./scenes {
-  Resident, free_garage, garage_points, give_priority, give_tenancy, leave, move_in, move_out,
+  Resident, free_garage, garage_points, give_priority, give_tenancy, move_in, move_out,
   new_applicant, new_resident, new_tenant, secretary, suspend, with_server,
 }
 
@@ -128,53 +128,11 @@ test "a regrouping that makes no sense is refused, as is any while an offer is o
   })
 }
 
-test "those who stay keep their points when a resident leaves the block" {
-  with_server(() => {
-    (ann, al) = (new_applicant("ann", "2027-02-01"), new_resident(1, "al"))
-    leave(ann)
-    expect ann.client.get("/lists/garage").status() == 401
-    expect garage_points(al) == 28
-    leave(al)
-    expect secretary().get("/lists/garage").int_at("ranking.size") == 0
-  })
-}
-
 test "two households that join each other at once become one" {
   with_server(() => {
     both = [new_applicant("ann", "2027-02-01"), new_applicant("bo", "2027-02-11")]
     expect tasks.map_index(2, i => move_in(both[i], both[1 - i]).status()).sorted() == [204, 409]
     expect both.map(resident => garage_points(resident)) == [28, 28]
-  })
-}
-
-test "an open offer is decided again when a resident leaves the block" {
-  (joined_on, is_al_a_tenant) = (each("2020-01-01", "2027-02-20"), each(true, false))
-  with_server(() => {
-    (ann, _) = (new_applicant("ann", "2027-02-01"), new_applicant("bo", "2027-02-11"))
-    al = new_resident(1, "al", joined_on)
-    if is_al_a_tenant { _ = give_tenancy(al, joined_on) }
-    _ = free_garage("G1")
-    leave(ann)
-    expect secretary().get("/offers/1").text_at("offer.status") == "revoked"
-    expect ann.client.post("/offers/2/decline", "").status() == 401
-    expect scenes.offered_to() == [if is_al_a_tenant { 1 } else { 2 }]
-  })
-}
-
-test "a household keeps its place in a tie when those left in it were recorded late" {
-  does_ann_leave = each(true, false)
-  with_server(() => {
-    (ann, _) = (new_applicant("ann", "2027-02-01"), new_applicant("bo", "2027-02-01"))
-    _ = give_tenancy(new_resident(1, "al"), "2020-01-01")
-    if does_ann_leave {
-      leave(ann)
-    } else {
-      expect move_out(1, [ann.id]).status() == 201
-      _ = suspend(ann, "2027-03-01")
-    }
-
-    _ = free_garage("G1")
-    expect scenes.offered_to() == [1]
   })
 }
 

@@ -144,6 +144,19 @@ pub fn offered_to() -> List<Int> {
   List.filled_by(listed.int_at("items.size"), i => listed.int_at("items.{i}.household_id"))
 }
 
+pub fn offer_field(id: Int, field: Str) -> Text {
+  secretary().get("/offers/{id}").text_at("offer.{field}")
+}
+
+pub fn answer_offer(id: Int, given: Str) -> Reply { secretary().post("/offers/{id}/{given}", "") }
+
+// Ann, in household 1, is offered a garage on day 0. Bo, in household 2, is next.
+pub fn offer_to_ann() -> Resident {
+  (ann, _) = (new_applicant("ann", date_of(-1000)), new_applicant("bo", date_of(-400)))
+  _ = free_garage("G1")
+  ann
+}
+
 pub fn extend_offer(id: Int, scene_day: Int) -> Reply {
   secretary()
     .post("/offers/{id}/extend", json.object().put("answer_by", date_of(scene_day)).finish())
