@@ -24,14 +24,14 @@
 - Garages and storage rooms have separate lists and separate points. Accepting or withdrawing ends a household's points on that list.
 
 ## Applications and ties
-- A household that holds a garage can't apply for a second, and the same goes for a storage room. So combining with a household that holds one ends the wait, and its points. Two that each hold one keep both.
+- A household that holds a garage can't apply for a second, and the same goes for a storage room.
 - Applications that were made on the same day rank in the order that they were entered. A combined household has its earliest one.
 - A resident who joins a waiting household goes on the application that was already made, and waits with it from that day. If they're recorded late, that goes back no further than one of its present residents has waited there in person without a break.
 - Everyone who goes on an application has its date and number, however and whenever they joined, and keeps them through a separation. That date is shown as `applied_on`, and settles ties.
 - If the parts of a separated household tie, the one with the resident who was put on the application first wins. A leaver's turn in that passes on with their days.
 - Residents go on a new application in the order that they were recorded in the household, so those who came by a combination follow their hosts. When a combination puts residents on one that's already made, they follow those who are on it, in order of their numbers.
 - A paper application is that of the household that it's entered for. Someone who has come from another household since its date waits from the day that they came. A household that was formed by a separation is traced back through whichever of its first residents was recorded first. So to enter the paper of a household that has since joined another, separate its residents, enter it, and combine them again.
-- A paper application may be dated before a withdrawal, or before a space that has been given up, and the household's present residents then earn those days again. It doesn't bring back refusals, or days that passed from a leaver.
+- A paper application may be dated before a space that has been given up, and the household's present residents then earn those days again, as after a withdrawal.
 
 ## Combining, separating and leaving
 - A vacancy, a combination, a separation or a departure takes effect on the day that it's recorded, and can't be backdated. Until then the old households go on earning, each at its own rate.

@@ -24,13 +24,29 @@ That uses a development database. In production, set `DATABASE_URL` and run the 
     as $ADA /offers/1
     as $ADA /offers/1/accept -X POST
 
-To take over a paper list, enter all of its applications before any vacancy, since a vacancy is offered at once, and before any households combine.
+## Advice for the secretary
 
-A paper application can also undo a mistaken withdrawal. It brings back the household's days but not its refusals, so **a rest that the withdrawal ended stays ended.** Only the secretary can enter one.
+To take over a paper list, enter all of its applications first. Do that before any vacancy, since a vacancy is offered at once, and before any household combines or any resident leaves.
 
-When a resident leaves the block, their household keeps its wait, but their tenancy stops counting that day. So **record a survivor's tenancy before you record the departure.** The household's open offers are decided again at once, and without a tenancy it loses them to the next in line. If it's offered a space again, it keeps any extension.
+When a resident leaves the block, their household keeps its wait, but their tenancy stops counting that day. So **record a survivor's tenancy before you record the departure.** The household's open offers are decided again at once, and without a tenancy it loses them to the next in line. Backdating the tenancy doesn't bring them back.
 
 If you record a circumstance under the wrong resident, strike it out, and they can no longer read its text. A correction or a move copies the text to a new record, so strike that out too. **Misfiled text stays in the database,** where the secretary can read it, and erasing the person that it's about doesn't remove it.
+
+### Limits to work around
+
+- **A vacancy that's recorded by mistake takes the holder's space.** Nothing cancels it or gives the space back, and revoking its offer only makes it again. Check the space first.
+- **A wrong `joined_on` can't be corrected.** Check it before you add the resident.
+- **Any resident can withdraw the whole household,** even one who joined that day. To undo that, enter a paper application with the old date, which only the secretary can do. It brings back the days that the present residents waited in that household, but not any that passed from a leaver, and a rest that the withdrawal ended stays ended.
+- **A paper application that's entered after a departure loses the leaver's days.** Enter it before you record the departure, since nothing restores them.
+- **Combining with a household that holds a garage ends the wait for one,** and its points, with no warning. The same goes for a storage room. If it was a mistake, separate them again, and enter a paper application with the old date.
+- **A household can get two garages,** or two storage rooms. Its parts can separate, each accept one, and combine again, and it then keeps both. If the council wants one back, record its vacancy.
+- **A suspended household can get a space** if a housemate with their own tenancy separates, accepts it, and combines again. To prevent that, record the suspension for each of its residents.
+- **A resident who is recorded late gets the household's days, but not its refusals.** So they can separate and escape its rest. Record every resident promptly, since a refusal can't be added afterward.
+- **A resident who is recorded late, after their household has joined another, may bring none of their priority.** Record them and their priority in the old, empty household, and then combine it with the other again.
+- **A household with nobody in it can hold a space,** with no warning. When its last resident leaves, record a vacancy for each of its spaces. When you add a space that's already held, name the household that its holders are in now, and not one that has joined another.
+- **A new tenant who is put in an emptied household takes over its past.** They hold its spaces, and can read the names and dates of those who left. Add a new household for them.
+
+## Upgrading
 
 When you upgrade from a build without deadlines, each open offer has until 14 days after that day. Stop the older copies first, since they can't close an offer that has a deadline, and won't start again. Stop any copy of a build without erasure too, since it would count points without an erased resident's days. The same goes for a build that gave each resident their own application date, since it can't save an application any more.
 
