@@ -1,28 +1,50 @@
 # The Wait for a Garage
 
-A tower block's waiting list for garages and storage rooms, as an HTTP service on Postgres. Residents apply, and the secretary records tenancies, priorities and suspensions. When a space comes free, the service offers it to the eligible household with the most points, and keeps that day's whole ranking as a record. If a priority is recorded late, it names anyone who was passed over.
+A tower block has far fewer garages and storage rooms than households. This service keeps the waiting lists for them, in an order that everyone can check. It's an HTTP service, and keeps its data in Postgres. Residents apply, and the secretary records tenancies, priorities and suspensions. When a space comes free, the service offers it to the eligible household with the most points, and keeps that day's whole ranking as a record. If a priority is recorded late, it names anyone who was passed over.
 
 A household earns points for each day that it waits with a tenancy and no suspension: 1 normally, or 2, 3 or 5 with a `raised`, `high` or `urgent` priority. It has 14 days to answer an offer, which then lapses. While it has declined three different spaces in the last 365 days, or let their offers lapse, it rests: it keeps its place, but gets no offers from that list. NOTES.md has the other rules.
 
 ## Running it
 
-Build it with `stet build`. It needs Postgres 14 or later, and a token for the secretary:
+You need Stet, Postgres 14 or later, curl 7.82 or later, and openssl. Run these commands in one shell, from the project's top. The first ones build the server, start it on a new development database, and wait until it answers.
 
+    stet build
     export SECRETARY_TOKEN=$(openssl rand -hex 16)
-    kit/bin/with-database tmp/main &
-
-That uses a development database. In production, set `DATABASE_URL` and run the program by itself. `TZ` is the block's time zone, `HOST` and `PORT` default to 127.0.0.1 and 8080, and `HOSTS` lists the names that it answers to.
-
+    DATABASE_URL= DATA=$(mktemp -d) kit/bin/with-database tmp/main 2> tmp/server.log &
+    curl -s -w '\n' --retry 60 --retry-delay 1 --retry-all-errors --fail 127.0.0.1:8080/healthz
     as() { token=$1 route=$2; shift 2; curl -s -w '\n' -H "Authorization: Bearer $token" "127.0.0.1:8080$route" "$@"; }
+
+The secretary enters two households and their paper applications. Ada applied 60 days before Bo did, so she has 60 more points.
+
     as $SECRETARY_TOKEN /households --json '{"name": "The Okafors"}'
     as $SECRETARY_TOKEN /households/1/residents --json '{"name": "Ada", "joined_on": "2020-01-01"}'
     as $SECRETARY_TOKEN /residents/1/tenancies --json '{"flat": "12B", "starts_on": "2020-01-01"}'
-    ADA=$(as $SECRETARY_TOKEN /residents/1/token -X POST | cut -d'"' -f4)
-    as $ADA /households/1/applications --json '{"kind": "garage"}'
+    as $SECRETARY_TOKEN /households/1/applications --json '{"kind": "garage", "applied_on": "2024-01-01"}'
+
+    as $SECRETARY_TOKEN /households --json '{"name": "The Lindqvists"}'
+    as $SECRETARY_TOKEN /households/2/residents --json '{"name": "Bo", "joined_on": "2020-01-01"}'
+    as $SECRETARY_TOKEN /residents/2/tenancies --json '{"flat": "3A", "starts_on": "2020-01-01"}'
+    as $SECRETARY_TOKEN /households/2/applications --json '{"kind": "garage", "applied_on": "2024-03-01"}'
+    as $SECRETARY_TOKEN /lists/garage
+
+A garage comes free, and is offered to Ada's household. She gets a token of her own, looks at the offer and its ranking, and accepts it.
+
     as $SECRETARY_TOKEN /spaces --json '{"name": "G1", "kind": "garage"}'
     as $SECRETARY_TOKEN /vacancies --json '{"space_id": 1}'
+    ADA=$(as $SECRETARY_TOKEN /residents/1/token -X POST | cut -d'"' -f4)
     as $ADA /offers/1
     as $ADA /offers/1/accept -X POST
+
+Only then does the secretary learn that Bo had an urgent priority for the 31 days of January 2025.
+
+    as $SECRETARY_TOKEN /residents/2/priorities --json '{"level": "urgent", "evidence": "A letter from the hospital", "starts_on": "2025-01-01", "ends_before": "2025-02-01"}'
+    as $SECRETARY_TOKEN /passed-over
+
+That last reply names household 2, with the cause `late_priority`. Its `points_due` are 124 more than its `points_counted`, and 64 more than the winner's. Ada keeps the garage, and Bo has those points for the next one. Stop the server when you're done.
+
+    kill $!
+
+In production, set `DATABASE_URL` and `SECRETARY_TOKEN`, and run the program by itself. `TZ` is the block's time zone, `HOST` and `PORT` default to 127.0.0.1 and 8080, and `HOSTS` lists the names that it answers to.
 
 ## Advice for the secretary
 
