@@ -70,7 +70,7 @@ If you record a circumstance under the wrong resident, strike it out, and they c
 
 ## Upgrading
 
-When you upgrade from a build without deadlines, each open offer has until 14 days after that day. Stop the older copies first, since they can't close an offer that has a deadline, and won't start again. Stop any copy of a build without erasure too, since it would count points without an erased resident's days. The same goes for a build that gave each resident their own application date, since it can't save an application any more.
+The server migrates its database when it starts. **Stop the older copies first,** since they may count points wrongly or fail to save, and may not start again. If the old build had no deadlines, each open offer has until 14 days after the upgrade.
 
 ## Erasing someone who has left
 
@@ -123,46 +123,43 @@ Bodies are JSON, and `?` marks an optional field. A `kind` is `garage` or `stora
 | `GET /offers` | Offers. Filter by `household_id`, `vacancy_id` or `status`, which is `open`, `accepted`, `declined`, `revoked` or `lapsed` |
 | `GET /spaces`, `GET /vacancies` | Who holds each space, and when each came free |
 
+## Finding your way in src/
+
+main.stet starts the server, database.stet has the tables, and access.stet says who may reach which rows. An application is saved as a wait for each resident, which waits.stet explains. register.stet reads the waiting households, points.stet and ranking.stet put them in order, and allocation.stet makes the offers, whose time limits are in deadlines.stet. The tests' shared steps are in scenes.tests and saved_rows.tests.
+
 ## How sure it is
 
-A number says which rule in NOTES.md a line supports. A rule may be partly proved and partly tested.
+`stet prove --thorough` checks the proofs, and `stet test --thorough --scripts` runs the tests. The numbers below are those of the rules in NOTES.md. A rule may be partly proved and partly tested.
 
-**Proved.** The proofs cover what's worked out from a household's facts. Gathering those facts and saving the answers aren't proved. So it's only tested that a household gets the right waiting days, circumstances, application date and refusals, and that its open and declined offers are noticed.
-- A household's points are the sum of what its past waiting days earned. A day earns only with a tenancy and no suspension: 1 point, or the best priority's 2, 3 or 5. A period includes its first day, and not the one that it ends before (src/points.stet).
-- A statement's lines show each past day that earned something, once, in order and at its own rate, and add up to those points. A line starts and ends only where the rate changes, or ends on the statement's day (src/points.stet, src/lists.stet).
+### Proved
+
+The proofs cover what's worked out from a household's facts. **Gathering those facts and saving the answers are only tested.** The facts include its waiting days, circumstances, application date, refusals and offers.
+
+- A household's points are the sum of what its past waiting days earned, at the rates above. Its statement adds up to them, with one line for each run of days at the same rate, and none for days that earned nothing (src/points.stet, src/lists.stet).
 - (1) The household that's chosen is eligible, and no eligible one has more points, or as many and an earlier application. One is chosen whenever any is eligible (src/ranking.stet).
-- (1, 4, 5) A ranking lists each household once, in order, with its own points, application and history. It gives a true reason, or `bar`, for each one that isn't eligible, and none for the others. An offer's record and today's list are copied from it unchanged (src/ranking.stet, src/allocation.stet, src/lists.stet).
-- The `bar` that's worked out for today's statement is a true one, and there's one exactly if the household isn't eligible. A suspension or the lack of a tenancy comes before any other (src/ranking.stet).
-- No time is spent counting points for a vacancy that nobody is eligible for (src/allocation.stet).
-- (2) A move splits a tenancy into two for the same resident, which together have exactly its days. Splitting a tenancy changes no points (src/circumstances.stet, src/points.stet).
+- (1, 4, 5) A ranking lists each household once, in order, with its own points. It gives a true reason for each one that isn't eligible, and none for the others. An offer's record and today's list are copied from it unchanged (src/ranking.stet, src/allocation.stet, src/lists.stet).
+- (2) A move splits a tenancy into two that have exactly its days, and that changes no points (src/circumstances.stet, src/points.stet).
 - (3) When two households' waiting days are put together, each past day earns the better of its two rates, and never both (src/points.stet). That a combination or a departure brings along all of those days is only tested.
-- (8) Of the residents who stay, the one who's chosen to have a leaver's days began waiting earliest, and among equals has the lowest number. One is always chosen, if there are any (src/waits.stet). Finding those residents and when each began, and passing the wait on, are only tested.
-- (4) When a household is reviewed for an old offer, it's named as passed over exactly if it was eligible then, and is ahead of the winner by today's record of priorities. One that lost fairly isn't named unless its priorities or the winner's have changed for days before the offer (src/hindsight.stet). Looking up those priorities, and choosing which offers and households to review, are only tested.
-- (8) An offer's deadline is 14 days after it's made, or the deadline that its household keeps through a departure, if that's later. It may be extended to any later day that's at most 60 from today, and to no other (src/deadlines.stet). Finding that kept deadline, and which offers have lapsed, is only tested.
-- (11) A household rests exactly when it carries refusals of three or more different spaces, from that day or the 364 before it. It's then never chosen, and its bar is `resting` only if no other applies. The day that's given for the end of a rest is the first on which it doesn't rest (src/refusals.stet, src/ranking.stet). That refusals follow their residents is only tested.
-- (10) Refusals play no part in working out a household's points, or its place in a tie (src/ranking.stet).
-- A request runs the step that saves overdue offers as lapsed before it takes a resident out of a household, adds a newcomer to a wait, or ends or passes on a wait. Both are in one transaction (src/main.stet).
+- (4) A household that's reviewed for an old offer is named as passed over exactly if it was eligible then, and today's record of priorities puts it ahead of the winner (src/hindsight.stet). Looking up those priorities, and choosing which offers and households to review, are only tested.
+- (8) If anyone stays, the one who's chosen to have a leaver's days began waiting earliest (src/waits.stet). Finding who stays and when each began, and passing the wait on, are only tested.
+- (8) An offer's deadline is 14 days after it's made, or the one that its household keeps through a departure, if that's later. It can be extended to just those later days that are at most 60 from today (src/deadlines.stet). Finding the kept deadline, and which offers have lapsed, is only tested.
+- (10, 11) A household rests exactly when it carries refusals of three different spaces, from that day or the 364 before it. It's then never chosen, and the end of its rest is worked out correctly. Refusals play no part in its points, or its place in a tie (src/refusals.stet, src/ranking.stet). That refusals follow their residents is only tested.
+- A request runs the step that saves lapses before it takes a resident out of a household, adds a newcomer to a wait, or ends or passes on a wait, in the same transaction (src/main.stet).
 
-**Checked by the database** at each commit, and not proved (src/database.stet):
-- (1, 5) An offer goes to the best eligible household in its saved ranking, and that ranking never changes.
-- (6) A space has at most one open vacancy, and a vacancy at most one open or accepted offer. An open offer's vacancy is open, and an accepted one's is closed. A space that has ever come free has either a holder or an open vacancy, and never both.
-- (6) Accepting an offer makes that household the holder. Once a space has been added, its holder changes only in that way, by a vacancy that names them, or to the household that one of their residents goes to in the same transaction.
-- (1) Everyone on an application has the same date for it.
-- Only a wait that was closed by a departure can pass to someone else.
-- (9) An offer that has a deadline is only accepted, declined or revoked under a date up to its `answer_by`, and only lapses under the day after. The server supplies those dates. A deadline never moves earlier.
-- The only change to a closed offer is to excuse it, and only if it was declined or lapsed.
-- (12) An erased resident has the name `(erased)`, no token and no circumstances, and stays erased.
-- (13) An erased resident is in no household, and only an erased resident's circumstances can be deleted.
+### Checked by the database
 
-**Only tested:**
-- (1 to 5) Reading histories and today's priorities from the database, saving and showing offers, saving applications, moves and changes of household, and finding which offers to review. src/main.tests compares the whole server with a day-by-day model, on generated runs of up to 30 actions and eight residents. Those draw every kind of change to circumstances, applications, residents, spaces and offers, on both lists. It compares the lists, the offers and their saved rankings, who holds each space, who was passed over, and what each resident is shown. It also expects a new vacancy's offer to have just the ranking that today's list showed. Shorter runs draw only changes of household, among applications that tie, before paper ones are entered, or after a departure. Others draw refusals, lapses and excuses among households that are resting or close to it, or any action after an erasure. src/regrouping.tests checks that an application earns the same whether it's entered on the day or later, as guests move in and out.
-- (1) That everyone on an application has its date, and that the order of entry settles no tie. src/ties.tests has the council's cases, drawn arrivals before and after a paper is entered, and applications that an earlier build saved. The model's runs compare each date that a ranking shows.
-- (3, 8) That a household keeps its wait when a resident leaves. After each generated departure where someone stays, src/main.tests expects the same order, points and applications on both lists, and the same lines in that household's statements. src/departures.tests has the council's cases, ties, and a departure that an earlier build recorded.
-- (9) That an offer lapses at the block's midnight, even while the service is stopped, and is passed on with no request. src/deadlines.tests also has extensions, and offers that an earlier build made.
-- (8) That a household keeps its deadline through a departure, and nobody else gets it. src/deadlines.tests has the council's cases, and the model's runs compare each open offer's deadline after each action.
-- (10, 11) That refusals are saved, go with waiting days, and cost no points. src/refusals.tests has the council's cases, excuses, and changes of household just after a lapse. The model's runs compare each household's refusals and rest, but are too short for a refusal to stop counting.
-- (12, 13) That an erasure leaves no name, flat, evidence or reason in any table, takes nobody else's, and changes no points, offers or findings. src/erasure.tests has the council's cases, requests that race with an erasure, and someone who left under an earlier build. The model's runs compare everyone's name and which of their circumstances are listed.
-- (7) Who may see and do what. src/access.tests tries routes as another household, and before and after a change of household. It also plays one scene with two different suspensions, and no reply to a neighbor or a former housemate may differ.
-- (14) That a resident isn't shown the text of a record that was struck out or replaced. src/access.tests plays one scene with two different texts, and no reply to that resident may differ. The model's runs compare which details each resident is shown.
-- That many lapsed offers are passed on while the secretary keeps working. src/backlog.tests checks their order, and that no request or job makes more than a few in one transaction. slow/lapsed_offers.py has 100 lapse among 500 households in the built program, beside the secretary's requests.
-- Callers who act at the same time, and the built program with 300 households, 120 departures and erasures, five rests, and 90 spaces that nobody is eligible for (test/large_block.py). slow/largest_block.sh, which the gate leaves out, does the same with 500 households, and runs slow/lapsed_offers.py.
+These aren't proved, but the database checks them at each commit (src/database.stet).
+
+- (1, 5) An offer goes to the best eligible household in its saved ranking, which never changes. Everyone on an application has the same date for it.
+- (6) A space has at most one open vacancy, and a vacancy at most one open or accepted offer. A space's holder changes only by an accepted offer, by a vacancy that names them, or along with one of their residents.
+- (9) An offer that has a deadline is only answered or revoked under a date up to it, and only lapses under the day after. The server supplies those dates. A deadline never moves earlier, and the only change to a closed offer is to excuse a refusal.
+- (12, 13) An erased resident is in no household, has no name, token or circumstances, and stays erased. Nobody else's circumstances can be deleted.
+
+### Only tested
+
+Everything else is only tested. That includes who may see and do what (7, 14), what a household keeps through a departure (3, 8), that the order of entry settles no tie (1), that offers lapse at the block's midnight (9), and what an erasure takes and leaves (12, 13).
+
+- src/main.tests compares the whole server with the day-by-day model in src/model.tests. Its runs draw up to 30 actions among eight residents, so they're too short for a refusal to stop counting.
+- The other .tests files each have cases for one subject, including callers who act at the same time, and data that earlier builds saved.
+- src/access.tests tries routes as another household. It also plays scenes twice with different secrets, and no reply to an outsider may differ.
+- test/large_block.py runs the built program with 300 households. slow/largest_block.sh, which the two commands above leave out, runs it with 500, and has 100 offers lapse while the secretary keeps working.
