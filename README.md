@@ -143,7 +143,7 @@ The proofs cover what's worked out from a household's facts. **Gathering those f
 - (4) A household that's reviewed for an old offer is named as passed over exactly if it was eligible then, and today's record of priorities puts it ahead of the winner (src/hindsight.stet). Looking up those priorities, and choosing which offers and households to review, are only tested.
 - (8) If anyone stays, the one who's chosen to have a leaver's days began waiting earliest (src/waits.stet). Finding who stays and when each began, and passing the wait on, are only tested.
 - (8) An offer's deadline is 14 days after it's made, or the one that its household keeps through a departure, if that's later. It can be extended to just those later days that are at most 60 from today (src/deadlines.stet). Finding the kept deadline, and which offers have lapsed, is only tested.
-- (10, 11) A household rests exactly when it carries refusals of three different spaces, from that day or the 364 before it. It's then never chosen, and the end of its rest is worked out correctly. Refusals play no part in its points, or its place in a tie (src/refusals.stet, src/ranking.stet). That refusals follow their residents is only tested.
+- (10, 11) A household rests exactly when it carries refusals of three or more different spaces, from that day or the 364 before it. It's then never chosen, and the end of its rest is worked out correctly. Refusals play no part in its points, or its place in a tie (src/refusals.stet, src/ranking.stet). That refusals follow their residents is only tested.
 - A request runs the step that saves lapses before it takes a resident out of a household, adds a newcomer to a wait, or ends or passes on a wait, in the same transaction (src/main.stet).
 
 ### Checked by the database
